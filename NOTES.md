@@ -1,0 +1,26 @@
+# Notes
+
+## Open questions about the spec
+1. **A balanced panel has an even size, so it has two middle values.** The award is halfway between
+   them, and an odd cent stays with the seller. Taking either one alone would let one side's jurors
+   decide a case by themselves.
+2. **What is a "close trading link"?** Here it's a trade with the party, or three trading partners
+   in common. One shared partner isn't enough, since a large seller would link nearly everyone.
+3. **Who is "experienced", and who counts as a buyer or a seller?** A member sits on the side where
+   they have more trades (as a buyer if that's a tie), and needs three trades on that side.
+4. **What if too few volunteers come?** The case waits for as long as it takes. Nothing shrinks the
+   panel or makes a default award, so a marketplace with few members can leave an appeal undecided.
+5. **The spec gives no sizes or times.** A panel is 3 + 3, and the one appeal has 5 + 5. A seller has
+   48 hours to answer, a juror 24 hours to vote, and a party 72 hours to appeal.
+6. **The service only knows the trades that the marketplace has reported.** One that's reported
+   after a panel has decided doesn't reopen the case, even if it was made earlier.
+
+## Rules that must always hold
+1. Nobody judges their own dispute, or a party they have traded with.
+2. Nobody sits twice on one dispute, even after their seat expired, or on its appeal.
+3. A panel has as many seats for buyers as for sellers, and neither side takes the other's.
+4. The award is the middle of the jurors' proposals. A case closes early only if no possible
+   remaining votes could change it.
+5. The refund and the seller's remainder add up exactly to the price, and neither is negative.
+6. A final award never changes.
+7. Only the parties and the marketplace see an award, and nobody is told who the jurors were.
