@@ -1,0 +1,60 @@
+// A service in which juries of a marketplace's buyers and sellers decide its disputes. NOTES.md
+// lists the rules that must always hold, and README.md says what makes sure of each.
+import cores
+import keys
+import settings
+import system
+import server/auth
+import server/config
+import server/http
+import server/saved_state
+import ./state { database, marketplace_role }
+import ./trades
+
+fn add_routes(edit router: http.Router<Text>) {
+  trades.add_routes(edit router)
+  router.health("/healthz", () => true)
+}
+
+fn marketplace_token() -> keys.Key {
+  token =
+    Keys.get("MARKETPLACE_TOKEN") else fail settings.invalid("MARKETPLACE_TOKEN", "it isn't set")
+
+  if not keys.has_min_size(token, 16) {
+    fail settings.invalid("MARKETPLACE_TOKEN", "it needs at least 16 bytes")
+  }
+
+  token
+}
+
+fn sign_in(request: http.SignInRequest, token: keys.Key) -> auth.SignIn<Text> {
+  proof = auth.verify_key("MARKETPLACE_TOKEN", request.bearer(), token) catch e {
+    return auth.key_unavailable(e)
+  }
+
+  auth.by_proof(proof, marketplace_role)
+}
+
+fn main() {
+  system.private_file_modes()  // so that this machine's other users can't read what it saves
+  host = settings.host("HOST") else "127.0.0.1"
+  port = settings.port("PORT") else 8080
+  token = marketplace_token()
+  http_config = http.Config { max_body: 65_536, staff_role: marketplace_role }
+
+  // Check the settings first, since opening the data may upgrade it, and that can't be undone.
+  http_config.validate(host)
+  with saved_state.Store = database.open() {
+    cores.each(config.core_count(port), _ => {
+      http.serve(
+        host,
+        port,
+        http_config,
+        request => sign_in(request, token),
+        http.coded_errors,
+        add_routes,
+        store: database.upkeep(),
+      )
+    })
+  }
+}

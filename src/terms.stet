@@ -1,0 +1,14 @@
+// The values that the marketplace and this service share.
+
+// The marketplace's own id for a member or a trade. Two ids are the same only if every byte is.
+pub type Id = Text where is_id(it), "must be 1 to 64 letters, digits, - or _"
+
+fn is_id(text: Str) -> Bool {
+  1 <= text.size <= 64 and text.bytes.all(b => b.is_letter() or b.is_digit() or b is '-' | '_')
+}
+
+// An amount of money. The limit keeps it exact in any JSON reader.
+pub type Cents = Int where 0 <= it <= 1_000_000_000_000
+
+pub type ItemName = Text
+  where not it.is_blank() and it.size <= 500, "must be 1 to 500 bytes of text"

@@ -1,0 +1,32 @@
+// The route by which the marketplace reports its trades.
+import error
+import json { Json }
+import server/http { Request, Response, Staff }
+import server/verbs { Verbs }
+import ./history { Trade }
+import ./state { database }
+import ./terms { Cents, Id, ItemName }
+
+pub fn add_routes(edit router: http.Router<Text>) { router.write("PUT /trades/:id", report) }
+
+data Report is Json { buyer: Id, seller: Id, item: ItemName, price: Cents }
+
+// Sending the same trade again is harmless, so the marketplace can replay its whole history.
+fn report(caller: Staff<Text>, request: Request, id: Id, sent: Report) -> Response {
+  error.check(
+    sent.buyer != sent.seller,
+    "A member can't trade with themselves.",
+    code: "self_trade",
+  )
+  trade = Trade { buyer: sent.buyer, seller: sent.seller, item: sent.item, price: sent.price }
+
+  database.write(request, caller, (state, _) => {
+    if state.trades.get(id) is some(known) {
+      if known == trade { return http.json_of(200, sent) }
+      fail error.conflict("Another trade has that id.", code: "trade_differs")
+    }
+
+    state.trades.insert(id, trade)
+    http.json_of(201, sent)
+  })
+}
