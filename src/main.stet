@@ -4,14 +4,16 @@ import cores
 import keys
 import settings
 import system
-import server/auth
 import server/config
 import server/http
 import server/saved_state
+import ./access
+import ./members
 import ./state { database, marketplace_role }
 import ./trades
 
 fn add_routes(edit router: http.Router<Text>) {
+  members.add_routes(edit router)
   trades.add_routes(edit router)
   router.health("/healthz", () => true)
 }
@@ -25,14 +27,6 @@ fn marketplace_token() -> keys.Key {
   }
 
   token
-}
-
-fn sign_in(request: http.SignInRequest, token: keys.Key) -> auth.SignIn<Text> {
-  proof = auth.verify_key("MARKETPLACE_TOKEN", request.bearer(), token) catch e {
-    return auth.key_unavailable(e)
-  }
-
-  auth.by_proof(proof, marketplace_role)
 }
 
 fn main() {
@@ -50,7 +44,7 @@ fn main() {
         host,
         port,
         http_config,
-        request => sign_in(request, token),
+        request => access.sign_in(request, token),
         http.coded_errors,
         add_routes,
         store: database.upkeep(),

@@ -25,3 +25,8 @@ pub fn trade_json(buyer: Str, seller: Str, price: Int = 10_000) -> Text {
 pub fn report_trade(id: Str, buyer: Str, seller: Str, price: Int = 10_000) -> Reply {
   marketplace().put("/trades/{id}", trade_json(buyer, seller, price))
 }
+
+// Gets the member a new key, and returns a client that sends it.
+pub fn member(id: Str) -> TestClient {
+  as_user(id).with_login(marketplace().post("/members/{id}/key", ""))
+}

@@ -1,0 +1,30 @@
+// Who is calling, and what they may see and do. Handlers don't test the caller themselves.
+import codec
+import error
+import keys
+import server/auth
+import server/http { SignedIn }
+import ./state { database, marketplace_role }
+
+// The prefix keeps a member from ever having the marketplace's caller id.
+const member_prefix = "member:"
+const member_role = 0
+
+pub fn sign_in(request: http.SignInRequest, marketplace_token: keys.Key) -> auth.SignIn<Text> {
+  proof = auth.verify_key("MARKETPLACE_TOKEN", request.bearer(), marketplace_token) catch e {
+    return auth.key_unavailable(e)
+  }
+
+  if proof is not none { return auth.by_proof(proof, marketplace_role) }
+
+  auth.by_hash(request.bearer(), hash => {
+    (id, _) = database.state().keys.find(it => it.hash, codec.hex(hash)) else return :unknown
+    :found("{member_prefix}{id}", member_role)
+  })
+}
+
+// Returns the caller's id in the marketplace, and refuses the marketplace itself.
+pub fn member(caller: SignedIn<Text>) -> Str {
+  caller.id.strip_prefix(member_prefix)
+    else fail error.forbidden("Only a member can do that.", code: "not_a_member")
+}

@@ -1,0 +1,41 @@
+// The marketplace knows who its members are, so it gets each one a key and passes that on to them.
+import codec
+import error
+import json { Json }
+import server/auth
+import server/http { Request, Response, SignedIn, Staff }
+import server/verbs { Verbs }
+import ./access
+import ./state { Key, database }
+import ./terms { Id }
+
+pub fn add_routes(edit router: http.Router<Text>) {
+  router.write("POST /members/:member/key", issue_key)
+  router.write("DELETE /members/:member/key", revoke_key)
+  router.read("GET /me", show_self)
+}
+
+data Issued is Json { member: Text }
+
+// The member's earlier key stops working.
+fn issue_key(caller: Staff<Text>, request: Request, member: Id) -> Response {
+  token = auth.new_token()
+  response = database.write(request, caller, (state, _) => {
+    state.keys.put(member, Key { hash: codec.hex(token.hash) })
+    http.json_of(201, Issued { member })
+  })
+
+  response.with_token("token", token)
+}
+
+fn revoke_key(caller: Staff<Text>, request: Request, member: Id) -> Response {
+  database.write(request, caller, (state, _) => {
+    _ = error.found(state.keys.get(member))
+    state.keys.remove(member)
+    http.empty(204)
+  })
+}
+
+data Profile is Json { member: Text }
+
+fn show_self(caller: SignedIn<Text>) -> Profile { Profile { member: access.member(caller) } }
