@@ -6,8 +6,9 @@ import server/auth
 import server/http { Request, Response, SignedIn, Staff }
 import server/verbs { Verbs }
 import ./access
+import ./history
 import ./state { Key, database }
-import ./terms { Id }
+import ./terms { Id, Side }
 
 pub fn add_routes(edit router: http.Router<Text>) {
   router.write("POST /members/:member/key", issue_key)
@@ -36,6 +37,11 @@ fn revoke_key(caller: Staff<Text>, request: Request, member: Id) -> Response {
   })
 }
 
-data Profile is Json { member: Text }
+data Profile { member: Text, purchases: Int, sales: Int, sits_as: Side? }
+Profile is Json { writes_null = true }
 
-fn show_self(caller: SignedIn<Text>) -> Profile { Profile { member: access.member(caller) } }
+fn show_self(caller: SignedIn<Text>) -> Profile {
+  member = access.member(caller)
+  record = history.experience(database.state().trades, member)
+  Profile { member, purchases: record.purchases, sales: record.sales, sits_as: record.side() }
+}

@@ -1,5 +1,5 @@
 import server/scenarios
-import ./scenes { marketplace, member, trade_json, with_server }
+import ./scenes { marketplace, member, report_trade, trade_json, with_server }
 
 with scenarios
 
@@ -21,5 +21,17 @@ test "a member can't act as the marketplace, whatever their id, nor it as a memb
     expect impostor.post("/members/bo/key", "").status() == 403
     expect impostor.put("/trades/lamp", trade_json("ann", "bo")).status() == 403
     expect marketplace().get("/me").text_at("error") == "not_a_member"
+  })
+}
+
+test "a member's third sale lets them sit as a seller" {
+  with_server(() => {
+    bo = member("bo")
+    for i in 0..3 {
+      expect bo.get("/me").json_at("sits_as") == "null"
+      _ = report_trade("sale-{i}", "ann", "bo")
+    }
+
+    expect bo.get("/me").body == `{"member":"bo","purchases":0,"sales":3,"sits_as":"seller"}`
   })
 }

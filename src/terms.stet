@@ -12,3 +12,5 @@ pub type Cents = Int where 0 <= it <= 1_000_000_000_000
 
 pub type ItemName = Text
   where not it.is_blank() and it.size <= 500, "must be 1 to 500 bytes of text"
+
+pub type Side = buyer | seller
