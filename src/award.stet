@@ -1,0 +1,71 @@
+// The arithmetic of a verdict: the middle of the proposals, and when it can no longer move.
+import ./terms { Cents }
+
+// Whether `amount` would be at position `rank`, counting from 0, if the proposals were in order.
+spec fn has_rank(proposals: [Cents], rank: Int, amount: Int) -> Bool {
+  proposals.count(each => each < amount) <= rank < proposals.count(each => each <= amount)
+}
+
+fn ranked(proposals: [Cents], rank: Int) -> Cents {
+  require 0 <= rank < proposals.size
+  claim has_rank(proposals, rank, result) and proposals.has(result)
+
+  proposals.sorted()[rank]
+}
+
+// Returns the award of a panel on which everyone has voted. It's halfway between the two middle
+// proposals, and an odd cent stays with the seller.
+pub fn middle(proposals: [Cents]) -> Cents {
+  require proposals.size >= 2 and proposals.size % 2 == 0
+
+  // No minority can drag the award: half of the panel proposed as much, and half as little.
+  claim 2 * proposals.count(each => each >= result) >= proposals.size
+  claim 2 * proposals.count(each => each <= result) >= proposals.size
+
+  half = proposals.size / 2
+  (ranked(proposals, half - 1) + ranked(proposals, half)) / 2
+}
+
+// Returns the award if it's the same however the rest of a panel's `size` jurors vote. Raising a
+// proposal never lowers the middle, so it's enough to try the lowest votes and the highest.
+pub fn settled(cast: [Cents], size: Int, price: Cents) -> Cents? {
+  require size >= 2 and size % 2 == 0 and cast.size <= size
+  claim if cast.size == size { result == middle(cast) }
+  claim if result is some(award) and cast.all(each => each <= price) { award <= price }
+
+  lowest = middle(cast + List.filled(size - cast.size, Cents(0)))
+  highest = middle(cast + List.filled(size - cast.size, price))
+  if lowest == highest { lowest } else { none }
+}
+
+// Whatever the remaining jurors had proposed, the full panel would have made the same award.
+pub proof fn no_remaining_votes_could_change_it(cast: [Cents], rest: [Cents], price: Cents) {
+  require 2 <= cast.size + rest.size <= 1000 and (cast.size + rest.size) % 2 == 0
+  require every proposal in rest { proposal <= price }
+
+  claim if settled(cast, cast.size + rest.size, price) is some(award) {
+    middle(cast + rest) == award
+  }
+
+  half = (cast.size + rest.size) / 2
+  rank_lies_between(cast, rest, price, half - 1)
+  rank_lies_between(cast, rest, price, half)
+}
+
+proof fn rank_lies_between(cast: [Cents], rest: [Cents], price: Cents, rank: Int) {
+  require 0 <= rank < cast.size + rest.size <= 1000
+  require every proposal in rest { proposal <= price }
+
+  claim ranked(cast + List.filled(rest.size, Cents(0)), rank) <= ranked(cast + rest, rank)
+  claim ranked(cast + rest, rank) <= ranked(cast + List.filled(rest.size, price), rank)
+}
+
+pub data Split { refund: Cents, remainder: Cents }
+
+// Divides the price between the buyer and the seller.
+pub fn split(price: Cents, refund: Cents) -> Split {
+  require refund <= price
+  claim result.refund == refund and result.refund + result.remainder == price
+
+  Split { refund, remainder: price - refund }
+}
