@@ -14,3 +14,10 @@ pub type ItemName = Text
   where not it.is_blank() and it.size <= 500, "must be 1 to 500 bytes of text"
 
 pub type Side = buyer | seller
+
+// What a party or a juror writes.
+pub type Statement = Text
+  where not it.is_blank() and it.size <= 4000, "must be 1 to 4,000 bytes of text"
+
+// Why a dispute or its panel won't do what was asked.
+pub type Refusal = not_seated | over_price

@@ -1,0 +1,86 @@
+// One jury: its seats, the votes cast from them, and its award.
+import server/store
+import ./award { settled }
+import ./terms { Cents, Refusal, Side, Statement }
+
+const time_to_vote = 24h
+
+pub data Vote { refund: Cents, reason: Statement }
+
+pub type SeatStatus = due_by(Moment) | voted(Vote)
+
+pub data Seat { juror: Text, side: Side, status: SeatStatus }
+
+fn Seat.fills(self, side: Side) -> Bool { @side == side }
+
+fn Seat.vote(self) -> Vote? {
+  if @status is :voted(vote) { vote } else { none }
+}
+
+fn proposals(seats: [Seat]) -> List<Cents> { seats.filter_map(seat => seat.vote()?.refund) }
+
+pub type SeatCount = Int where 1 <= it <= 50
+
+pub type Panel {
+  pub readonly price: Cents,
+  pub readonly seats_per_side: SeatCount,
+  pub readonly seats: List<Seat> = [],
+  pub readonly award: Cents? = none,
+}
+  // Nobody has two seats.
+  // allow(slow-guard): the list grows by at most a panel's worth of expired seats a day.
+  claim every i in 0..@seats.size {
+    every j in 0..i { @seats[i].juror != @seats[j].juror }
+  }
+
+  // Neither side takes more than its half.
+  claim @seats.count(seat => seat.fills(:buyer)) <= @seats_per_side
+  claim @seats.count(seat => seat.fills(:seller)) <= @seats_per_side
+
+  claim every seat in @seats {
+    if seat.status is :voted(vote) { vote.refund <= @price }
+  }
+
+  // There's an award as soon as the votes settle one, and no sooner.
+  claim @award == settled(proposals(@seats), 2 * @seats_per_side, @price)
+
+pub Panel is store.Row
+
+pub fn Panel.new(price: Cents, seats_per_side: SeatCount) -> Panel {
+  require price > 0
+
+  Panel { price, seats_per_side }
+}
+
+pub fn Panel.has_seated(self, member: Str) -> Bool { @seats.any(seat => seat.juror == member) }
+
+pub fn Panel.has_vacancy(self, side: Side) -> Bool {
+  @award is none and @seats.count(seat => seat.fills(side)) < @seats_per_side
+}
+
+pub fn Panel.seat(edit self, juror: Str, side: Side, now: Moment) {
+  require @has_vacancy(side) and not @has_seated(juror)
+
+  @seats.push(Seat { juror, side, status: :due_by(now + time_to_vote) })
+}
+
+// Returns the position of the seat from which `juror` may vote now.
+fn Panel.open_seat(self, juror: Str, now: Moment) -> Int? {
+  if @award is not none { return none }
+  @seats.find_where(seat => seat.juror == juror and seat.status is :due_by(due) and now < due)
+}
+
+pub fn Panel.vote(edit self, juror: Str, take vote: Vote, now: Moment) {
+  at = @open_seat(juror, now) else fail Refusal.not_seated
+  if vote.refund > @price { fail Refusal.over_price }
+
+  @seats[at].status = :voted(vote)
+  @award = settled(proposals(@seats), 2 * @seats_per_side, @price)
+}
+
+// The votes behind the award, which are secret until there is one. They're sorted by what they say,
+// so their order tells nothing of who cast them, or when.
+pub fn Panel.opinions(self) -> List<Vote> {
+  if @award is none { return [] }
+  @seats.filter_map(seat => seat.vote()).sorted_by(vote => (vote.refund, vote.reason[..]))
+}
