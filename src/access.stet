@@ -4,7 +4,9 @@ import error
 import keys
 import server/auth
 import server/http { SignedIn }
+import ./history { Trade }
 import ./state { database, marketplace_role }
+import ./terms { Side }
 
 // The prefix keeps a member from ever having the marketplace's caller id.
 const member_prefix = "member:"
@@ -27,4 +29,22 @@ pub fn sign_in(request: http.SignInRequest, marketplace_token: keys.Key) -> auth
 pub fn member(caller: SignedIn<Text>) -> Str {
   caller.id.strip_prefix(member_prefix)
     else fail error.forbidden("Only a member can do that.", code: "not_a_member")
+}
+
+pub fn is_marketplace(caller: SignedIn<Text>) -> Bool { caller.role == marketplace_role }
+
+// Returns the caller's side in the trade. Anyone else gets 404, as if there were no such trade.
+pub fn party(caller: SignedIn<Text>, trade: Trade) -> Side {
+  error.found(trade.side_of(member(caller)))
+}
+
+pub fn require_party(caller: SignedIn<Text>, trade: Trade, side: Side) {
+  if party(caller, trade) != side {
+    fail error.forbidden("That's for the other party to do.", code: "wrong_party")
+  }
+}
+
+// Refuses a caller who may not follow a dispute about this trade. That includes its jurors.
+pub fn require_reader(caller: SignedIn<Text>, trade: Trade) {
+  if not is_marketplace(caller) { _ = party(caller, trade) }
 }

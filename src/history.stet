@@ -10,6 +10,10 @@ const close_partner_count = 3
 
 pub data Trade { buyer: Id, seller: Id, item: ItemName, price: Cents }
 
+pub fn Trade.side_of(self, member: Str) -> Side? {
+  if member == @buyer { :buyer } else if member == @seller { :seller } else { none }
+}
+
 pub data TradeIndexes {
   buyer: store.Index<Text>,
   seller: store.Index<Text>,

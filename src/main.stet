@@ -8,11 +8,13 @@ import server/config
 import server/http
 import server/saved_state
 import ./access
+import ./disputes
 import ./members
 import ./state { database, marketplace_role }
 import ./trades
 
 fn add_routes(edit router: http.Router<Text>) {
+  disputes.add_routes(edit router)
   members.add_routes(edit router)
   trades.add_routes(edit router)
   router.health("/healthz", () => true)

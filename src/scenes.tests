@@ -30,3 +30,26 @@ pub fn report_trade(id: Str, buyer: Str, seller: Str, price: Int = 10_000) -> Re
 pub fn member(id: Str) -> TestClient {
   as_user(id).with_login(marketplace().post("/members/{id}/key", ""))
 }
+
+pub fn complain(buyer: TestClient, trade: Str) -> Reply {
+  body = json.object()
+    .put("trade", trade)
+    .put("problem", "damaged")
+    .put("statement", "It came in pieces.")
+  buyer.post("/disputes", body.finish())
+}
+
+pub const answer_json = `{"statement":"I packed it well."}`
+
+pub data Case { id: Text, buyer: TestClient, seller: TestClient }
+
+pub fn Case.path(self) -> Text { "/disputes/{@id}" }
+
+// Reports a trade for 10,000, and takes its dispute as far as the queue.
+pub fn open_dispute(trade: Str, buyer_id: Str, seller_id: Str) -> Case {
+  (buyer, seller) = (member(buyer_id), member(seller_id))
+  expect report_trade(trade, buyer_id, seller_id).status() == 201
+  id = complain(buyer, trade).text_at("id")
+  expect seller.post("/disputes/{id}/answer", answer_json).status() == 200
+  Case { id, buyer, seller }
+}

@@ -1,0 +1,113 @@
+// The routes for a dispute's two parties. The marketplace may use those that read.
+import error
+import json { Json }
+import server/http { Request, Response, SignedIn }
+import server/verbs { Verbs }
+import ./access
+import ./dispute { Complaint, Dispute, Problem }
+import ./refusals
+import ./state { database }
+import ./terms { Cents, Id, Refusal, Statement }
+
+pub fn add_routes(edit router: http.Router<Text>) {
+  router.write("POST /disputes", open)
+  router.read("GET /disputes", list)
+  router.read("GET /disputes/:id", show)
+  router.write("POST /disputes/:id/answer", answer)
+}
+
+type Status = awaiting_answer | deliberating
+
+// All that a party is told. Nothing here may come from a seat.
+data DisputeView {
+  id: Text,
+  trade: Text,
+  buyer: Text,
+  seller: Text,
+  item: Text,
+  price: Cents,
+  problem: Problem,
+  complaint: Text,
+  answer: Text?,
+  status: Status,
+  deadline: Moment?,
+}
+
+DisputeView is Json { writes_null = true }
+
+fn view(id: Str, dispute: Dispute) -> DisputeView {
+  (status, deadline): (Status, Moment?) = match dispute.stage {
+    :awaiting_answer(due) => (:awaiting_answer, due)
+    :deliberating => (:deliberating, none)
+  }
+
+  DisputeView {
+    id,
+    trade: dispute.trade_id,
+    buyer: dispute.trade.buyer,
+    seller: dispute.trade.seller,
+    item: dispute.trade.item,
+    price: dispute.trade.price,
+    problem: dispute.complaint.problem,
+    complaint: dispute.complaint.statement,
+    answer: dispute.answer,
+    status,
+    deadline,
+  }
+}
+
+data NewDispute is Json { trade: Id, problem: Problem, statement: Statement }
+
+fn open(caller: SignedIn<Text>, request: Request, new: NewDispute) -> Response {
+  complaint = Complaint { problem: new.problem, statement: new.statement }
+
+  database.write(request, caller, (state, tx) => {
+    trade = error.found(state.trades.get(new.trade))
+    access.require_party(caller, trade, :buyer)
+    if state.disputes.count_by(it => it.trade, new.trade) > 0 {
+      fail error.conflict("That trade already has a dispute.", code: "already_disputed")
+    }
+
+    id = tx.new_id()
+    dispute = Dispute(new.trade, trade, complaint, tx.now) catch e { fail refusals.to_error(e) }
+    state.disputes.insert(id, dispute)
+    http.json_of(201, view(id, dispute))
+  })
+}
+
+type PageSize = Int where 1 <= it <= 200
+data Wanted is http.Query { from: Text = "", limit: PageSize = 50 }
+
+data DisputeList { disputes: List<DisputeView>, next: Text? }
+DisputeList is Json { writes_null = true }
+
+fn list(caller: SignedIn<Text>, request: Request, wanted: Wanted) -> DisputeList {
+  database.read(request, state => {
+    page = if access.is_marketplace(caller) {
+      state.disputes.all().reversed().page(wanted.from, wanted.limit, view)
+    } else {
+      own = state.disputes.all_with_key(it => it.party, access.member(caller))
+      own.reversed().page(wanted.from, wanted.limit, view)
+    }
+
+    DisputeList { disputes: page.items, next: page.next }
+  })
+}
+
+fn show(caller: SignedIn<Text>, id: Str) -> DisputeView {
+  dispute = error.found(database.state().disputes.get(id))
+  access.require_reader(caller, dispute.trade)
+  view(id, dispute)
+}
+
+data Answer is Json { statement: Statement }
+
+fn answer(caller: SignedIn<Text>, request: Request, id: Str, sent: Answer) -> Response {
+  database.write(request, caller, (state, tx) => {
+    var dispute = error.found(state.disputes.get(id))
+    access.require_party(caller, dispute.trade, :seller)
+    dispute.give_answer(sent.statement, tx.now) catch e { fail refusals.to_error(e) }
+    state.disputes.put(id, dispute)
+    http.json_of(200, view(id, dispute))
+  })
+}
