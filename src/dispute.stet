@@ -2,7 +2,7 @@
 import server/store
 import ./history { Trade }
 import ./panel { Panel }
-import ./terms { Refusal, Statement }
+import ./terms { Refusal, Side, Statement }
 
 const time_to_answer = 48h
 const first_seats_per_side = 3
@@ -22,6 +22,9 @@ pub type Dispute {
   pub readonly panel: Panel,
 }
   claim @panel.price == @trade.price
+
+  // Nobody judges their own dispute.
+  claim every seat in @panel.seats { seat.juror != @trade.buyer and seat.juror != @trade.seller }
 
 pub Dispute is store.Row
 
@@ -43,4 +46,21 @@ pub fn Dispute.give_answer(edit self, take answer: Statement, now: Moment) {
 
   @answer = answer
   @stage = :deliberating
+}
+
+pub fn Dispute.has_vacancy(self, side: Side) -> Bool {
+  @stage is :deliberating and @panel.has_vacancy(side)
+}
+
+pub fn Dispute.has_seated(self, member: Str) -> Bool { @panel.has_seated(member) }
+
+// This is all that the dispute itself knows. The queue also looks at the member's trades.
+pub fn Dispute.can_seat(self, member: Str, side: Side) -> Bool {
+  @has_vacancy(side) and not @has_seated(member) and @trade.side_of(member) is none
+}
+
+pub fn Dispute.seat(edit self, juror: Str, side: Side, now: Moment) {
+  require @can_seat(juror, side)
+
+  @panel.seat(juror, side, now)
 }

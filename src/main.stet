@@ -9,12 +9,14 @@ import server/http
 import server/saved_state
 import ./access
 import ./disputes
+import ./jurors
 import ./members
 import ./state { database, marketplace_role }
 import ./trades
 
 fn add_routes(edit router: http.Router<Text>) {
   disputes.add_routes(edit router)
+  jurors.add_routes(edit router)
   members.add_routes(edit router)
   trades.add_routes(edit router)
   router.health("/healthz", () => true)

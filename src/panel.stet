@@ -41,13 +41,24 @@ pub type Panel {
     if seat.status is :voted(vote) { vote.refund <= @price }
   }
 
-  // There's an award as soon as the votes settle one, and no sooner.
-  claim @award == settled(proposals(@seats), 2 * @seats_per_side, @price)
+  claim if @award is some(refund) { refund <= @price }
+
+  // A new panel's award is up to date, and every method keeps it so. As a claim on the type itself,
+  // this would be run on each row that's read, and proofs couldn't follow the store's rows.
+  claim every method {
+    if award_is_current(old self) { award_is_current(self) }
+  }
 
 pub Panel is store.Row
 
+// There's an award as soon as the votes settle one, and no sooner.
+spec fn award_is_current(panel: Panel) -> Bool {
+  panel.award == settled(proposals(panel.seats), 2 * panel.seats_per_side, panel.price)
+}
+
 pub fn Panel.new(price: Cents, seats_per_side: SeatCount) -> Panel {
   require price > 0
+  claim award_is_current(result)
 
   Panel { price, seats_per_side }
 }
@@ -62,6 +73,18 @@ pub fn Panel.seat(edit self, juror: Str, side: Side, now: Moment) {
   require @has_vacancy(side) and not @has_seated(juror)
 
   @seats.push(Seat { juror, side, status: :due_by(now + time_to_vote) })
+}
+
+pub data Awaited { juror: Text, side: Side, due: Moment }
+
+// The jurors who still owe a vote. An award releases them.
+pub fn Panel.awaited(self) -> List<Awaited> {
+  if @award is not none { return [] }
+
+  @seats.filter_map(seat => {
+    :due_by(due) = seat.status else return none
+    Awaited { juror: seat.juror, side: seat.side, due }
+  })
 }
 
 // Returns the position of the seat from which `juror` may vote now.

@@ -2,6 +2,7 @@
 import json
 import server/scenarios { Reply, TestClient, as_user }
 import ./main
+import ./terms { Side }
 
 const token = "the-marketplace-secret-token"
 
@@ -53,3 +54,19 @@ pub fn open_dispute(trade: Str, buyer_id: Str, seller_id: Str) -> Case {
   expect seller.post("/disputes/{id}/answer", answer_json).status() == 200
   Case { id, buyer, seller }
 }
+
+// A member who has just enough trades on that side, with a partner who trades with nobody else.
+pub fn juror(id: Str, side: Side) -> TestClient {
+  (buyer, seller) = if side is :buyer { ("{id}", "{id}-shop") } else { ("{id}-fan", "{id}") }
+  for i in 0..3 {
+    expect report_trade("{id}-{i}", buyer, seller).status() == 201
+  }
+
+  member(id)
+}
+
+pub fn jurors(prefix: Str, side: Side, count: Size) -> List<TestClient> {
+  List.filled_by(count, i => juror("{prefix}-{i}", side))
+}
+
+pub fn ask(volunteer: TestClient) -> Reply { volunteer.post("/seat", "") }

@@ -4,6 +4,7 @@ import server/saved_state { Tx }
 import server/store
 import ./dispute { Dispute }
 import ./history { Trades }
+import ./terms { Side }
 
 // The hash of the token that a member signs in with.
 pub data Key { hash: Text }
@@ -13,13 +14,23 @@ pub KeyIndexes is store.Indexes<Text, Key> {
   fn add_keys(edit self, _member: Text, key: Key) { @hash.add_unique(key.hash) }
 }
 
-pub data DisputeIndexes { trade: store.Index<Text>, party: store.Index<Text> }
+pub data DisputeIndexes {
+  trade: store.Index<Text>,
+  party: store.Index<Text>,
+  vacancy: store.Index<Text>,  // the name of each side that has a free seat, so this is the queue
+  awaited: store.Index<Text>,  // each juror who owes a vote
+}
 
 pub DisputeIndexes is store.Indexes<Text, Dispute> {
   fn add_keys(edit self, _id: Text, dispute: Dispute) {
     @trade.add_unique(dispute.trade_id)
     @party.add(dispute.trade.buyer)
     @party.add(dispute.trade.seller)
+    for side in Side.all {
+      if dispute.has_vacancy(side) { @vacancy.add(side.name) }
+    }
+
+    for seat in dispute.panel.awaited() { @awaited.add_unique(seat.juror) }
   }
 }
 
@@ -46,9 +57,30 @@ pub State is saved_state.Stored {
   }
 
   fn rules(before: State, after: State, edit tx: Tx) {
-    State { keys: _, trades, disputes: _ } = after
+    State { keys: _, trades, disputes } = after
 
     trades_are_kept = trades.all_old_rows(before.trades, _ => false)
     tx.guard_rule("a trade is never edited or removed", trades_are_kept)
+
+    seats_strangers = disputes.all_changes(before.disputes, (_, was, now) => {
+      if now is some(dispute) { new_jurors_are_strangers(trades, was, dispute) } else { true }
+    })
+
+    kept_seats_strangers =
+      tx.keeps_rule("nobody is seated to judge a party they have traded with", seats_strangers)
+
+    proved require kept_seats_strangers
   }
+}
+
+fn new_jurors_are_strangers(trades: Trades, was: Dispute?, now: Dispute) -> Bool {
+  now.panel.seats.all(seat => {
+    (was is some(earlier) and earlier.has_seated(seat.juror))
+      or not has_traded_with_party(trades, seat.juror, now)
+  })
+}
+
+fn has_traded_with_party(trades: Trades, juror: Str, dispute: Dispute) -> Bool {
+  history.have_traded(trades, juror, dispute.trade.buyer)
+    or history.have_traded(trades, juror, dispute.trade.seller)
 }

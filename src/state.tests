@@ -1,11 +1,14 @@
 // These tests break each rule in `State.rules` on purpose. The routes never do, so nothing else
 // would notice if a rule were weakened or removed.
+import ./dispute { Complaint }
 import ./history { Trade }
+
+const now = Moment.epoch()
 
 fn trade(buyer: Str, seller: Str) -> Trade { Trade { buyer, seller, item: "a lamp", price: 1000 } }
 
 fn is_allowed(before: State, make_edit: fn(edit State)) -> Bool {
-  var after = copy before, tx = saved_state.fake_tx("", Moment.epoch())
+  var after = copy before, tx = saved_state.fake_tx("", now)
   make_edit(edit after)
   saved_state.run_rules(before, after, edit tx)
   tx.broken_rule is none
@@ -17,4 +20,26 @@ test "a trade is never edited or removed" {
   expect is_allowed(before, state => state.trades.insert("vase", trade("ann", "bo")))
   expect not is_allowed(before, state => state.trades.put("lamp", trade("cy", "bo")))
   expect not is_allowed(before, state => state.trades.remove("lamp"))
+}
+
+// Ann's dispute with Bo, which is waiting for jurors.
+fn lamp_dispute() -> Dispute {
+  complaint = Complaint { problem: :damaged, statement: "It broke." }
+  var dispute = Dispute("lamp", trade("ann", "bo"), complaint, now)
+  dispute.give_answer("It didn't.", now)
+  dispute
+}
+
+fn seat(edit state: State, juror: Str) {
+  expect state.disputes.update("d", dispute => dispute.seat(juror, :buyer, now))
+}
+
+test "nobody is seated to judge a party they have traded with" {
+  var before = State {}
+  before.disputes.insert("d", lamp_dispute())
+  before.trades.insert("vase", trade("customer", "bo"))
+  before.trades.insert("rug", trade("ann", "supplier"))
+  expect is_allowed(before, state => seat(edit state, "stranger"))
+  expect not is_allowed(before, state => seat(edit state, "customer"))
+  expect not is_allowed(before, state => seat(edit state, "supplier"))
 }

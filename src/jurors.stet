@@ -1,0 +1,62 @@
+// The routes for volunteers.
+import error
+import json { Json }
+import server/http { Request, Response, SignedIn }
+import server/verbs { Verbs }
+import ./access
+import ./dispute { Problem }
+import ./queue
+import ./refusals
+import ./state { State, database }
+import ./terms { Cents, Side }
+
+pub fn add_routes(edit router: http.Router<Text>) {
+  router.write("POST /seat", volunteer)
+  router.read("GET /seat", show_seat)
+}
+
+// All that a juror is told. It names no party, no other juror and no other vote.
+data SeatView {
+  dispute: Text,
+  sits_as: Side,
+  vote_by: Moment,
+  item: Text,
+  price: Cents,
+  problem: Problem,
+  complaint: Text,
+  answer: Text?,
+}
+
+SeatView is Json { writes_null = true }
+
+fn view(state: State, id: Str, juror: Str) -> SeatView {
+  dispute = state.disputes.get(id) else panic("a dispute is never removed")
+  seat = dispute.panel.awaited().first_where(each => each.juror == juror)
+    else panic("the dispute was found by its awaited juror")
+
+  SeatView {
+    dispute: id,
+    sits_as: seat.side,
+    vote_by: seat.due,
+    item: dispute.trade.item,
+    price: dispute.trade.price,
+    problem: dispute.complaint.problem,
+    complaint: dispute.complaint.statement,
+    answer: dispute.answer,
+  }
+}
+
+fn volunteer(caller: SignedIn<Text>, request: Request) -> Response {
+  member = access.member(caller)
+
+  database.write(request, caller, (state, tx) => {
+    found = queue.volunteer(edit state, member, tx.now) catch e { fail refusals.to_error(e) }
+    id = found else return http.empty(204)
+    http.json_of(200, view(state, id, member))
+  })
+}
+
+fn show_seat(caller: SignedIn<Text>) -> SeatView {
+  (member, state) = (access.member(caller), database.state())
+  view(state, error.found(queue.awaiting_vote(state, member)), member)
+}

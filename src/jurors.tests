@@ -1,0 +1,61 @@
+import tasks
+import server/scenarios
+import ./scenes { ask, complain, juror, jurors, member, open_dispute, report_trade, with_server }
+
+with scenarios
+
+test "a volunteer gets the oldest case, without its parties' names, and keeps it" {
+  with_server(() => {
+    (lamp, _) = (open_dispute("lamp", "annabel", "boris"), open_dispute("vase", "cy", "di"))
+    volunteer = juror("jo", :seller)
+    expect volunteer.get("/seat").status() == 404
+
+    seat = ask(volunteer)
+    expect seat.text_at("dispute") == lamp.id and seat.text_at("sits_as") == "seller"
+    expect seat.text_at("answer") == "I packed it well."
+    expect not seat.contains("annabel") and not seat.contains("boris")
+    expect ask(volunteer).body == seat.body and volunteer.get("/seat").body == seat.body
+    expect volunteer.get(lamp.path()).status() == 404
+  })
+}
+
+test "a new member is refused, and nobody is seated before the seller's answer" {
+  with_server(() => {
+    _ = report_trade("lamp", "ann", "bo")
+    _ = complain(member("ann"), "lamp")
+    expect ask(member("new")).text_at("error") == "inexperienced"
+    expect ask(juror("jo", :buyer)).status() == 204
+  })
+}
+
+test "a party, and anyone close to one, is passed on to the next case" {
+  with_server(() => {
+    close = [juror("ann", :buyer), juror("customer", :buyer), juror("supplier", :seller)]
+    _ = report_trade("t1", "customer", "bo")
+    _ = report_trade("t2", "ann", "supplier")
+    for i in 0..3 {
+      _ = report_trade("a{i}", "friend-{i}", "bo")
+      _ = report_trade("b{i}", "friend-{i}", "neighbor")
+    }
+
+    _ = report_trade("lamp", "ann", "bo")
+    id = complain(close[0], "lamp").text_at("id")
+    expect member("bo").post("/disputes/{id}/answer", scenes.answer_json).status() == 200
+    vase = open_dispute("vase", "cy", "di")
+    for client in close[..] + [member("neighbor")] {
+      expect ask(client).text_at("dispute") == vase.id
+    }
+
+    expect ask(juror("stranger", :buyer)).text_at("dispute") == id
+  })
+}
+
+test "when four buyers ask at once, three are seated, and the sellers' seats stay free" {
+  with_server(() => {
+    _ = open_dispute("lamp", "ann", "bo")
+    buyers = jurors("buyer", :buyer, 4)
+    statuses = simulate(only: [], () => tasks.map_index(4, i => ask(buyers[i]).status()))
+    expect statuses.sorted() == [200, 200, 200, 204]
+    expect jurors("seller", :seller, 4).map(each => ask(each).status()) == [200, 200, 200, 204]
+  })
+}
