@@ -4,6 +4,7 @@ import error
 import keys
 import server/auth
 import server/http { SignedIn }
+import ./dispute { Dispute }
 import ./history { Trade }
 import ./state { database, marketplace_role }
 import ./terms { Side }
@@ -47,4 +48,11 @@ pub fn require_party(caller: SignedIn<Text>, trade: Trade, side: Side) {
 // Refuses a caller who may not follow a dispute about this trade. That includes its jurors.
 pub fn require_reader(caller: SignedIn<Text>, trade: Trade) {
   if not is_marketplace(caller) { _ = party(caller, trade) }
+}
+
+// Returns the caller's id if they've ever had a seat on the dispute. Anyone else gets 404.
+pub fn juror(caller: SignedIn<Text>, dispute: Dispute) -> Text {
+  id = member(caller)
+  if not dispute.has_seated(id) { fail error.not_found() }
+  id
 }

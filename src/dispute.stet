@@ -1,7 +1,7 @@
 // One dispute, from the buyer's complaint to the final award.
 import server/store
 import ./history { Trade }
-import ./panel { Panel }
+import ./panel { Panel, Vote }
 import ./terms { Refusal, Side, Statement }
 
 const time_to_answer = 48h
@@ -11,7 +11,7 @@ pub type Problem = damaged | not_as_described
 pub data Complaint { problem: Problem, statement: Statement }
 
 // A Moment is when the stage runs out.
-pub type Stage = awaiting_answer(Moment) | deliberating
+pub type Stage = awaiting_answer(Moment) | deliberating | final
 
 pub type Dispute {
   pub readonly trade_id: Text,
@@ -25,6 +25,8 @@ pub type Dispute {
 
   // Nobody judges their own dispute.
   claim every seat in @panel.seats { seat.juror != @trade.buyer and seat.juror != @trade.seller }
+
+  claim (@stage is :final) == (@panel.award is not none)
 
 pub Dispute is store.Row
 
@@ -63,4 +65,9 @@ pub fn Dispute.seat(edit self, juror: Str, side: Side, now: Moment) {
   require @can_seat(juror, side)
 
   @panel.seat(juror, side, now)
+}
+
+pub fn Dispute.vote(edit self, juror: Str, take vote: Vote, now: Moment) {
+  @panel.vote(juror, vote, now)
+  if @panel.award is not none { @stage = :final }
 }

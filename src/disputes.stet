@@ -4,7 +4,9 @@ import json { Json }
 import server/http { Request, Response, SignedIn }
 import server/verbs { Verbs }
 import ./access
+import ./award { Split }
 import ./dispute { Complaint, Dispute, Problem }
+import ./panel { Panel }
 import ./refusals
 import ./state { database }
 import ./terms { Cents, Id, Refusal, Statement }
@@ -16,9 +18,23 @@ pub fn add_routes(edit router: http.Router<Text>) {
   router.write("POST /disputes/:id/answer", answer)
 }
 
-type Status = awaiting_answer | deliberating
+type Status = awaiting_answer | deliberating | final
 
-// All that a party is told. Nothing here may come from a seat.
+data Opinion { refund: Cents, reason: Text }
+data AwardView { refund: Cents, seller_keeps: Cents, opinions: List<Opinion> }
+
+fn award_view(panel: Panel) -> AwardView? {
+  claim (result is none) == (panel.award is none)
+  claim if result is some(shown) {
+    panel.award == shown.refund and shown.refund + shown.seller_keeps == panel.price
+  }
+
+  Split { refund, remainder } = award.split(panel.price, try panel.award)
+  opinions = panel.opinions().map(vote => Opinion { refund: vote.refund, reason: vote.reason })
+  AwardView { refund, seller_keeps: remainder, opinions }
+}
+
+// All that a party is told. It mustn't say who the jurors are, or which side gave an opinion.
 data DisputeView {
   id: Text,
   trade: Text,
@@ -31,14 +47,19 @@ data DisputeView {
   answer: Text?,
   status: Status,
   deadline: Moment?,
+  award: AwardView?,
 }
 
 DisputeView is Json { writes_null = true }
 
 fn view(id: Str, dispute: Dispute) -> DisputeView {
+  claim if result.award is some(shown) { shown.refund + shown.seller_keeps == result.price }
+  claim result.price == dispute.trade.price and result.award?.refund == dispute.panel.award
+
   (status, deadline): (Status, Moment?) = match dispute.stage {
     :awaiting_answer(due) => (:awaiting_answer, due)
     :deliberating => (:deliberating, none)
+    :final => (:final, none)
   }
 
   DisputeView {
@@ -53,6 +74,7 @@ fn view(id: Str, dispute: Dispute) -> DisputeView {
     answer: dispute.answer,
     status,
     deadline,
+    award: award_view(dispute.panel),
   }
 }
 

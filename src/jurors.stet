@@ -5,14 +5,16 @@ import server/http { Request, Response, SignedIn }
 import server/verbs { Verbs }
 import ./access
 import ./dispute { Problem }
+import ./panel { Vote }
 import ./queue
 import ./refusals
 import ./state { State, database }
-import ./terms { Cents, Side }
+import ./terms { Cents, Side, Statement }
 
 pub fn add_routes(edit router: http.Router<Text>) {
   router.write("POST /seat", volunteer)
   router.read("GET /seat", show_seat)
+  router.write("POST /disputes/:id/vote", vote)
 }
 
 // All that a juror is told. It names no party, no other juror and no other vote.
@@ -59,4 +61,20 @@ fn volunteer(caller: SignedIn<Text>, request: Request) -> Response {
 fn show_seat(caller: SignedIn<Text>) -> SeatView {
   (member, state) = (access.member(caller), database.state())
   view(state, error.found(queue.awaiting_vote(state, member)), member)
+}
+
+data Ballot is Json { refund: Cents, reason: Statement }
+
+// The path names the dispute, so that a late or repeated vote can't land on the juror's next case.
+fn vote(caller: SignedIn<Text>, request: Request, id: Str, ballot: Ballot) -> Response {
+  database.write(request, caller, (state, tx) => {
+    var dispute = error.found(state.disputes.get(id))
+    juror = access.juror(caller, dispute)
+    dispute.vote(juror, Vote { refund: ballot.refund, reason: ballot.reason }, tx.now) catch e {
+      fail refusals.to_error(e)
+    }
+
+    state.disputes.put(id, dispute)
+    http.empty(204)
+  })
 }

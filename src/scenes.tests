@@ -70,3 +70,16 @@ pub fn jurors(prefix: Str, side: Side, count: Size) -> List<TestClient> {
 }
 
 pub fn ask(volunteer: TestClient) -> Reply { volunteer.post("/seat", "") }
+
+// Seats `per_side` new buyers and then as many new sellers.
+pub fn Case.fill(self, prefix: Str, per_side: Size) -> List<TestClient> {
+  panel = jurors("{prefix}-buyer", :buyer, per_side) + jurors("{prefix}-seller", :seller, per_side)
+  for volunteer in panel { expect ask(volunteer).text_at("dispute") == @id }
+  panel
+}
+
+pub fn Case.vote(self, voter: TestClient, refund: Int, reason: Str = "It's fair.") -> Reply {
+  voter.post("{@path()}/vote", json.object().put("refund", refund).put("reason", reason).finish())
+}
+
+pub fn Case.show(self) -> Reply { @buyer.get(@path()) }

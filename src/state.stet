@@ -70,6 +70,10 @@ pub State is saved_state.Stored {
       tx.keeps_rule("nobody is seated to judge a party they have traded with", seats_strangers)
 
     proved require kept_seats_strangers
+
+    final_is_fixed = disputes.all_old_rows(before.disputes, dispute => dispute.stage is not :final)
+    kept_final_is_fixed = tx.keeps_rule("a final dispute never changes", final_is_fixed)
+    proved require kept_final_is_fixed
   }
 }
 

@@ -2,6 +2,7 @@
 // would notice if a rule were weakened or removed.
 import ./dispute { Complaint }
 import ./history { Trade }
+import ./panel { Vote }
 
 const now = Moment.epoch()
 
@@ -42,4 +43,22 @@ test "nobody is seated to judge a party they have traded with" {
   expect is_allowed(before, state => seat(edit state, "stranger"))
   expect not is_allowed(before, state => seat(edit state, "customer"))
   expect not is_allowed(before, state => seat(edit state, "supplier"))
+}
+
+// Seats four jurors who all propose `refund`, which settles the first panel.
+fn decided_dispute(refund: Int) -> Dispute {
+  var dispute = lamp_dispute()
+  for i in 0..4 {
+    dispute.seat("juror-{i}", if i < 2 { :buyer } else { :seller }, now)
+    dispute.vote("juror-{i}", Vote { refund, reason: "It's fair." }, now)
+  }
+
+  dispute
+}
+
+test "a final dispute never changes" {
+  var before = State {}
+  before.disputes.insert("d", decided_dispute(400))
+  expect not is_allowed(before, state => state.disputes.put("d", decided_dispute(500)))
+  expect not is_allowed(before, state => state.disputes.remove("d"))
 }
