@@ -42,7 +42,8 @@ pub fn Dispute.new(trade_id: Str, trade: Trade, complaint: Complaint, now: Momen
   }
 }
 
-// The case only goes to jurors after this, so they all read the same evidence.
+// The case only goes to jurors after the answer or its deadline, so they all read the same
+// evidence.
 pub fn Dispute.give_answer(edit self, take answer: Statement, now: Moment) {
   if not (@stage is :awaiting_answer(due) and now < due) { fail Refusal.answer_closed }
 
@@ -70,4 +71,22 @@ pub fn Dispute.seat(edit self, juror: Str, side: Side, now: Moment) {
 pub fn Dispute.vote(edit self, juror: Str, take vote: Vote, now: Moment) {
   @panel.vote(juror, vote, now)
   if @panel.award is not none { @stage = :final }
+}
+
+// Returns the next time at which `catch_up` has something to do.
+pub fn Dispute.next_deadline(self) -> Moment? {
+  match @stage {
+    :awaiting_answer(due) => due
+    :deliberating => @panel.awaited().map(seat => seat.due).min()
+    :final => none
+  }
+}
+
+// Acts on the deadlines that have passed. It can run late, so each action checks its own too.
+pub fn Dispute.catch_up(edit self, now: Moment) {
+  match @stage {
+    :awaiting_answer(due) => if due <= now { @stage = :deliberating }
+    :deliberating => @panel.expire_seats(now)
+    :final => {}
+  }
 }

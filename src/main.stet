@@ -6,11 +6,13 @@ import settings
 import system
 import server/config
 import server/http
+import server/jobs
 import server/saved_state
 import ./access
 import ./disputes
 import ./jurors
 import ./members
+import ./queue
 import ./state { database, marketplace_role }
 import ./trades
 
@@ -20,6 +22,14 @@ fn add_routes(edit router: http.Router<Text>) {
   members.add_routes(edit router)
   trades.add_routes(edit router)
   router.health("/healthz", () => true)
+
+  router.background(() => {
+    jobs.when_due(
+      database,
+      state => state.disputes.times(it => it.deadline),
+      (state, tx, id) => queue.catch_up(edit state, id, tx.now),
+    )
+  })
 }
 
 fn marketplace_token() -> keys.Key {

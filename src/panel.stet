@@ -7,17 +7,23 @@ const time_to_vote = 24h
 
 pub data Vote { refund: Cents, reason: Statement }
 
-pub type SeatStatus = due_by(Moment) | voted(Vote)
+pub type SeatStatus = due_by(Moment) | voted(Vote) | expired
 
+// A seat stays in its panel after its juror has lost it, so that they can't come back.
 pub data Seat { juror: Text, side: Side, status: SeatStatus }
 
-fn Seat.fills(self, side: Side) -> Bool { @side == side }
+fn Seat.fills(self, side: Side) -> Bool { @side == side and @status is :due_by(_) | :voted(_) }
 
 fn Seat.vote(self) -> Vote? {
   if @status is :voted(vote) { vote } else { none }
 }
 
-fn proposals(seats: [Seat]) -> List<Cents> { seats.filter_map(seat => seat.vote()?.refund) }
+fn proposals(seats: [Seat]) -> List<Cents> {
+  claim result.size
+    <= seats.count(seat => seat.fills(:buyer)) + seats.count(seat => seat.fills(:seller))
+
+  seats.filter_map(seat => seat.vote()?.refund)
+}
 
 pub type SeatCount = Int where 1 <= it <= 50
 
@@ -99,6 +105,15 @@ pub fn Panel.vote(edit self, juror: Str, take vote: Vote, now: Moment) {
 
   @seats[at].status = :voted(vote)
   @award = settled(proposals(@seats), 2 * @seats_per_side, @price)
+}
+
+// Frees the seats of those who didn't vote in time.
+pub fn Panel.expire_seats(edit self, now: Moment) {
+  if @award is not none { return }
+
+  for edit seat in @seats {
+    if seat.status is :due_by(due) and due <= now { seat.status = :expired }
+  }
 }
 
 // The votes behind the award, which are secret until there is one. They're sorted by what they say,

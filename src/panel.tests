@@ -52,3 +52,15 @@ test "opinions are in order of refund and then of reason, whoever gave them" {
   panel.vote("b2", Vote { refund: 0, reason: "e" }, noon)
   expect panel.opinions().map(vote => vote.reason) == ["e", "b", "c", "d", "a"]
 }
+
+test "a silent juror's seat is freed for their own side, and a vote is kept" {
+  var panel = full_panel()
+  for i, juror in ["b0", "s0", "s1", "s2"] { panel.vote(juror, proposal(100 * i), noon) }
+  panel.expire_seats(noon + 24h - 1ms)
+  expect not panel.has_vacancy(:buyer)
+
+  panel.expire_seats(noon + 24h)
+  expect panel.has_vacancy(:buyer) and not panel.has_vacancy(:seller)
+  expect panel.has_seated("b1")
+  expect panel.vote("b1", proposal(0), noon) fails :not_seated
+}

@@ -1,4 +1,4 @@
-// Which dispute a volunteer is given.
+// Which dispute a volunteer is given, and when a silent juror's seat goes back in the queue.
 import ./dispute { Dispute }
 import ./history { Trades }
 import ./state { State }
@@ -13,7 +13,10 @@ pub fn awaiting_vote(state: State, member: Str) -> Text? {
 // Seats the member on the oldest dispute that they may judge, and returns its id. They can't pick a
 // case, and one who already owes a vote gets that same case again.
 pub fn volunteer(edit state: State, member: Str, now: Moment) -> Text? {
-  if awaiting_vote(state, member) is some(id) { return id }
+  if awaiting_vote(state, member) is some(held) {
+    catch_up(edit state, held, now)  // The seat may have run out just now.
+    if awaiting_vote(state, member) is not none { return held }
+  }
 
   side = history.experience(state.trades, member).side() else fail Refusal.inexperienced
   id = try oldest_for(state, member, side)
@@ -37,4 +40,8 @@ fn may_judge(trades: Trades, dispute: Dispute, member: Str, side: Side) -> Bool 
   dispute.can_seat(member, side)
     and not history.are_closely_linked(trades, member, dispute.trade.buyer)
     and not history.are_closely_linked(trades, member, dispute.trade.seller)
+}
+
+pub fn catch_up(edit state: State, id: Str, now: Moment) {
+  _ = state.disputes.update(id, dispute => dispute.catch_up(now))
 }

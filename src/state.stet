@@ -19,6 +19,7 @@ pub data DisputeIndexes {
   party: store.Index<Text>,
   vacancy: store.Index<Text>,  // the name of each side that has a free seat, so this is the queue
   awaited: store.Index<Text>,  // each juror who owes a vote
+  deadline: store.Due,
 }
 
 pub DisputeIndexes is store.Indexes<Text, Dispute> {
@@ -31,6 +32,7 @@ pub DisputeIndexes is store.Indexes<Text, Dispute> {
     }
 
     for seat in dispute.panel.awaited() { @awaited.add_unique(seat.juror) }
+    @deadline.add(dispute.next_deadline())
   }
 }
 
