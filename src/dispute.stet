@@ -5,13 +5,17 @@ import ./panel { Panel, Vote }
 import ./terms { Refusal, Side, Statement }
 
 const time_to_answer = 48h
+const time_to_appeal = 72h
 const first_seats_per_side = 3
+const appeal_seats_per_side = 5
 
 pub type Problem = damaged | not_as_described
 pub data Complaint { problem: Problem, statement: Statement }
 
 // A Moment is when the stage runs out.
-pub type Stage = awaiting_answer(Moment) | deliberating | final
+pub type Stage = awaiting_answer(Moment) | deliberating | appealable(Moment) | final
+
+pub data Appeal { by: Side, first_panel: Panel }
 
 pub type Dispute {
   pub readonly trade_id: Text,
@@ -19,14 +23,26 @@ pub type Dispute {
   pub readonly complaint: Complaint,
   pub readonly answer: Statement? = none,
   pub readonly stage: Stage,
-  pub readonly panel: Panel,
+  pub readonly panel: Panel,  // After an appeal, this is the appeal's panel.
+  pub readonly appeal: Appeal? = none,
 }
   claim @panel.price == @trade.price
 
   // Nobody judges their own dispute.
   claim every seat in @panel.seats { seat.juror != @trade.buyer and seat.juror != @trade.seller }
 
-  claim (@stage is :final) == (@panel.award is not none)
+  claim (@stage is :appealable(_) | :final) == (@panel.award is not none)
+
+  // There's only one appeal.
+  claim if @appeal is not none { @stage is :deliberating | :final }
+
+  // Nobody who sat on the first panel sits on the appeal.
+  // allow(slow-guard): each list grows by at most a panel's worth of expired seats a day.
+  claim if @appeal is some(appeal) {
+    every seat in @panel.seats {
+      every first in appeal.first_panel.seats { seat.juror != first.juror }
+    }
+  }
 
 pub Dispute is store.Row
 
@@ -55,7 +71,9 @@ pub fn Dispute.has_vacancy(self, side: Side) -> Bool {
   @stage is :deliberating and @panel.has_vacancy(side)
 }
 
-pub fn Dispute.has_seated(self, member: Str) -> Bool { @panel.has_seated(member) }
+pub fn Dispute.has_seated(self, member: Str) -> Bool {
+  @panel.has_seated(member) or (@appeal is some(appeal) and appeal.first_panel.has_seated(member))
+}
 
 // This is all that the dispute itself knows. The queue also looks at the member's trades.
 pub fn Dispute.can_seat(self, member: Str, side: Side) -> Bool {
@@ -70,13 +88,23 @@ pub fn Dispute.seat(edit self, juror: Str, side: Side, now: Moment) {
 
 pub fn Dispute.vote(edit self, juror: Str, take vote: Vote, now: Moment) {
   @panel.vote(juror, vote, now)
-  if @panel.award is not none { @stage = :final }
+  if @panel.award is none { return }
+  @stage = if @appeal is none { :appealable(now + time_to_appeal) } else { :final }
+}
+
+// Sets the award aside, and puts the case back in the queue for a larger panel.
+pub fn Dispute.lodge_appeal(edit self, by: Side, now: Moment) {
+  if not (@stage is :appealable(due) and now < due) { fail Refusal.appeal_closed }
+
+  @appeal = Appeal { by, first_panel: @panel }
+  @panel = Panel(@trade.price, appeal_seats_per_side)
+  @stage = :deliberating
 }
 
 // Returns the next time at which `catch_up` has something to do.
 pub fn Dispute.next_deadline(self) -> Moment? {
   match @stage {
-    :awaiting_answer(due) => due
+    :awaiting_answer(due) | :appealable(due) => due
     :deliberating => @panel.awaited().map(seat => seat.due).min()
     :final => none
   }
@@ -87,6 +115,7 @@ pub fn Dispute.catch_up(edit self, now: Moment) {
   match @stage {
     :awaiting_answer(due) => if due <= now { @stage = :deliberating }
     :deliberating => @panel.expire_seats(now)
+    :appealable(due) => if due <= now { @stage = :final }
     :final => {}
   }
 }

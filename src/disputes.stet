@@ -9,19 +9,21 @@ import ./dispute { Complaint, Dispute, Problem }
 import ./panel { Panel }
 import ./refusals
 import ./state { database }
-import ./terms { Cents, Id, Refusal, Statement }
+import ./terms { Cents, Id, Side, Statement }
 
 pub fn add_routes(edit router: http.Router<Text>) {
   router.write("POST /disputes", open)
   router.read("GET /disputes", list)
   router.read("GET /disputes/:id", show)
   router.write("POST /disputes/:id/answer", answer)
+  router.write("POST /disputes/:id/appeal", appeal)
 }
 
-type Status = awaiting_answer | deliberating | final
+type Status = awaiting_answer | deliberating | appealable | final
 
 data Opinion { refund: Cents, reason: Text }
 data AwardView { refund: Cents, seller_keeps: Cents, opinions: List<Opinion> }
+data AppealView { by: Side, first_award: AwardView? }
 
 fn award_view(panel: Panel) -> AwardView? {
   claim (result is none) == (panel.award is none)
@@ -48,6 +50,7 @@ data DisputeView {
   status: Status,
   deadline: Moment?,
   award: AwardView?,
+  appeal: AppealView?,
 }
 
 DisputeView is Json { writes_null = true }
@@ -59,6 +62,7 @@ fn view(id: Str, dispute: Dispute) -> DisputeView {
   (status, deadline): (Status, Moment?) = match dispute.stage {
     :awaiting_answer(due) => (:awaiting_answer, due)
     :deliberating => (:deliberating, none)
+    :appealable(due) => (:appealable, due)
     :final => (:final, none)
   }
 
@@ -75,6 +79,10 @@ fn view(id: Str, dispute: Dispute) -> DisputeView {
     status,
     deadline,
     award: award_view(dispute.panel),
+    appeal: dispute.appeal.map(it => AppealView {
+      by: it.by,
+      first_award: award_view(it.first_panel),
+    }),
   }
 }
 
@@ -129,6 +137,16 @@ fn answer(caller: SignedIn<Text>, request: Request, id: Str, sent: Answer) -> Re
     var dispute = error.found(state.disputes.get(id))
     access.require_party(caller, dispute.trade, :seller)
     dispute.give_answer(sent.statement, tx.now) catch e { fail refusals.to_error(e) }
+    state.disputes.put(id, dispute)
+    http.json_of(200, view(id, dispute))
+  })
+}
+
+fn appeal(caller: SignedIn<Text>, request: Request, id: Str) -> Response {
+  database.write(request, caller, (state, tx) => {
+    var dispute = error.found(state.disputes.get(id))
+    side = access.party(caller, dispute.trade)
+    dispute.lodge_appeal(side, tx.now) catch e { fail refusals.to_error(e) }
     state.disputes.put(id, dispute)
     http.json_of(200, view(id, dispute))
   })

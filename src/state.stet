@@ -73,6 +73,15 @@ pub State is saved_state.Stored {
 
     proved require kept_seats_strangers
 
+    // A Dispute can't list a juror twice, so with this nobody sits twice.
+    remembers_jurors = disputes.all_changes(before.disputes, (_, was, now) => {
+      if was is some(earlier) { now is some(later) and keeps_seats(earlier, later) } else { true }
+    })
+
+    kept_remembers_jurors =
+      tx.keeps_rule("a dispute remembers everyone who has sat on it", remembers_jurors)
+    proved require kept_remembers_jurors
+
     final_is_fixed = disputes.all_old_rows(before.disputes, dispute => dispute.stage is not :final)
     kept_final_is_fixed = tx.keeps_rule("a final dispute never changes", final_is_fixed)
     proved require kept_final_is_fixed
@@ -89,4 +98,9 @@ fn new_jurors_are_strangers(trades: Trades, was: Dispute?, now: Dispute) -> Bool
 fn has_traded_with_party(trades: Trades, juror: Str, dispute: Dispute) -> Bool {
   history.have_traded(trades, juror, dispute.trade.buyer)
     or history.have_traded(trades, juror, dispute.trade.seller)
+}
+
+fn keeps_seats(earlier: Dispute, later: Dispute) -> Bool {
+  earlier.panel.seats.all(seat => later.has_seated(seat.juror))
+    and (earlier.appeal is none or later.appeal == earlier.appeal)
 }

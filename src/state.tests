@@ -3,6 +3,7 @@
 import ./dispute { Complaint }
 import ./history { Trade }
 import ./panel { Vote }
+import ./queue
 
 const now = Moment.epoch()
 
@@ -45,7 +46,7 @@ test "nobody is seated to judge a party they have traded with" {
   expect not is_allowed(before, state => seat(edit state, "supplier"))
 }
 
-// Seats four jurors who all propose `refund`, which settles the first panel.
+// Seats four jurors who all propose `refund`, and lets the time to appeal run out.
 fn decided_dispute(refund: Int) -> Dispute {
   var dispute = lamp_dispute()
   for i in 0..4 {
@@ -53,6 +54,7 @@ fn decided_dispute(refund: Int) -> Dispute {
     dispute.vote("juror-{i}", Vote { refund, reason: "It's fair." }, now)
   }
 
+  dispute.catch_up(now + 72h)
   dispute
 }
 
@@ -60,5 +62,14 @@ test "a final dispute never changes" {
   var before = State {}
   before.disputes.insert("d", decided_dispute(400))
   expect not is_allowed(before, state => state.disputes.put("d", decided_dispute(500)))
+  expect not is_allowed(before, state => state.disputes.remove("d"))
+}
+
+test "a dispute remembers everyone who has sat on it" {
+  var before = State {}
+  before.disputes.insert("d", lamp_dispute())
+  seat(edit before, "jo")
+  expect is_allowed(before, state => queue.catch_up(edit state, "d", now + 24h))
+  expect not is_allowed(before, state => state.disputes.put("d", lamp_dispute()))
   expect not is_allowed(before, state => state.disputes.remove("d"))
 }

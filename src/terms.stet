@@ -20,4 +20,10 @@ pub type Statement = Text
   where not it.is_blank() and it.size <= 4000, "must be 1 to 4,000 bytes of text"
 
 // Why a dispute or its panel won't do what was asked.
-pub type Refusal = nothing_to_refund | answer_closed | inexperienced | not_seated | over_price
+pub type Refusal =
+  | nothing_to_refund
+  | answer_closed
+  | inexperienced
+  | not_seated
+  | over_price
+  | appeal_closed

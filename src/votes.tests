@@ -84,5 +84,9 @@ test "until the award, neither the parties nor the other jurors can tell that so
       outsiders: [case.buyer, case.seller, panel[1], anonymous()],
       () => case.vote(panel[0], 700),
     )
+
+    for outsider in [case.buyer, case.seller, panel[1], anonymous()] {
+      _ = outsider.post("{case.path()}/appeal", "")
+    }
   })
 }
