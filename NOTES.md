@@ -24,3 +24,7 @@
 5. The refund and the seller's remainder add up exactly to the price, and neither is negative.
 6. A final award never changes.
 7. Only the parties and the marketplace see an award, and nobody is told who the jurors were.
+
+## Other rules
+- A juror who trades with a party before the award loses their seat, and their vote is discarded.
+  Partners in common are only counted when a seat is given.

@@ -47,17 +47,51 @@ pub proof fn no_remaining_votes_could_change_it(cast: [Cents], rest: [Cents], pr
     middle(cast + rest) == award
   }
 
-  half = (cast.size + rest.size) / 2
-  rank_lies_between(cast, rest, price, half - 1)
-  rank_lies_between(cast, rest, price, half)
+  raising_never_lowers(cast + List.filled(rest.size, Cents(0)), cast + rest)
+  raising_never_lowers(cast + rest, cast + List.filled(rest.size, price))
 }
 
-proof fn rank_lies_between(cast: [Cents], rest: [Cents], price: Cents, rank: Int) {
-  require 0 <= rank < cast.size + rest.size <= 1000
-  require every proposal in rest { proposal <= price }
+// A case that's open stays open if one of its votes is discarded.
+pub proof fn losing_a_vote_settles_nothing(
+  earlier: [Cents],
+  lost: Cents,
+  later: [Cents],
+  size: Int,
+  price: Cents,
+) {
+  require 2 <= size <= 1000 and size % 2 == 0 and lost <= price
 
-  claim ranked(cast + List.filled(rest.size, Cents(0)), rank) <= ranked(cast + rest, rank)
-  claim ranked(cast + rest, rank) <= ranked(cast + List.filled(rest.size, price), rank)
+  claim if earlier.size + later.size < size
+      and settled(earlier + [lost] + later, size, price) is none {
+    settled(earlier + later, size, price) is none
+  }
+
+  missing = size - earlier.size - later.size - 1
+  if missing >= 0 {
+    lowest = earlier + [lost] + later + List.filled(missing, Cents(0))
+    highest = earlier + [lost] + later + List.filled(missing, price)
+    raising_never_lowers(earlier + later + List.filled(missing + 1, Cents(0)), lowest)
+    raising_never_lowers(lowest, highest)
+    raising_never_lowers(highest, earlier + later + List.filled(missing + 1, price))
+  }
+}
+
+spec fn count_up_to(proposals: [Cents], amount: Int) -> Int {
+  proposals.count(each => each <= amount)
+}
+
+// `high` is `low` with some of its proposals raised, in any order.
+proof fn raising_never_lowers(low: [Cents], high: [Cents]) {
+  require 2 <= low.size <= 1000 and low.size % 2 == 0 and high.size == low.size
+  require every amount: Cents { count_up_to(high, amount) <= count_up_to(low, amount) }
+
+  claim middle(low) <= middle(high)
+
+  half = low.size / 2
+  prove count_up_to(high, ranked(high, half - 1)) <= count_up_to(low, ranked(high, half - 1))
+  prove count_up_to(high, ranked(high, half)) <= count_up_to(low, ranked(high, half))
+  prove ranked(low, half - 1) <= ranked(high, half - 1)
+  prove ranked(low, half) <= ranked(high, half)
 }
 
 pub data Split { refund: Cents, remainder: Cents }

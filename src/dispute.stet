@@ -92,6 +92,8 @@ pub fn Dispute.vote(edit self, juror: Str, take vote: Vote, now: Moment) {
   @stage = if @appeal is none { :appealable(now + time_to_appeal) } else { :final }
 }
 
+pub fn Dispute.strike(edit self, juror: Str) { @panel.strike(juror) }
+
 // Sets the award aside, and puts the case back in the queue for a larger panel.
 pub fn Dispute.lodge_appeal(edit self, by: Side, now: Moment) {
   if not (@stage is :appealable(due) and now < due) { fail Refusal.appeal_closed }

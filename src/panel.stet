@@ -7,7 +7,7 @@ const time_to_vote = 24h
 
 pub data Vote { refund: Cents, reason: Statement }
 
-pub type SeatStatus = due_by(Moment) | voted(Vote) | expired
+pub type SeatStatus = due_by(Moment) | voted(Vote) | expired | struck
 
 // A seat stays in its panel after its juror has lost it, so that they can't come back.
 pub data Seat { juror: Text, side: Side, status: SeatStatus }
@@ -114,6 +114,42 @@ pub fn Panel.expire_seats(edit self, now: Moment) {
   for edit seat in @seats {
     if seat.status is :due_by(due) and due <= now { seat.status = :expired }
   }
+}
+
+// The jurors who have a say in an award that's still to be made, whether or not they've voted.
+pub fn Panel.sitting(self) -> List<Text> {
+  if @award is not none { return [] }
+  @seats.filter(seat => seat.fills(seat.side)).map(seat => seat.juror)
+}
+
+// Frees the juror's seat and discards their vote, unless the award has already been made.
+pub fn Panel.strike(edit self, juror: Str) {
+  claim @seats.size == (old @seats).size
+  claim every at, seat in @seats { seat.juror == (old @seats)[at].juror }
+
+  if @award is not none { return }
+
+  at = @seats.find_where(seat => seat.juror == juror) else return
+  spec before = @seats
+  @seats[at].status = :struck
+
+  // With one vote fewer, the case is still open.
+  spec earlier = proposals(before[..at])
+  spec later = proposals(before[at + 1..])
+  prove proposals(@seats) == earlier + later
+  prove if before[at].status is :voted(vote) {
+    proposals(before) == earlier + [vote.refund] + later
+  } else {
+    proposals(before) == earlier + later
+  }
+
+  proof award.losing_a_vote_settles_nothing(
+    earlier,
+    before[at].vote()?.refund else 0,
+    later,
+    2 * @seats_per_side,
+    @price,
+  )
 }
 
 // The votes behind the award, which are secret until there is one. They're sorted by what they say,

@@ -1,6 +1,6 @@
-// Which dispute a volunteer is given, and when a silent juror's seat goes back in the queue.
+// Which dispute a volunteer is given, and when a juror's seat goes back in the queue.
 import ./dispute { Dispute }
-import ./history { Trades }
+import ./history { Trade, Trades }
 import ./state { State }
 import ./terms { Refusal, Side }
 
@@ -44,4 +44,34 @@ fn may_judge(trades: Trades, dispute: Dispute, member: Str, side: Side) -> Bool 
 
 pub fn catch_up(edit state: State, id: Str, now: Moment) {
   _ = state.disputes.update(id, dispute => dispute.catch_up(now))
+}
+
+// Saves a new trade. If either of its members is judging the other, they lose that seat and vote.
+pub fn record_trade(edit state: State, id: Str, trade: Trade) {
+  state.trades.insert(id, trade)
+  strike(edit state, trade.buyer, trade.seller)
+  strike(edit state, trade.seller, trade.buyer)
+}
+
+fn strike(edit state: State, juror: Str, party: Str) {
+  claim every id: Text {
+    has_same_jurors((old state).disputes.row(id), state.disputes.row(id))
+  }
+
+  for id in state.disputes.all_with_key(it => it.judging, (juror, party)).keys() {
+    invariant every other: Text {
+      has_same_jurors((old state).disputes.row(other), state.disputes.row(other))
+    }
+
+    _ = state.disputes.update(id, dispute => dispute.strike(juror))
+  }
+}
+
+spec fn has_same_jurors(was: Dispute?, now: Dispute?) -> Bool {
+  match (was, now) {
+    (some(earlier), some(later)) => later.panel.seats.size == earlier.panel.seats.size
+      and every at, seat in later.panel.seats { seat.juror == earlier.panel.seats[at].juror }
+    (none, none) => true
+    else => false
+  }
 }

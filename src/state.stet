@@ -19,6 +19,7 @@ pub data DisputeIndexes {
   party: store.Index<Text>,
   vacancy: store.Index<Text>,  // the name of each side that has a free seat, so this is the queue
   awaited: store.Index<Text>,  // each juror who owes a vote
+  judging: store.Index<(Text, Text)>,  // each sitting juror, with each party
   deadline: store.Due,
 }
 
@@ -32,6 +33,11 @@ pub DisputeIndexes is store.Indexes<Text, Dispute> {
     }
 
     for seat in dispute.panel.awaited() { @awaited.add_unique(seat.juror) }
+    for juror in dispute.panel.sitting() {
+      @judging.add((juror, dispute.trade.buyer))
+      @judging.add((juror, dispute.trade.seller))
+    }
+
     @deadline.add(dispute.next_deadline())
   }
 }
@@ -72,6 +78,14 @@ pub State is saved_state.Stored {
       tx.keeps_rule("nobody is seated to judge a party they have traded with", seats_strangers)
 
     proved require kept_seats_strangers
+
+    ends_judging = trades.all_changes(before.trades, (_, _, now) => {
+      trade = now else return true
+      disputes.count_by(it => it.judging, (trade.buyer, trade.seller)) == 0
+        and disputes.count_by(it => it.judging, (trade.seller, trade.buyer)) == 0
+    })
+
+    tx.guard_rule("a juror who trades with a party stops judging them", ends_judging)
 
     // A Dispute can't list a juror twice, so with this nobody sits twice.
     remembers_jurors = disputes.all_changes(before.disputes, (_, was, now) => {

@@ -73,3 +73,13 @@ test "a dispute remembers everyone who has sat on it" {
   expect not is_allowed(before, state => state.disputes.put("d", lamp_dispute()))
   expect not is_allowed(before, state => state.disputes.remove("d"))
 }
+
+test "a juror who trades with a party stops judging them" {
+  var before = State {}
+  before.disputes.insert("d", lamp_dispute())
+  seat(edit before, "jo")
+  for deal in [trade("jo", "bo"), trade("ann", "jo")] {
+    expect is_allowed(before, state => queue.record_trade(edit state, "vase", deal))
+    expect not is_allowed(before, state => state.trades.insert("vase", deal))
+  }
+}

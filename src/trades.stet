@@ -4,6 +4,7 @@ import json { Json }
 import server/http { Request, Response, Staff }
 import server/verbs { Verbs }
 import ./history { Trade }
+import ./queue
 import ./state { database }
 import ./terms { Cents, Id, ItemName }
 
@@ -26,7 +27,7 @@ fn report(caller: Staff<Text>, request: Request, id: Id, sent: Report) -> Respon
       fail error.conflict("Another trade has that id.", code: "trade_differs")
     }
 
-    state.trades.insert(id, trade)
+    queue.record_trade(edit state, id, trade)
     http.json_of(201, sent)
   })
 }

@@ -1,5 +1,6 @@
+import tasks
 import server/scenarios { anonymous, kill, start }
-import ./scenes { report_trade, trade_json, with_server }
+import ./scenes { ask, juror, open_dispute, report_trade, trade_json, with_server }
 
 with scenarios
 
@@ -29,5 +30,41 @@ test "a stranger can't report a trade" {
     for client in [anonymous(), guesser] {
       expect client.put("/trades/lamp", trade_json("ann", "bo")).status() == 401
     }
+  })
+}
+
+test "a juror who trades with a party loses their seat, and their vote is discarded" {
+  (buyer, seller) = each(("juror-buyer-0", "bo"), ("ann", "juror-buyer-0"))
+  with_server(() => {
+    case = open_dispute("lamp", "ann", "bo")
+    panel = case.fill("juror", 3)
+    _ = case.vote(panel[0], 700, "I was bribed.")
+    _ = report_trade("bribe", buyer, seller)
+
+    for voter in panel[1..4] { _ = case.vote(voter, 700) }
+    expect case.show().json_at("award") == "null" and ask(panel[0]).status() == 204
+
+    spare = juror("spare", :buyer)
+    expect ask(spare).text_at("dispute") == case.id
+    _ = case.vote(spare, 700)
+    expect case.show().int_at("award.refund") == 700 and not case.show().contains("bribed")
+  })
+}
+
+test "a trade that's reported after the award leaves it alone" {
+  with_server(() => {
+    case = open_dispute("lamp", "ann", "bo")
+    for voter in case.fill("juror", 2) { _ = case.vote(voter, 700) }
+    expect report_trade("later", "juror-buyer-0", "bo").status() == 201
+    expect case.show().int_at("award.opinions.size") == 4
+  })
+}
+
+test "a volunteer who asks just as their trade with a party is reported ends up with no seat" {
+  with_server(() => {
+    _ = open_dispute("lamp", "ann", "bo")
+    jo = juror("jo", :buyer)
+    _ = simulate(only: [], () => tasks.all(() => ask(jo), () => report_trade("vase", "jo", "bo")))
+    expect jo.get("/seat").status() == 404
   })
 }
