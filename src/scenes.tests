@@ -32,11 +32,9 @@ pub fn member(id: Str) -> TestClient {
   as_user(id).with_login(marketplace().post("/members/{id}/key", ""))
 }
 
-pub fn complain(buyer: TestClient, trade: Str) -> Reply {
-  body = json.object()
-    .put("trade", trade)
-    .put("problem", "damaged")
-    .put("statement", "It came in pieces.")
+pub fn complain(buyer: TestClient, trade: Str, problem: Str = "damaged") -> Reply {
+  body =
+    json.object().put("trade", trade).put("problem", problem).put("statement", "It came in pieces.")
   buyer.post("/disputes", body.finish())
 }
 

@@ -1,0 +1,78 @@
+// Tests of the whole server, which find each route by themselves or inject faults.
+import tasks
+import server/access_test { Customer }
+import server/request_search
+import server/scenarios { Reply, TestClient }
+import ./scenes { Case, ask, juror, marketplace, open_dispute, with_server }
+
+with scenarios
+
+fn vote_once(case: Case, voter: TestClient) -> Reply {
+  case.vote(voter.with_header("idempotency-key", "vote"), 700, "Says {voter.name}.")
+}
+
+// This runs many times, each with a crash, a power loss, a full disk or a failed sync.
+test "whatever fails, an acknowledged vote is kept, and a retry doesn't count it twice" {
+  set_time_limit(5m)
+  with_server(() => {
+    case = open_dispute("lamp", "ann", "bo")
+    panel = case.fill("juror", 2)
+    replies = simulate(() => tasks.map_index(4, i => vote_once(case, panel[i])))
+
+    for i, reply in replies {
+      if reply.end is not :status(204) { expect vote_once(case, panel[i]).status() == 204 }
+    }
+
+    shown = case.show()
+    expect shown.int_at("award.refund") == 700 and shown.int_at("award.opinions.size") == 4
+  })
+}
+
+test "whatever fails, a volunteer who asks again has one seat" {
+  set_time_limit(5m)
+  with_server(() => {
+    (lamp, _) = (open_dispute("lamp", "ann", "bo"), open_dispute("vase", "cy", "di"))
+    jo = juror("jo", :buyer)
+    _ = simulate(() => ask(jo))
+    expect ask(jo).text_at("dispute") == lamp.id
+    for other in scenes.jurors("other", :buyer, 2) {
+      expect ask(other).text_at("dispute") == lamp.id
+    }
+  })
+}
+
+// A customer here is a buyer, a seller and their jurors, with a dispute in each stage that a route
+// acts on. No seat is left free for the next customer's volunteers.
+fn set_up_customer(name: Str) -> Customer {
+  (buyer_id, seller_id) = ("{name}-buyer", "{name}-seller")
+  decided = open_dispute("{name}-lamp", buyer_id, seller_id)
+  voters = decided.fill("{name}-voter", 2)
+  for voter in voters { _ = decided.vote(voter, 700) }
+
+  heard = open_dispute("{name}-rug", buyer_id, seller_id)
+  sitting = heard.fill("{name}-juror", 3)
+
+  for item in ["vase", "clock", "chair"] {
+    _ = scenes.report_trade("{name}-{item}", buyer_id, seller_id)
+  }
+
+  _ = scenes.complain(heard.buyer, "{name}-vase")
+  _ = scenes.complain(heard.buyer, "{name}-clock", "not_as_described")
+
+  Customer {
+    people: [heard.buyer, heard.seller, sitting[0]][..] + voters,
+    staff: [marketplace()],
+    staff_only: ["/trades/*", "/members/*"],
+  }
+}
+
+test "each route keeps one dispute's parties out of another's" {
+  set_time_limit(5m)
+  access_test.run(with_server, set_up_customer)
+}
+
+// This sends thousands of generated requests, and fails if one breaks a rule in state.stet, causes
+// a panic or gets a 500.
+test "no sequence of requests breaks a rule" (seed: request_search.Seed) {
+  request_search.run(with_server, seed, set_up_customer)
+}
