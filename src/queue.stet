@@ -29,14 +29,38 @@ fn oldest_for(state: State, member: Str, side: Side) -> Text? {
     state.disputes.row(id) is some(dispute) and may_judge(state.trades, dispute, member, side)
   }
 
+  // A dealer may be a party to much of the queue, and it's slow to compare two long histories.
+  var known_links = Map<Text, Bool>()
+
   for row in state.disputes.all_with_key(it => it.vacancy, side.name) {
-    if may_judge(state.trades, row.value(), member, side) { return row.key() }
+    invariant every party, known in known_links {
+      known == history.are_closely_linked(state.trades, member, party)
+    }
+
+    dispute = row.value()
+    if not dispute.can_seat(member, side) { continue }
+    if is_close_cached(edit known_links, state.trades, member, dispute.trade.buyer) { continue }
+    if is_close_cached(edit known_links, state.trades, member, dispute.trade.seller) { continue }
+    return row.key()
   }
 
   none
 }
 
-fn may_judge(trades: Trades, dispute: Dispute, member: Str, side: Side) -> Bool {
+fn is_close_cached(
+  edit known_links: Map<Text, Bool>,
+  trades: Trades,
+  member: Str,
+  party: Str,
+) -> Bool {
+  if known_links.get(party) is some(known) { return known }
+
+  found = history.are_closely_linked(trades, member, party)
+  known_links[party] = found
+  found
+}
+
+spec fn may_judge(trades: Trades, dispute: Dispute, member: Str, side: Side) -> Bool {
   dispute.can_seat(member, side)
     and not history.are_closely_linked(trades, member, dispute.trade.buyer)
     and not history.are_closely_linked(trades, member, dispute.trade.seller)
