@@ -18,6 +18,9 @@ fn ranked(proposals: [Cents], rank: Int) -> Cents {
 pub fn middle(proposals: [Cents]) -> Cents {
   require proposals.size >= 2 and proposals.size % 2 == 0
 
+  spec in_order = proposals.sorted()
+  claim result == (in_order[in_order.size / 2 - 1] + in_order[in_order.size / 2]) / 2
+
   // No minority can drag the award: half of the panel proposed as much, and half as little.
   claim 2 * proposals.count(each => each >= result) >= proposals.size
   claim 2 * proposals.count(each => each <= result) >= proposals.size

@@ -81,7 +81,7 @@ pub fn Dispute.can_seat(self, member: Str, side: Side) -> Bool {
 }
 
 pub fn Dispute.seat(edit self, juror: Str, side: Side, now: Moment) {
-  require @can_seat(juror, side)
+  proved require @can_seat(juror, side)
 
   @panel.seat(juror, side, now)
 }

@@ -49,6 +49,12 @@ pub fn Experience.side(self) -> Side? {
 }
 
 pub fn have_traded(trades: Trades, one: Str, other: Str) -> Bool {
+  claim result == any id: Text {
+    trades.row(id) is some(trade)
+      and (trade.buyer == one and trade.seller == other
+        or trade.buyer == other and trade.seller == one)
+  }
+
   trades.count_by(it => it.partners, (one, other)) > 0
 }
 

@@ -19,6 +19,11 @@ fn Seat.vote(self) -> Vote? {
 }
 
 fn proposals(seats: [Seat]) -> List<Cents> {
+  claim every amount: Cents {
+    result.count(each => each == amount)
+      == seats.count(seat => seat.status is :voted(vote) and vote.refund == amount)
+  }
+
   claim result.size
     <= seats.count(seat => seat.fills(:buyer)) + seats.count(seat => seat.fills(:seller))
 
@@ -40,8 +45,10 @@ pub type Panel {
   }
 
   // Neither side takes more than its half.
-  claim @seats.count(seat => seat.fills(:buyer)) <= @seats_per_side
-  claim @seats.count(seat => seat.fills(:seller)) <= @seats_per_side
+  claim @seats.count(seat => seat.side is :buyer and seat.status is not :expired | :struck)
+    <= @seats_per_side
+  claim @seats.count(seat => seat.side is :seller and seat.status is not :expired | :struck)
+    <= @seats_per_side
 
   claim every seat in @seats {
     if seat.status is :voted(vote) { vote.refund <= @price }
@@ -100,6 +107,21 @@ fn Panel.open_seat(self, juror: Str, now: Moment) -> Int? {
 }
 
 pub fn Panel.vote(edit self, juror: Str, take vote: Vote, now: Moment) {
+  // The vote goes on the juror's own seat, in time, and replaces nobody's.
+  claim if fails { identical(self, old self) }
+  claim @seats.size == (old @seats).size
+  claim if succeeds {
+    every at, seat in old @seats {
+      if seat.juror == juror {
+        seat.status is :due_by(due)
+          and now < due
+          and @seats[at] == Seat { ..seat, status: :voted(vote) }
+      } else {
+        @seats[at] == seat
+      }
+    }
+  }
+
   at = @open_seat(juror, now) else fail Refusal.not_seated
   if vote.refund > @price { fail Refusal.over_price }
 
