@@ -1,0 +1,113 @@
+// Tries the built server at sizes that a simulation can't show. It's run in an empty folder, with
+// the program's path in PROGRAM, a free port in PORT, and its address in URL.
+import exec
+import json { Json }
+import settings
+import tasks
+import web
+
+const marketplace_token = "the-marketplace-secret-token"
+const highest_price = 1_000_000_000_000
+const longest_statement = 4000
+
+data Trade is Json { buyer: Text, seller: Text, item: Text, price: Int }
+data Key is Json { token: Text }
+data Complaint is Json { trade: Text, problem: Text = "damaged", statement: Text }
+data Answer is Json { statement: Text }
+data Ballot is Json { refund: Int, reason: Text }
+data Award is Json { refund: Int, seller_keeps: Int, opinions: List<Ballot> }
+data Dispute is Json { id: Text, status: Text, award: Award? }
+
+fn start() -> exec.Child {
+  program = settings.program("PROGRAM") else panic("PROGRAM isn't set")
+  options = exec.Start {
+    output: :pipe,
+    env: [exec.Variable { name: "MARKETPLACE_TOKEN", value: marketplace_token }],
+    overrides: exec.any_environment(),
+  }
+
+  :started(server) = exec.start(program, options) else panic("the server didn't start")
+  if Exec.stream(server, :output)?.next() is none { panic("the server didn't start") }
+  server
+}
+
+fn client(token: Str) -> web.Client {
+  url = settings.url("URL") else panic("URL isn't set")
+  web.Client { site: web.site(url), auth: web.bearer_from_secret(copy token, url) }
+}
+
+fn member(id: Str) -> web.Client {
+  client(client(marketplace_token).post_json<Key>("/members/{id}/key", "\{}").token)
+}
+
+fn report(id: Str, buyer: Str, seller: Str) {
+  trade = Trade { buyer, seller, item: "i".repeat(500), price: highest_price }
+  request = web.Request { method: "PUT", body: :json(json.encode(trade)) }
+  _ = client(marketplace_token).request("/trades/{id}", request)
+}
+
+fn open_dispute(trade: Str, buyer: web.Client, seller: web.Client, statement: Str) -> Text {
+  id = buyer.post_json<Dispute>("/disputes", json.encode(Complaint { trade, statement })).id
+  _ = seller.post_json<Dispute>("/disputes/{id}/answer", json.encode(Answer { statement }))
+  id
+}
+
+// The proposals count down from the full price, two cents apart, so that every vote is needed.
+fn hear(id: Str, size: Int, reason: Str) {
+  for i in 0..size {
+    name = "juror-{size}-{i}"
+    (buyer, seller) = if i % 2 == 0 { (name[..], "shop") } else { ("fan", name[..]) }
+    for n in 0..3 { report("{name}-{n}", buyer, seller) }
+
+    juror = member(name)
+    _ = juror.post("/seat", :empty)
+    ballot = Ballot { refund: highest_price - 2 * i, reason }
+    _ = juror.post("/disputes/{id}/vote", :json(json.encode(ballot)))
+  }
+}
+
+// Returns the dispute's id.
+fn appeal_the_largest_dispute() -> Text {
+  text = "\u{1}".repeat(longest_statement)  // JSON needs six bytes for each of these.
+  (buyer, seller) = ("b".repeat(64), "s".repeat(64))
+  report("piano", buyer, seller)
+  id = open_dispute("piano", member(buyer), member(seller), text)
+  hear(id, 6, text)
+  _ = member(seller).post("/disputes/{id}/appeal", :empty)
+  hear(id, 10, text)
+  id
+}
+
+// A volunteer with a long history is linked to a dealer who fills the queue. Comparing those two
+// histories again for each dispute would take more CPU time than a request gets.
+fn search_a_dealers_queue() {
+  _ = tasks.map_index(5000, max_tasks: 50, i => {
+    report("sale-{i}", "customer", "dealer")
+    report("rival-{i}", "customer-{i}", "rival")
+  })
+
+  for i in 0..3 {
+    report("shared-{i}", "shared-{i}", "dealer")
+    report("also-{i}", "shared-{i}", "rival")
+  }
+
+  (customer, dealer) = (member("customer"), member("dealer"))
+  _ = tasks.map_index(2000, max_tasks: 50, i => open_dispute("sale-{i}", customer, dealer, "Hm."))
+  if member("rival").post("/seat", :empty).status != 204 { panic("the rival was seated") }
+}
+
+fn main() {
+  var server = start()
+  id = appeal_the_largest_dispute()
+  search_a_dealers_queue()
+
+  // The award is really on the disk.
+  _ = exec.stop(server, :kill, 0s)
+  server = start()
+  dispute = client(marketplace_token).get_json<Dispute>("/disputes/{id}")
+  award = dispute.award else panic("the award is lost")
+  if dispute.status != "final" or award.opinions.size != 10 { panic("the appeal isn't finished") }
+  if award.refund != highest_price - 9 or award.seller_keeps != 9 { panic("the award is wrong") }
+
+  if exec.stop(server, :term, 10s) is not :exited(0) { panic("the server didn't stop cleanly") }
+}
