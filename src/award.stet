@@ -91,6 +91,9 @@ proof fn raising_never_lowers(low: [Cents], high: [Cents]) {
   claim middle(low) <= middle(high)
 
   half = low.size / 2
+
+  // `low` has at least as many proposals up to each of `high`'s two middle ones, so its own two
+  // are no higher.
   prove count_up_to(high, ranked(high, half - 1)) <= count_up_to(low, ranked(high, half - 1))
   prove count_up_to(high, ranked(high, half)) <= count_up_to(low, ranked(high, half))
   prove ranked(low, half - 1) <= ranked(high, half - 1)

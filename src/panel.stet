@@ -83,7 +83,7 @@ pub fn Panel.has_vacancy(self, side: Side) -> Bool {
 }
 
 pub fn Panel.seat(edit self, juror: Str, side: Side, now: Moment) {
-  require @has_vacancy(side) and not @has_seated(juror)
+  proved require @has_vacancy(side) and not @has_seated(juror)
 
   @seats.push(Seat { juror, side, status: :due_by(now + time_to_vote) })
 }
