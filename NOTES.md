@@ -28,3 +28,14 @@
 ## Other rules
 - A juror who trades with a party before the award loses their seat, and their vote is discarded.
   Partners in common are only counted when a seat is given.
+- A member owes at most one vote at a time, and can't decline a case. Asking again shows the same one.
+- Jurors can vote before their panel is full, and a vote can't be changed. An award releases those
+  who haven't voted, and they still can't sit on its appeal.
+- Jurors see the item, the price and both statements. They don't see the parties' ids, other votes,
+  the award, or on an appeal the first award. An appeal adds no evidence.
+- The parties see each counted proposal with its reason, sorted by amount. A reason is shown as it
+  was written, so a juror can still give themselves away in it.
+- Only the buyer opens a dispute, once for each trade, at any time after it, and it can't be
+  withdrawn. A trade with a price of 0 counts as a link and as experience, but can't be disputed.
+- Either party may appeal, whatever the award, and the appeal's award may be better or worse for them.
+- Ending a member's key doesn't take away their seat or their vote. An unused seat just expires.
