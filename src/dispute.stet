@@ -87,6 +87,13 @@ pub fn Dispute.seat(edit self, juror: Str, side: Side, now: Moment) {
 }
 
 pub fn Dispute.vote(edit self, juror: Str, take vote: Vote, now: Moment) {
+  claim succeeds == panel.may_cast(old @panel, juror, vote, now)
+  claim if fails {
+    identical(self, old self)
+  } else {
+    panel.has_cast(old @panel, @panel, juror, vote, now)
+  }
+
   @panel.vote(juror, vote, now)
   if @panel.award is none { return }
   @stage = if @appeal is none { :appealable(now + time_to_appeal) } else { :final }

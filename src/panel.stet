@@ -62,6 +62,15 @@ pub type Panel {
     if award_is_current(old self) { award_is_current(self) }
   }
 
+  claim every method {
+    @price == old @price and @seats_per_side == old @seats_per_side
+  }
+
+  // Once a panel has made its award, nothing about it changes.
+  claim every method {
+    if old @award is not none { self == old self }
+  }
+
 pub Panel is store.Row
 
 // There's an award as soon as the votes settle one, and no sooner.
@@ -72,6 +81,8 @@ spec fn award_is_current(panel: Panel) -> Bool {
 pub fn Panel.new(price: Cents, seats_per_side: SeatCount) -> Panel {
   require price > 0
   claim award_is_current(result)
+  claim result.price == price and result.seats_per_side == seats_per_side
+  claim result.seats.is_empty() and result.award is none
 
   Panel { price, seats_per_side }
 }
@@ -84,6 +95,8 @@ pub fn Panel.has_vacancy(self, side: Side) -> Bool {
 
 pub fn Panel.seat(edit self, juror: Str, side: Side, now: Moment) {
   proved require @has_vacancy(side) and not @has_seated(juror)
+  claim @seats == old @seats + [Seat { juror, side, status: :due_by(now + 24h) }]
+  claim @award is none
 
   @seats.push(Seat { juror, side, status: :due_by(now + time_to_vote) })
 }
@@ -106,21 +119,29 @@ fn Panel.open_seat(self, juror: Str, now: Moment) -> Int? {
   @seats.find_where(seat => seat.juror == juror and seat.status is :due_by(due) and now < due)
 }
 
-pub fn Panel.vote(edit self, juror: Str, take vote: Vote, now: Moment) {
-  // The vote goes on the juror's own seat, in time, and replaces nobody's.
-  claim if fails { identical(self, old self) }
-  claim @seats.size == (old @seats).size
-  claim if succeeds {
-    every at, seat in old @seats {
-      if seat.juror == juror {
-        seat.status is :due_by(due)
-          and now < due
-          and @seats[at] == Seat { ..seat, status: :voted(vote) }
-      } else {
-        @seats[at] == seat
-      }
+// Whether `juror` has an unused seat that hasn't run out, and proposes no more than the price.
+pub spec fn may_cast(panel: Panel, juror: Str, vote: Vote, now: Moment) -> Bool {
+  panel.award is none and vote.refund <= panel.price and any seat in panel.seats {
+    seat.juror == juror and seat.status is :due_by(due) and now < due
+  }
+}
+
+// Whether the vote went on the juror's own seat, in time, and replaced nobody's.
+pub spec fn has_cast(was: Panel, panel: Panel, juror: Str, vote: Vote, now: Moment) -> Bool {
+  panel.seats.size == was.seats.size and every at, seat in was.seats {
+    if seat.juror == juror {
+      seat.status is :due_by(due)
+        and now < due
+        and panel.seats[at] == Seat { ..seat, status: :voted(vote) }
+    } else {
+      panel.seats[at] == seat
     }
   }
+}
+
+pub fn Panel.vote(edit self, juror: Str, take vote: Vote, now: Moment) {
+  claim succeeds == may_cast(old self, juror, vote, now)
+  claim if fails { identical(self, old self) } else { has_cast(old self, self, juror, vote, now) }
 
   at = @open_seat(juror, now) else fail Refusal.not_seated
   if vote.refund > @price { fail Refusal.over_price }
@@ -131,6 +152,15 @@ pub fn Panel.vote(edit self, juror: Str, take vote: Vote, now: Moment) {
 
 // Frees the seats of those who didn't vote in time.
 pub fn Panel.expire_seats(edit self, now: Moment) {
+  claim @seats.size == (old @seats).size and @award == old @award
+  claim every at, seat in old @seats {
+    if @award is none and seat.status is :due_by(due) and due <= now {
+      @seats[at] == Seat { ..seat, status: :expired }
+    } else {
+      @seats[at] == seat
+    }
+  }
+
   if @award is not none { return }
 
   for edit seat in @seats {
@@ -146,8 +176,14 @@ pub fn Panel.sitting(self) -> List<Text> {
 
 // Frees the juror's seat and discards their vote, unless the award has already been made.
 pub fn Panel.strike(edit self, juror: Str) {
-  claim @seats.size == (old @seats).size
-  claim every at, seat in @seats { seat.juror == (old @seats)[at].juror }
+  claim @seats.size == (old @seats).size and @award == old @award
+  claim every at, seat in old @seats {
+    if @award is none and seat.juror == juror {
+      @seats[at] == Seat { ..seat, status: :struck }
+    } else {
+      @seats[at] == seat
+    }
+  }
 
   if @award is not none { return }
 
