@@ -4,13 +4,12 @@ import error
 import keys
 import server/auth
 import server/http { SignedIn }
+import server/saved_state { Tx }
 import ./dispute { Dispute }
 import ./history { Trade }
-import ./state { database, marketplace_role }
+import ./state { database, marketplace_role, member_prefix }
 import ./terms { Side }
 
-// The prefix keeps a member from ever having the marketplace's caller id.
-const member_prefix = "member:"
 const member_role = 0
 
 pub fn sign_in(request: http.SignInRequest, marketplace_token: keys.Key) -> auth.SignIn<Text> {
@@ -27,8 +26,13 @@ pub fn sign_in(request: http.SignInRequest, marketplace_token: keys.Key) -> auth
 }
 
 // Returns the caller's id in the marketplace, and refuses the marketplace itself.
-pub fn member(caller: SignedIn<Text>) -> Str {
-  caller.id.strip_prefix(member_prefix)
+pub fn member(caller: SignedIn<Text>) -> Str { member_with(caller.id) }
+
+// The same inside a change, where `State.rules` knows the caller only from `tx`.
+pub fn acting_member(tx: Tx) -> Str { member_with(tx.user_id) }
+
+fn member_with(caller_id: Str) -> Str {
+  caller_id.strip_prefix(member_prefix)
     else fail error.forbidden("Only a member can do that.", code: "not_a_member")
 }
 
@@ -51,8 +55,8 @@ pub fn require_reader(caller: SignedIn<Text>, trade: Trade) {
 }
 
 // Returns the caller's id if they've ever had a seat on the dispute. Anyone else gets 404.
-pub fn juror(caller: SignedIn<Text>, dispute: Dispute) -> Text {
-  id = member(caller)
+pub fn juror(tx: Tx, dispute: Dispute) -> Text {
+  id = acting_member(tx)
   if not dispute.has_seated(id) { fail error.not_found() }
   id
 }

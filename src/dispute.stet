@@ -99,7 +99,16 @@ pub fn Dispute.vote(edit self, juror: Str, take vote: Vote, now: Moment) {
   @stage = if @appeal is none { :appealable(now + time_to_appeal) } else { :final }
 }
 
-pub fn Dispute.strike(edit self, juror: Str) { @panel.strike(juror) }
+pub spec fn has_struck(was: Dispute, dispute: Dispute, juror: Str) -> Bool {
+  panel.has_struck(was.panel, dispute.panel, juror)
+    and (dispute.trade, dispute.stage, dispute.appeal) == (was.trade, was.stage, was.appeal)
+}
+
+pub fn Dispute.strike(edit self, juror: Str) {
+  claim has_struck(old self, self, juror)
+
+  @panel.strike(juror)
+}
 
 // Sets the award aside, and puts the case back in the queue for a larger panel.
 pub fn Dispute.lodge_appeal(edit self, by: Side, now: Moment) {

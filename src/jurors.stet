@@ -2,13 +2,14 @@
 import error
 import json { Json }
 import server/http { Request, Response, SignedIn }
+import server/saved_state { Tx }
 import server/verbs { Verbs }
 import ./access
 import ./dispute { Problem }
 import ./panel { Vote }
 import ./queue
 import ./refusals
-import ./state { State, database }
+import ./state { State, database, member_prefix }
 import ./terms { Cents, Side, Statement }
 
 pub fn add_routes(edit router: http.Router<Text>) {
@@ -67,14 +68,36 @@ data Ballot is Json { refund: Cents, reason: Statement }
 
 // The path names the dispute, so that a late or repeated vote can't land on the juror's next case.
 fn vote(caller: SignedIn<Text>, request: Request, id: Str, ballot: Ballot) -> Response {
-  database.write(request, caller, (state, tx) => {
-    var dispute = error.found(state.disputes.get(id))
-    juror = access.juror(caller, dispute)
-    dispute.vote(juror, Vote { refund: ballot.refund, reason: ballot.reason }, tx.now) catch e {
-      fail refusals.to_error(e)
-    }
+  claim before save_vote(_, _, saved_id, saved) { saved_id == id and saved == ballot }
 
-    state.disputes.put(id, dispute)
+  database.write(request, caller, (state, tx) => {
+    save_vote(edit state, tx, id, ballot)
     http.empty(204)
   })
+}
+
+fn save_vote(edit state: State, tx: Tx, id: Str, ballot: Ballot) {
+  spec sent = Vote { refund: ballot.refund, reason: ballot.reason }
+  spec caller = tx.user_id.strip_prefix(member_prefix)
+  spec was = (old state).disputes.row(id)
+
+  // Every valid vote is saved as it was sent, on the caller's seat in that dispute.
+  claim succeeds
+    == (was is some(earlier)
+      and caller is some(juror)
+      and panel.may_cast(earlier.panel, juror, sent, tx.now))
+  claim if succeeds and was is some(earlier) and caller is some(juror) {
+    state.disputes.row(id) is some(later)
+      and panel.has_cast(earlier.panel, later.panel, juror, sent, tx.now)
+  }
+
+  claim if succeeds { state.disputes.differs_only_at(old state.disputes, id) }
+
+  var dispute = error.found(state.disputes.get(id))
+  juror = access.juror(tx, dispute)
+  dispute.vote(juror, Vote { refund: ballot.refund, reason: ballot.reason }, tx.now) catch e {
+    fail refusals.to_error(e)
+  }
+
+  state.disputes.put(id, dispute)
 }

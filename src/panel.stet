@@ -174,16 +174,20 @@ pub fn Panel.sitting(self) -> List<Text> {
   @seats.filter(seat => seat.fills(seat.side)).map(seat => seat.juror)
 }
 
-// Frees the juror's seat and discards their vote, unless the award has already been made.
-pub fn Panel.strike(edit self, juror: Str) {
-  claim @seats.size == (old @seats).size and @award == old @award
-  claim every at, seat in old @seats {
-    if @award is none and seat.juror == juror {
-      @seats[at] == Seat { ..seat, status: :struck }
+// Whether the juror lost their seat on an undecided panel, and nobody else did.
+pub spec fn has_struck(was: Panel, panel: Panel, juror: Str) -> Bool {
+  panel.seats.size == was.seats.size and panel.award == was.award and every at, seat in was.seats {
+    if was.award is none and seat.juror == juror {
+      panel.seats[at] == Seat { ..seat, status: :struck }
     } else {
-      @seats[at] == seat
+      panel.seats[at] == seat
     }
   }
+}
+
+// Frees the juror's seat and discards their vote, unless the award has already been made.
+pub fn Panel.strike(edit self, juror: Str) {
+  claim has_struck(old self, self, juror)
 
   if @award is not none { return }
 

@@ -79,22 +79,22 @@ pub fn record_trade(edit state: State, id: Str, trade: Trade) {
 
 fn strike(edit state: State, juror: Str, party: Str) {
   claim every id: Text {
-    has_same_jurors((old state).disputes.row(id), state.disputes.row(id))
+    is_at_most_struck((old state).disputes.row(id), state.disputes.row(id), juror, party)
   }
 
   for id in state.disputes.all_with_key(it => it.judging, (juror, party)).keys() {
     invariant every other: Text {
-      has_same_jurors((old state).disputes.row(other), state.disputes.row(other))
+      is_at_most_struck((old state).disputes.row(other), state.disputes.row(other), juror, party)
     }
 
     _ = state.disputes.update(id, dispute => dispute.strike(juror))
   }
 }
 
-spec fn has_same_jurors(was: Dispute?, now: Dispute?) -> Bool {
+spec fn is_at_most_struck(was: Dispute?, now: Dispute?, juror: Str, party: Str) -> Bool {
   match (was, now) {
-    (some(earlier), some(later)) => later.panel.seats.size == earlier.panel.seats.size
-      and every at, seat in later.panel.seats { seat.juror == earlier.panel.seats[at].juror }
+    (some(earlier), some(later)) => later == earlier
+      or (earlier.trade.side_of(party) is not none and dispute.has_struck(earlier, later, juror))
     (none, none) => true
     else => false
   }

@@ -3,7 +3,8 @@ import error
 import server/saved_state { Tx }
 import server/store
 import ./dispute { Dispute }
-import ./history { Trades }
+import ./history { Trade, Trades }
+import ./panel { Seat }
 import ./terms { Side }
 
 // The hash of the token that a member signs in with.
@@ -25,6 +26,11 @@ pub data DisputeIndexes {
 
 pub DisputeIndexes is store.Indexes<Text, Dispute> {
   fn add_keys(edit self, _id: Text, dispute: Dispute) {
+    claim every key: (Text, Text) {
+      @judging.has(key)
+        == ((old @judging).has(key) or is_judging(dispute.panel.sitting(), dispute.trade, key))
+    }
+
     @trade.add_unique(dispute.trade_id)
     @party.add(dispute.trade.buyer)
     @party.add(dispute.trade.seller)
@@ -33,13 +39,25 @@ pub DisputeIndexes is store.Indexes<Text, Dispute> {
     }
 
     for seat in dispute.panel.awaited() { @awaited.add_unique(seat.juror) }
-    for juror in dispute.panel.sitting() {
+
+    spec sitting = dispute.panel.sitting()
+    for done, juror in dispute.panel.sitting() {
+      invariant every key: (Text, Text) {
+        @judging.has(key)
+          == ((old @judging).has(key) or is_judging(sitting[..done], dispute.trade, key))
+      }
+
       @judging.add((juror, dispute.trade.buyer))
       @judging.add((juror, dispute.trade.seller))
     }
 
     @deadline.add(dispute.next_deadline())
   }
+}
+
+// Whether the key is one of the jurors, with one of the trade's parties.
+spec fn is_judging(jurors: [Text], trade: Trade, key: (Text, Text)) -> Bool {
+  jurors.has(key.0) and (key.1 == trade.buyer or key.1 == trade.seller)
 }
 
 pub type State {
@@ -56,6 +74,9 @@ pub const database = saved_state.Database<State>.new()
 
 // The role of the marketplace's own backend.
 pub const marketplace_role = 1
+
+// A member's caller id starts with this, so that it's never the marketplace's.
+pub const member_prefix = "member:"
 
 pub State is saved_state.Stored {
   // A key can be revoked while a request that used it is still running.
@@ -96,6 +117,18 @@ pub State is saved_state.Stored {
       tx.keeps_rule("a dispute remembers everyone who has sat on it", remembers_jurors)
     proved require kept_remembers_jurors
 
+    protects_votes = disputes.all_changes(before.disputes, (_, was, now) => {
+      if (was, now) is (some(earlier), some(later)) {
+        seats_change_fairly(trades, earlier, later, tx)
+      } else {
+        true
+      }
+    })
+
+    kept_protects_votes =
+      tx.keeps_rule("only its juror's vote, its deadline or a trade changes a seat", protects_votes)
+    proved require kept_protects_votes
+
     final_is_fixed = disputes.all_old_rows(before.disputes, dispute => dispute.stage is not :final)
     kept_final_is_fixed = tx.keeps_rule("a final dispute never changes", final_is_fixed)
     proved require kept_final_is_fixed
@@ -117,4 +150,31 @@ fn has_traded_with_party(trades: Trades, juror: Str, dispute: Dispute) -> Bool {
 fn keeps_seats(earlier: Dispute, later: Dispute) -> Bool {
   earlier.panel.seats.all(seat => later.has_seated(seat.juror))
     and (earlier.appeal is none or later.appeal == earlier.appeal)
+}
+
+fn is_made_by(tx: Tx, member: Str) -> Bool { tx.user_id.strip_prefix(member_prefix) == member }
+
+fn seats_change_fairly(trades: Trades, earlier: Dispute, later: Dispute, tx: Tx) -> Bool {
+  // An appeal moves the panel that was sitting.
+  seats = if earlier.appeal is none and later.appeal is some(appeal) {
+    appeal.first_panel.seats
+  } else {
+    later.panel.seats
+  }
+
+  seats.size >= earlier.panel.seats.size and every at, was in earlier.panel.seats {
+    seat_changes_fairly(trades, earlier, was, seats[at], tx)
+  }
+}
+
+fn seat_changes_fairly(trades: Trades, dispute: Dispute, was: Seat, now: Seat, tx: Tx) -> Bool {
+  if now.juror != was.juror or now.side != was.side { return false }
+  if now.status == was.status { return true }
+
+  match now.status {
+    :voted(_) => was.status is :due_by(due) and tx.now < due and is_made_by(tx, was.juror)
+    :expired => was.status is :due_by(due) and due <= tx.now
+    :struck => has_traded_with_party(trades, was.juror, dispute)
+    :due_by(_) => false
+  }
 }

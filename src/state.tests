@@ -9,8 +9,9 @@ const now = Moment.epoch()
 
 fn trade(buyer: Str, seller: Str) -> Trade { Trade { buyer, seller, item: "a lamp", price: 1000 } }
 
-fn is_allowed(before: State, make_edit: fn(edit State)) -> Bool {
-  var after = copy before, tx = saved_state.fake_tx("", now)
+// `by` is the member who makes the change, and `at` is when.
+fn is_allowed(before: State, by: Str = "jo", at: Moment = now, make_edit: fn(edit State)) -> Bool {
+  var after = copy before, tx = saved_state.fake_tx("{member_prefix}{by}", at)
   make_edit(edit after)
   saved_state.run_rules(before, after, edit tx)
   tx.broken_rule is none
@@ -69,7 +70,7 @@ test "a dispute remembers everyone who has sat on it" {
   var before = State {}
   before.disputes.insert("d", lamp_dispute())
   seat(edit before, "jo")
-  expect is_allowed(before, state => queue.catch_up(edit state, "d", now + 24h))
+  expect is_allowed(before, at: now + 24h, state => queue.catch_up(edit state, "d", now + 24h))
   expect not is_allowed(before, state => state.disputes.put("d", lamp_dispute()))
   expect not is_allowed(before, state => state.disputes.remove("d"))
 }
@@ -82,4 +83,46 @@ test "a juror who trades with a party stops judging them" {
     expect is_allowed(before, state => queue.record_trade(edit state, "vase", deal))
     expect not is_allowed(before, state => state.trades.insert("vase", deal))
   }
+}
+
+// Jo has a seat on the lamp's dispute, and hasn't voted.
+fn with_jo_seated() -> State {
+  var state = State {}
+  state.disputes.insert("d", lamp_dispute())
+  seat(edit state, "jo")
+  state
+}
+
+fn vote_as_jo(edit state: State, refund: Int) {
+  vote = Vote { refund, reason: "It's fair." }
+  expect state.disputes.update("d", dispute => dispute.vote("jo", vote, now))
+}
+
+test "a vote is only saved by its own juror, in time" {
+  before = with_jo_seated()
+  expect is_allowed(before, at: now + 24h - 1ms, state => vote_as_jo(edit state, 400))
+  expect not is_allowed(before, at: now + 24h, state => vote_as_jo(edit state, 400))
+  expect not is_allowed(before, by: "ann", state => vote_as_jo(edit state, 400))
+}
+
+test "a vote isn't changed or taken back, even by its juror" {
+  var before = with_jo_seated(), changed = with_jo_seated()
+  vote_as_jo(edit before, 400)
+  vote_as_jo(edit changed, 500)
+  for other in [changed, with_jo_seated()] {
+    dispute = other.disputes.get("d") else panic("it was inserted")
+    expect not is_allowed(before, state => state.disputes.put("d", dispute))
+  }
+}
+
+test "a seat isn't expired early, or struck without a trade" {
+  before = with_jo_seated()
+  expect not is_allowed(
+    before,
+    at: now + 24h - 1ms,
+    state => queue.catch_up(edit state, "d", now + 24h),
+  )
+  expect not is_allowed(before, state => {
+    expect state.disputes.update("d", dispute => dispute.strike("jo"))
+  })
 }
