@@ -38,20 +38,18 @@ fn member_with(caller_id: Str) -> Str {
 
 pub fn is_marketplace(caller: SignedIn<Text>) -> Bool { caller.role == marketplace_role }
 
-// Returns the caller's side in the trade. Anyone else gets 404, as if there were no such trade.
-pub fn party(caller: SignedIn<Text>, trade: Trade) -> Side {
-  error.found(trade.side_of(member(caller)))
-}
+// Returns the member's side in the trade. Anyone else gets 404, as if there were no such trade.
+pub fn party(member_id: Str, trade: Trade) -> Side { error.found(trade.side_of(member_id)) }
 
-pub fn require_party(caller: SignedIn<Text>, trade: Trade, side: Side) {
-  if party(caller, trade) != side {
+pub fn require_party(tx: Tx, trade: Trade, side: Side) {
+  if party(acting_member(tx), trade) != side {
     fail error.forbidden("That's for the other party to do.", code: "wrong_party")
   }
 }
 
 // Refuses a caller who may not follow a dispute about this trade. That includes its jurors.
 pub fn require_reader(caller: SignedIn<Text>, trade: Trade) {
-  if not is_marketplace(caller) { _ = party(caller, trade) }
+  if not is_marketplace(caller) { _ = party(member(caller), trade) }
 }
 
 // Returns the caller's id if they've ever had a seat on the dispute. Anyone else gets 404.

@@ -36,6 +36,16 @@ pub type Dispute {
   // There's only one appeal.
   claim if @appeal is not none { @stage is :deliberating | :final }
 
+  // An appeal follows an award on the same price, and has a larger panel.
+  claim if @appeal is some(appeal) {
+    appeal.first_panel.award is not none
+      and appeal.first_panel.price == @trade.price
+      and appeal.first_panel.seats_per_side < @panel.seats_per_side
+  }
+
+  // Until then, a larger panel is still to be had.
+  claim if @appeal is none { @panel.seats_per_side < appeal_seats_per_side }
+
   // Nobody who sat on the first panel sits on the appeal.
   // allow(slow-guard): each list grows by at most a panel's worth of expired seats a day.
   claim if @appeal is some(appeal) {
@@ -47,6 +57,12 @@ pub type Dispute {
 pub Dispute is store.Row
 
 pub fn Dispute.new(trade_id: Str, trade: Trade, complaint: Complaint, now: Moment) -> Dispute {
+  claim if trade.price == 0 {
+    fails
+  } else {
+    succeeds and result.stage == :awaiting_answer(now + 48h) and result.panel.seats_per_side == 3
+  }
+
   if trade.price == 0 { fail Refusal.nothing_to_refund }
 
   Dispute {
@@ -94,6 +110,11 @@ pub fn Dispute.vote(edit self, juror: Str, take vote: Vote, now: Moment) {
     panel.has_cast(old @panel, @panel, juror, vote, now)
   }
 
+  // Only a first award can be appealed.
+  claim if succeeds and @panel.award is not none {
+    @stage == if @appeal is none { Stage.appealable(now + 72h) } else { Stage.final }
+  }
+
   @panel.vote(juror, vote, now)
   if @panel.award is none { return }
   @stage = if @appeal is none { :appealable(now + time_to_appeal) } else { :final }
@@ -112,6 +133,16 @@ pub fn Dispute.strike(edit self, juror: Str) {
 
 // Sets the award aside, and puts the case back in the queue for a larger panel.
 pub fn Dispute.lodge_appeal(edit self, by: Side, now: Moment) {
+  claim succeeds == (old @stage is :appealable(due) and now < due)
+  claim if fails {
+    identical(self, old self)
+  } else {
+    @appeal == Appeal { by, first_panel: old @panel }
+      and @stage is :deliberating
+      and @panel.seats_per_side == 5
+      and @panel.seats.is_empty()
+  }
+
   if not (@stage is :appealable(due) and now < due) { fail Refusal.appeal_closed }
 
   @appeal = Appeal { by, first_panel: @panel }

@@ -58,6 +58,16 @@ DisputeView is Json { writes_null = true }
 fn view(id: Str, dispute: Dispute) -> DisputeView {
   claim if result.award is some(shown) { shown.refund + shown.seller_keeps == result.price }
   claim result.price == dispute.trade.price and result.award?.refund == dispute.panel.award
+  claim result.award == award_view(dispute.panel)
+
+  // After an appeal, the first award is shown just as it was before.
+  claim (result.appeal is none) == (dispute.appeal is none)
+  claim if result.appeal is some(shown) and dispute.appeal is some(appeal) {
+    shown.by == appeal.by
+      and shown.first_award == award_view(appeal.first_panel)
+      and shown.first_award is some(first)
+      and first.refund + first.seller_keeps == result.price
+  }
 
   (status, deadline): (Status, Moment?) = match dispute.stage {
     :awaiting_answer(due) => (:awaiting_answer, due)
@@ -93,7 +103,7 @@ fn open(caller: SignedIn<Text>, request: Request, new: NewDispute) -> Response {
 
   database.write(request, caller, (state, tx) => {
     trade = error.found(state.trades.get(new.trade))
-    access.require_party(caller, trade, :buyer)
+    access.require_party(tx, trade, :buyer)
     if state.disputes.count_by(it => it.trade, new.trade) > 0 {
       fail error.conflict("That trade already has a dispute.", code: "already_disputed")
     }
@@ -135,7 +145,7 @@ data Answer is Json { statement: Statement }
 fn answer(caller: SignedIn<Text>, request: Request, id: Str, sent: Answer) -> Response {
   database.write(request, caller, (state, tx) => {
     var dispute = error.found(state.disputes.get(id))
-    access.require_party(caller, dispute.trade, :seller)
+    access.require_party(tx, dispute.trade, :seller)
     dispute.give_answer(sent.statement, tx.now) catch e { fail refusals.to_error(e) }
     state.disputes.put(id, dispute)
     http.json_of(200, view(id, dispute))
@@ -145,7 +155,7 @@ fn answer(caller: SignedIn<Text>, request: Request, id: Str, sent: Answer) -> Re
 fn appeal(caller: SignedIn<Text>, request: Request, id: Str) -> Response {
   database.write(request, caller, (state, tx) => {
     var dispute = error.found(state.disputes.get(id))
-    side = access.party(caller, dispute.trade)
+    side = access.party(access.acting_member(tx), dispute.trade)
     dispute.lodge_appeal(side, tx.now) catch e { fail refusals.to_error(e) }
     state.disputes.put(id, dispute)
     http.json_of(200, view(id, dispute))

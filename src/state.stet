@@ -91,6 +91,15 @@ pub State is saved_state.Stored {
     trades_are_kept = trades.all_old_rows(before.trades, _ => false)
     tx.guard_rule("a trade is never edited or removed", trades_are_kept)
 
+    follows_trade = disputes.all_changes(before.disputes, (_, was, now) => {
+      dispute = now else return true
+      earlier = was else return trades.get(dispute.trade_id) == dispute.trade
+      dispute.trade_id == earlier.trade_id and dispute.trade == earlier.trade
+    })
+
+    kept_follows_trade = tx.keeps_rule("a dispute has its trade's parties and price", follows_trade)
+    proved require kept_follows_trade
+
     seats_strangers = disputes.all_changes(before.disputes, (_, was, now) => {
       if now is some(dispute) { new_jurors_are_strangers(trades, was, dispute) } else { true }
     })
@@ -128,6 +137,18 @@ pub State is saved_state.Stored {
     kept_protects_votes =
       tx.keeps_rule("only its juror's vote, its deadline or a trade changes a seat", protects_votes)
     proved require kept_protects_votes
+
+    awards_stand = disputes.all_changes(before.disputes, (_, was, now) => {
+      if (was, now) is (some(earlier), some(later)) {
+        award_stands(earlier, later, tx)
+      } else {
+        true
+      }
+    })
+
+    kept_awards_stand =
+      tx.keeps_rule("an award stands unless a party appeals in time", awards_stand)
+    proved require kept_awards_stand
 
     final_is_fixed = disputes.all_old_rows(before.disputes, dispute => dispute.stage is not :final)
     kept_final_is_fixed = tx.keeps_rule("a final dispute never changes", final_is_fixed)
@@ -177,4 +198,16 @@ fn seat_changes_fairly(trades: Trades, dispute: Dispute, was: Seat, now: Seat, t
     :struck => has_traded_with_party(trades, was.juror, dispute)
     :due_by(_) => false
   }
+}
+
+fn award_stands(earlier: Dispute, later: Dispute, tx: Tx) -> Bool {
+  :appealable(due) = earlier.stage else return later.appeal == earlier.appeal
+
+  if later.appeal is some(appeal) {
+    appellant = if appeal.by is :buyer { earlier.trade.buyer } else { earlier.trade.seller }
+    return appeal.first_panel == earlier.panel and tx.now < due and is_made_by(tx, appellant)
+  }
+
+  later.panel == earlier.panel
+    and (later.stage == earlier.stage or later.stage is :final and due <= tx.now)
 }

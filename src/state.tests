@@ -6,6 +6,7 @@ import ./panel { Vote }
 import ./queue
 
 const now = Moment.epoch()
+const complaint = Complaint { problem: :damaged, statement: "It broke." }
 
 fn trade(buyer: Str, seller: Str) -> Trade { Trade { buyer, seller, item: "a lamp", price: 1000 } }
 
@@ -27,7 +28,6 @@ test "a trade is never edited or removed" {
 
 // Ann's dispute with Bo, which is waiting for jurors.
 fn lamp_dispute() -> Dispute {
-  complaint = Complaint { problem: :damaged, statement: "It broke." }
   var dispute = Dispute("lamp", trade("ann", "bo"), complaint, now)
   dispute.give_answer("It didn't.", now)
   dispute
@@ -47,14 +47,19 @@ test "nobody is seated to judge a party they have traded with" {
   expect not is_allowed(before, state => seat(edit state, "supplier"))
 }
 
-// Seats four jurors who all propose `refund`, and lets the time to appeal run out.
-fn decided_dispute(refund: Int) -> Dispute {
+// Seats four jurors who all propose `refund`.
+fn appealable_dispute(refund: Int) -> Dispute {
   var dispute = lamp_dispute()
   for i in 0..4 {
     dispute.seat("juror-{i}", if i < 2 { :buyer } else { :seller }, now)
     dispute.vote("juror-{i}", Vote { refund, reason: "It's fair." }, now)
   }
 
+  dispute
+}
+
+fn decided_dispute(refund: Int) -> Dispute {
+  var dispute = appealable_dispute(refund)
   dispute.catch_up(now + 72h)
   dispute
 }
@@ -125,4 +130,41 @@ test "a seat isn't expired early, or struck without a trade" {
   expect not is_allowed(before, state => {
     expect state.disputes.update("d", dispute => dispute.strike("jo"))
   })
+}
+
+fn appealed_by_buyer(refund: Int) -> Dispute {
+  var dispute = appealable_dispute(refund)
+  dispute.lodge_appeal(:buyer, now)
+  dispute
+}
+
+test "an award stands unless a party appeals in time" {
+  var before = State {}
+  before.disputes.insert("d", appealable_dispute(400))
+  (appealed, decided) = (appealed_by_buyer(400), decided_dispute(400))
+  expect is_allowed(before, "ann", now + 72h - 1ms, state => state.disputes.put("d", appealed))
+  expect not is_allowed(before, "ann", now + 72h, state => state.disputes.put("d", appealed))
+  expect not is_allowed(before, "bo", now, state => state.disputes.put("d", appealed))
+  expect not is_allowed(
+    before,
+    "ann",
+    now,
+    state => state.disputes.put("d", appealed_by_buyer(500)),
+  )
+
+  expect is_allowed(before, at: now + 72h, state => state.disputes.put("d", decided))
+  expect not is_allowed(before, at: now + 72h - 1ms, state => state.disputes.put("d", decided))
+}
+
+test "a dispute has its trade's parties and price" {
+  var before = State {}
+  expect not is_allowed(before, state => state.disputes.insert("d", lamp_dispute()))
+
+  before.trades.insert("lamp", trade("ann", "bo"))
+  expect is_allowed(before, state => state.disputes.insert("d", lamp_dispute()))
+
+  dearer = Dispute("lamp", Trade { ..trade("ann", "bo"), price: 2000 }, complaint, now)
+  expect not is_allowed(before, state => state.disputes.insert("d", dearer))
+  before.disputes.insert("d", lamp_dispute())
+  expect not is_allowed(before, state => state.disputes.put("d", dearer))
 }
