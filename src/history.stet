@@ -22,6 +22,14 @@ pub data TradeIndexes {
 
 pub TradeIndexes is store.Indexes<Text, Trade> {
   fn add_keys(edit self, _id: Text, trade: Trade) {
+    claim every key: Text {
+      @buyer.has(key) == ((old @buyer).has(key) or key == trade.buyer)
+    }
+
+    claim every key: Text {
+      @seller.has(key) == ((old @seller).has(key) or key == trade.seller)
+    }
+
     @buyer.add(trade.buyer)
     @seller.add(trade.seller)
     @partners.add((trade.buyer, trade.seller))
@@ -34,7 +42,15 @@ pub type Trades = store.Table<Text, Trade, store.InMemory, TradeIndexes>
 
 pub data Experience { purchases: Int, sales: Int }
 
+// The store only counts up to 2^50.
+spec fn trade_total(trades: Trades, is_counted: fn(Trade) -> Bool) -> Int {
+  min(trades.contents().filter((_, trade) => is_counted(trade)).size(), 1 << 50)
+}
+
 pub fn experience(trades: Trades, member: Str) -> Experience {
+  claim result.purchases == trade_total(trades, trade => trade.buyer == member)
+  claim result.sales == trade_total(trades, trade => trade.seller == member)
+
   Experience {
     purchases: trades.count_by(it => it.buyer, member),
     sales: trades.count_by(it => it.seller, member),
@@ -44,6 +60,9 @@ pub fn experience(trades: Trades, member: Str) -> Experience {
 // Returns the side that such a member sits on, or none if they're too new to judge. They don't get
 // to choose, or a dealer who has made a few purchases could take a buyer's seat.
 pub fn Experience.side(self) -> Side? {
+  claim (result == :buyer) == (@purchases >= 3 and @purchases >= @sales)
+  claim (result == :seller) == (@sales >= 3 and @sales > @purchases)
+
   if max(@purchases, @sales) < min_trades { return none }
   if @purchases >= @sales { :buyer } else { :seller }
 }

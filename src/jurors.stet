@@ -50,9 +50,8 @@ fn view(state: State, id: Str, juror: Str) -> SeatView {
 }
 
 fn volunteer(caller: SignedIn<Text>, request: Request) -> Response {
-  member = access.member(caller)
-
   database.write(request, caller, (state, tx) => {
+    member = access.acting_member(tx)
     found = queue.volunteer(edit state, member, tx.now) catch e { fail refusals.to_error(e) }
     id = found else return http.empty(204)
     http.json_of(200, view(state, id, member))

@@ -109,6 +109,14 @@ pub State is saved_state.Stored {
 
     proved require kept_seats_strangers
 
+    seats_volunteers = disputes.all_changes(before.disputes, (_, was, now) => {
+      if now is some(dispute) { new_seats_are_fair(trades, was, dispute, tx) } else { true }
+    })
+
+    kept_seats_volunteers =
+      tx.keeps_rule("a new seat is its caller's, unused, and on their own side", seats_volunteers)
+    proved require kept_seats_volunteers
+
     ends_judging = trades.all_changes(before.trades, (_, _, now) => {
       trade = now else return true
       disputes.count_by(it => it.judging, (trade.buyer, trade.seller)) == 0
@@ -160,6 +168,15 @@ fn new_jurors_are_strangers(trades: Trades, was: Dispute?, now: Dispute) -> Bool
   now.panel.seats.all(seat => {
     (was is some(earlier) and earlier.has_seated(seat.juror))
       or not has_traded_with_party(trades, seat.juror, now)
+  })
+}
+
+fn new_seats_are_fair(trades: Trades, was: Dispute?, now: Dispute, tx: Tx) -> Bool {
+  now.panel.seats.all(seat => {
+    (was is some(earlier) and earlier.has_seated(seat.juror))
+      or (is_made_by(tx, seat.juror)
+        and seat.status is :due_by(_)
+        and seat.side == history.experience(trades, seat.juror).side())
   })
 }
 

@@ -33,8 +33,13 @@ fn lamp_dispute() -> Dispute {
   dispute
 }
 
-fn seat(edit state: State, juror: Str) {
-  expect state.disputes.update("d", dispute => dispute.seat(juror, :buyer, now))
+// Gives the member three purchases, from someone who has nothing to do with the lamp.
+fn add_purchases(edit state: State, member: Str) {
+  for i in 0..3 { state.trades.insert("{member}-{i}", trade(member, "shop")) }
+}
+
+fn seat(edit state: State, juror: Str, side: Side = :buyer) {
+  expect state.disputes.update("d", dispute => dispute.seat(juror, side, now))
 }
 
 test "nobody is seated to judge a party they have traded with" {
@@ -42,9 +47,25 @@ test "nobody is seated to judge a party they have traded with" {
   before.disputes.insert("d", lamp_dispute())
   before.trades.insert("vase", trade("customer", "bo"))
   before.trades.insert("rug", trade("ann", "supplier"))
-  expect is_allowed(before, state => seat(edit state, "stranger"))
-  expect not is_allowed(before, state => seat(edit state, "customer"))
-  expect not is_allowed(before, state => seat(edit state, "supplier"))
+  for member in ["stranger", "customer", "supplier"] { add_purchases(edit before, member) }
+  expect is_allowed(before, "stranger", now, state => seat(edit state, "stranger"))
+  expect not is_allowed(before, "customer", now, state => seat(edit state, "customer"))
+  expect not is_allowed(before, "supplier", now, state => seat(edit state, "supplier"))
+}
+
+test "a new seat is its caller's, unused, and on their own side" {
+  var before = State {}
+  before.disputes.insert("d", lamp_dispute())
+  expect not is_allowed(before, state => seat(edit state, "jo"))
+
+  add_purchases(edit before, "jo")
+  expect is_allowed(before, state => seat(edit state, "jo"))
+  expect not is_allowed(before, state => seat(edit state, "jo", :seller))
+  expect not is_allowed(before, by: "ann", state => seat(edit state, "jo"))
+  expect not is_allowed(before, state => {
+    seat(edit state, "jo")
+    vote_as_jo(edit state, 400)
+  })
 }
 
 // Seats four jurors who all propose `refund`.
