@@ -14,6 +14,14 @@ pub fn Trade.side_of(self, member: Str) -> Side? {
   if member == @buyer { :buyer } else if member == @seller { :seller } else { none }
 }
 
+pub fn Trade.party(self, side: Side) -> Str {
+  if side is :buyer { @buyer } else { @seller }
+}
+
+fn Trade.partner_of(self, side: Side) -> Str {
+  if side is :buyer { @seller } else { @buyer }
+}
+
 pub data TradeIndexes {
   buyer: store.Index<Text>,
   seller: store.Index<Text>,
@@ -43,8 +51,8 @@ pub type Trades = store.Table<Text, Trade, store.InMemory, TradeIndexes>
 pub data Experience { purchases: Int, sales: Int }
 
 // The store only counts up to 2^50.
-spec fn trade_total(trades: Trades, is_counted: fn(Trade) -> Bool) -> Int {
-  min(trades.contents().filter((_, trade) => is_counted(trade)).size(), 1 << 50)
+spec fn trade_total(trades: Trades, counts: fn(Trade) -> Bool) -> Int {
+  min(trades.contents().filter((_, trade) => counts(trade)).size(), 1 << 50)
 }
 
 pub fn experience(trades: Trades, member: Str) -> Experience {
@@ -68,17 +76,48 @@ pub fn Experience.side(self) -> Side? {
 }
 
 pub fn have_traded(trades: Trades, one: Str, other: Str) -> Bool {
-  claim result == any id: Text {
-    trades.row(id) is some(trade)
-      and (trade.buyer == one and trade.seller == other
-        or trade.buyer == other and trade.seller == one)
-  }
+  claim result == are_partners(trades, one, other)
 
   trades.count_by(it => it.partners, (one, other)) > 0
 }
 
+spec fn are_partners(trades: Trades, one: Str, other: Str) -> Bool {
+  any id: Text {
+    trades.row(id) is some(trade)
+      and (trade.buyer == one and trade.seller == other
+        or trade.buyer == other and trade.seller == one)
+  }
+}
+
+spec fn is_in_common(trades: Trades, one: Str, other: Str, partner: Str) -> Bool {
+  are_partners(trades, one, partner) and are_partners(trades, other, partner)
+}
+
+spec fn have_three_in_common(trades: Trades, one: Str, other: Str) -> Bool {
+  any a: Text {
+    any b: Text {
+      any c: Text {
+        a != b
+          and a != c
+          and b != c
+          and is_in_common(trades, one, other, a)
+          and is_in_common(trades, one, other, b)
+          and is_in_common(trades, one, other, c)
+      }
+    }
+  }
+}
+
+pub spec fn is_close(trades: Trades, member: Str, party: Str) -> Bool {
+  member == party
+    or are_partners(trades, member, party)
+    or have_three_in_common(trades, member, party)
+}
+
 // Returns whether `member` is too close to `party` to judge them.
 pub fn are_closely_linked(trades: Trades, member: Str, party: Str) -> Bool {
+  claim result == is_close(trades, member, party)
+
   member == party or have_traded(trades, member, party) or share_partners(trades, member, party)
 }
 
@@ -88,6 +127,8 @@ fn trade_count(trades: Trades, member: Str) -> Int {
 }
 
 fn share_partners(trades: Trades, one: Str, other: Str) -> Bool {
+  claim result == have_three_in_common(trades, one, other)
+
   // Walk the shorter history, since one of the two may be a dealer with a very long one.
   (quieter, busier) = if trade_count(trades, one) <= trade_count(trades, other) {
     (one, other)
@@ -96,12 +137,91 @@ fn share_partners(trades: Trades, one: Str, other: Str) -> Bool {
   }
 
   var in_common = Set<Text>()
-  for row in trades.all_by(it => it.partners).under(quieter) {
-    trade = row.value()
-    partner = if trade.buyer == quieter { trade.seller } else { trade.buyer }
-    if have_traded(trades, busier, partner) { in_common.add(partner) }
-    if in_common.size >= close_partner_count { return true }
+  add_common_partners(edit in_common, trades, quieter, :buyer, busier)
+  add_common_partners(edit in_common, trades, quieter, :seller, busier)
+
+  spec found = in_common.keys()
+  prove if in_common.size >= 3 {
+    is_in_common(trades, one, other, found[0])
+      and is_in_common(trades, one, other, found[1])
+      and is_in_common(trades, one, other, found[2])
   }
 
-  false
+  prove if in_common.size < 3 {
+    every id: Text { is_counted(in_common, trades, quieter, :buyer, busier, id) }
+  }
+
+  prove if in_common.size < 3 {
+    every id: Text { is_counted(in_common, trades, quieter, :seller, busier, id) }
+  }
+
+  prove every partner: Text {
+    if in_common.size < 3 and is_in_common(trades, quieter, busier, partner) {
+      in_common.has(partner)
+    }
+  } by {
+    is_found(in_common, trades, quieter, busier, partner)
+  }
+
+  in_common.size >= close_partner_count
+}
+
+// Looks through `member`'s trades on one side for partners of `other`, until it has enough.
+fn add_common_partners(edit found: Set<Text>, trades: Trades, member: Str, side: Side, other: Str) {
+  claim found.size >= (old found).size and every partner in old found { found.has(partner) }
+  claim every partner in found {
+    (old found).has(partner) or is_in_common(trades, member, other, partner)
+  }
+
+  claim found.size >= 3 or every id: Text { is_counted(found, trades, member, side, other, id) }
+
+  own = match side {
+    :buyer => trades.all_with_key(it => it.buyer, member)
+    :seller => trades.all_with_key(it => it.seller, member)
+  }
+
+  for row in own {
+    invariant found.size >= (old found).size and every partner in old found { found.has(partner) }
+    invariant every partner in found {
+      (old found).has(partner) or is_in_common(trades, member, other, partner)
+    }
+
+    invariant every id: Text {
+      if _rest.rows_left().get(id) is some(left) {
+        trades.row(id) == left and left.party(side) == member
+      }
+    }
+
+    invariant every id: Text {
+      _rest.rows_left().has(id) or is_counted(found, trades, member, side, other, id)
+    }
+
+    if found.size >= close_partner_count { return }
+
+    partner = row.value().partner_of(side)
+    if have_traded(trades, other, partner) { found.add(partner) }
+  }
+}
+
+// If `member` made this trade on that side, with a partner of `other`, then that partner is found.
+spec fn is_counted(
+  found: Set<Text>,
+  trades: Trades,
+  member: Str,
+  side: Side,
+  other: Str,
+  id: Str,
+) -> Bool {
+  if trades.row(id) is some(trade)
+      and trade.party(side) == member
+      and are_partners(trades, other, trade.partner_of(side)) {
+    found.has(trade.partner_of(side))
+  }
+}
+
+proof fn is_found(found: Set<Text>, trades: Trades, member: Str, other: Str, partner: Str) {
+  require every id: Text { is_counted(found, trades, member, :buyer, other, id) }
+  require every id: Text { is_counted(found, trades, member, :seller, other, id) }
+  require is_in_common(trades, member, other, partner)
+  claim found.has(partner)
 }

@@ -34,7 +34,7 @@ fn oldest_for(state: State, member: Str, side: Side) -> Text? {
 
   for row in state.disputes.all_with_key(it => it.vacancy, side.name) {
     invariant every party, known in known_links {
-      known == history.are_closely_linked(state.trades, member, party)
+      known == history.is_close(state.trades, member, party)
     }
 
     dispute = row.value()
@@ -62,8 +62,8 @@ fn is_close_cached(
 
 spec fn may_judge(trades: Trades, dispute: Dispute, member: Str, side: Side) -> Bool {
   dispute.can_seat(member, side)
-    and not history.are_closely_linked(trades, member, dispute.trade.buyer)
-    and not history.are_closely_linked(trades, member, dispute.trade.seller)
+    and not history.is_close(trades, member, dispute.trade.buyer)
+    and not history.is_close(trades, member, dispute.trade.seller)
 }
 
 pub fn catch_up(edit state: State, id: Str, now: Moment) {
