@@ -84,6 +84,8 @@ pub fn Dispute.give_answer(edit self, take answer: Statement, now: Moment) {
 }
 
 pub fn Dispute.has_vacancy(self, side: Side) -> Bool {
+  claim result == (@stage is not :awaiting_answer(_) and @panel.has_vacancy(side))
+
   @stage is :deliberating and @panel.has_vacancy(side)
 }
 
@@ -93,6 +95,13 @@ pub fn Dispute.has_seated(self, member: Str) -> Bool {
 
 // This is all that the dispute itself knows. The queue also looks at the member's trades.
 pub fn Dispute.can_seat(self, member: Str, side: Side) -> Bool {
+  spec seats = @panel.seats + (@appeal?.first_panel.seats else [])
+  claim result
+    == (@has_vacancy(side)
+      and member != @trade.buyer
+      and member != @trade.seller
+      and every seat in seats { seat.juror != member })
+
   @has_vacancy(side) and not @has_seated(member) and @trade.side_of(member) is none
 }
 
@@ -152,6 +161,13 @@ pub fn Dispute.lodge_appeal(edit self, by: Side, now: Moment) {
 
 // Returns the next time at which `catch_up` has something to do.
 pub fn Dispute.next_deadline(self) -> Moment? {
+  claim if @stage is :awaiting_answer(due) | :appealable(due) { result == due }
+  claim every seat in @panel.seats {
+    if @stage is :deliberating and seat.status is :due_by(due) {
+      result is some(next) and next <= due
+    }
+  }
+
   match @stage {
     :awaiting_answer(due) | :appealable(due) => due
     :deliberating => @panel.awaited().map(seat => seat.due).min()
@@ -159,8 +175,24 @@ pub fn Dispute.next_deadline(self) -> Moment? {
   }
 }
 
+// Whether each seat that had run out by `now` is there for someone else on its side to take.
+pub spec fn has_freed_late_seats(was: Dispute, dispute: Dispute, now: Moment) -> Bool {
+  every seat in was.panel.seats {
+    if was.stage is :deliberating and seat.status is :due_by(due) and due <= now {
+      dispute.has_vacancy(seat.side)
+    }
+  }
+}
+
 // Acts on the deadlines that have passed. It can run late, so each action checks its own too.
 pub fn Dispute.catch_up(edit self, now: Moment) {
+  claim has_freed_late_seats(old self, self, now)
+  claim @stage == match old @stage {
+    :awaiting_answer(due) if due <= now => Stage.deliberating
+    :appealable(due) if due <= now => Stage.final
+    else => old @stage
+  }
+
   match @stage {
     :awaiting_answer(due) => if due <= now { @stage = :deliberating }
     :deliberating => @panel.expire_seats(now)

@@ -90,6 +90,11 @@ pub fn Panel.new(price: Cents, seats_per_side: SeatCount) -> Panel {
 pub fn Panel.has_seated(self, member: Str) -> Bool { @seats.any(seat => seat.juror == member) }
 
 pub fn Panel.has_vacancy(self, side: Side) -> Bool {
+  claim result
+    == (@award is none
+      and @seats.count(seat => seat.side == side and seat.status is not :expired | :struck)
+        < @seats_per_side)
+
   @award is none and @seats.count(seat => seat.fills(side)) < @seats_per_side
 }
 
@@ -105,6 +110,12 @@ pub data Awaited { juror: Text, side: Side, due: Moment }
 
 // The jurors who still owe a vote. An award releases them.
 pub fn Panel.awaited(self) -> List<Awaited> {
+  claim every each: Awaited {
+    result.has(each)
+      == (@award is none
+        and @seats.has(Seat { juror: each.juror, side: each.side, status: :due_by(each.due) }))
+  }
+
   if @award is not none { return [] }
 
   @seats.filter_map(seat => {
@@ -159,6 +170,11 @@ pub fn Panel.expire_seats(edit self, now: Moment) {
     } else {
       @seats[at] == seat
     }
+  }
+
+  // Each seat that runs out can be given to someone else on its side.
+  claim every seat in old @seats {
+    if @award is none and seat.status is :due_by(due) and due <= now { @has_vacancy(seat.side) }
   }
 
   if @award is not none { return }

@@ -1,6 +1,7 @@
 // Which dispute a volunteer is given, and when a juror's seat goes back in the queue.
 import ./dispute { Dispute }
 import ./history { Trade, Trades }
+import ./panel { Seat }
 import ./state { State }
 import ./terms { Refusal, Side }
 
@@ -13,9 +14,34 @@ pub fn awaiting_vote(state: State, member: Str) -> Text? {
 // Seats the member on the oldest dispute that they may judge, and returns its id. They can't pick a
 // case, and one who already owes a vote gets that same case again.
 pub fn volunteer(edit state: State, member: Str, now: Moment) -> Text? {
+  spec side = history.experience((old state).trades, member).side()
+
+  // No experienced member is turned away while there's a case that they may judge.
+  claim if side is some(own) {
+    succeeds and (result is not none or every id: Text { not is_open_to(state, id, member, own) })
+  }
+
   if awaiting_vote(state, member) is some(held) {
     catch_up(edit state, held, now)  // The seat may have run out just now.
     if awaiting_vote(state, member) is not none { return held }
+  }
+
+  seat_on_oldest(edit state, member, now)
+}
+
+fn seat_on_oldest(edit state: State, member: Str, now: Moment) -> Text? {
+  spec own_side = history.experience((old state).trades, member).side()
+
+  claim succeeds == (own_side is not none)
+  claim if succeeds and own_side is some(own) {
+    match result {
+      some(id) => is_oldest_for(old state, id, member, own)
+        and state.disputes.differs_only_at(old state.disputes, id)
+        and state.disputes.row(id)?.panel.seats.last()
+          == Seat { juror: member, side: own, status: :due_by(now + 24h) }
+      none => identical(state, old state)
+        and every id: Text { not is_open_to(state, id, member, own) }
+    }
   }
 
   side = history.experience(state.trades, member).side() else fail Refusal.inexperienced
@@ -25,8 +51,9 @@ pub fn volunteer(edit state: State, member: Str, now: Moment) -> Text? {
 }
 
 fn oldest_for(state: State, member: Str, side: Side) -> Text? {
-  claim if result is some(id) {
-    state.disputes.row(id) is some(dispute) and may_judge(state.trades, dispute, member, side)
+  claim match result {
+    some(id) => is_oldest_for(state, id, member, side)
+    none => every id: Text { not is_open_to(state, id, member, side) }
   }
 
   // A dealer may be a party to much of the queue, and it's slow to compare two long histories.
@@ -35,6 +62,10 @@ fn oldest_for(state: State, member: Str, side: Side) -> Text? {
   for row in state.disputes.all_with_key(it => it.vacancy, side.name) {
     invariant every party, known in known_links {
       known == history.is_close(state.trades, member, party)
+    }
+
+    invariant every id: Text {
+      if is_open_to(state, id, member, side) { _rest.rows_left().has(id) }
     }
 
     dispute = row.value()
@@ -60,13 +91,25 @@ fn is_close_cached(
   found
 }
 
-spec fn may_judge(trades: Trades, dispute: Dispute, member: Str, side: Side) -> Bool {
-  dispute.can_seat(member, side)
-    and not history.is_close(trades, member, dispute.trade.buyer)
-    and not history.is_close(trades, member, dispute.trade.seller)
+spec fn is_open_to(state: State, id: Str, member: Str, side: Side) -> Bool {
+  state.disputes.row(id) is some(dispute)
+    and dispute.can_seat(member, side)
+    and not history.is_close(state.trades, member, dispute.trade.buyer)
+    and not history.is_close(state.trades, member, dispute.trade.seller)
+}
+
+// The store makes ids that sort by age.
+spec fn is_oldest_for(state: State, id: Str, member: Str, side: Side) -> Bool {
+  is_open_to(state, id, member, side) and every other: Text {
+    if is_open_to(state, other, member, side) { id <= other }
+  }
 }
 
 pub fn catch_up(edit state: State, id: Str, now: Moment) {
+  claim if (old state).disputes.row(id) is some(earlier) {
+    state.disputes.row(id) is some(later) and dispute.has_freed_late_seats(earlier, later, now)
+  }
+
   _ = state.disputes.update(id, dispute => dispute.catch_up(now))
 }
 

@@ -31,6 +31,10 @@ pub DisputeIndexes is store.Indexes<Text, Dispute> {
         == ((old @judging).has(key) or is_judging(dispute.panel.sitting(), dispute.trade, key))
     }
 
+    claim every side: Side {
+      if dispute.has_vacancy(side) { @vacancy.has(side.name) }
+    }
+
     @trade.add_unique(dispute.trade_id)
     @party.add(dispute.trade.buyer)
     @party.add(dispute.trade.seller)
