@@ -81,7 +81,7 @@ pub fn have_traded(trades: Trades, one: Str, other: Str) -> Bool {
   trades.count_by(it => it.partners, (one, other)) > 0
 }
 
-spec fn are_partners(trades: Trades, one: Str, other: Str) -> Bool {
+pub spec fn are_partners(trades: Trades, one: Str, other: Str) -> Bool {
   any id: Text {
     trades.row(id) is some(trade)
       and (trade.buyer == one and trade.seller == other

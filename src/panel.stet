@@ -184,8 +184,16 @@ pub fn Panel.expire_seats(edit self, now: Moment) {
   }
 }
 
-// The jurors who have a say in an award that's still to be made, whether or not they've voted.
+// Whether the juror has a say in an award that's still to be made, whether or not they've voted.
+pub spec fn has_say(panel: Panel, juror: Str) -> Bool {
+  panel.award is none and any seat in panel.seats {
+    seat.juror == juror and seat.status is not :expired | :struck
+  }
+}
+
 pub fn Panel.sitting(self) -> List<Text> {
+  claim every juror: Text { result.has(juror) == has_say(self, juror) }
+
   if @award is not none { return [] }
   @seats.filter(seat => seat.fills(seat.side)).map(seat => seat.juror)
 }

@@ -125,7 +125,14 @@ fn strike(edit state: State, juror: Str, party: Str) {
     is_at_most_struck((old state).disputes.row(id), state.disputes.row(id), juror, party)
   }
 
-  for id in state.disputes.all_with_key(it => it.judging, (juror, party)).keys() {
+  claim every id: Text { not is_judging(state, id, juror, party) }
+
+  ids = state.disputes.all_with_key(it => it.judging, (juror, party)).keys()
+  for done, id in ids {
+    invariant every other: Text {
+      if is_judging(state, other, juror, party) { ids[done..].has(other) }
+    }
+
     invariant every other: Text {
       is_at_most_struck((old state).disputes.row(other), state.disputes.row(other), juror, party)
     }
@@ -141,4 +148,10 @@ spec fn is_at_most_struck(was: Dispute?, now: Dispute?, juror: Str, party: Str) 
     (none, none) => true
     else => false
   }
+}
+
+spec fn is_judging(state: State, id: Str, juror: Str, party: Str) -> Bool {
+  state.disputes.row(id) is some(dispute)
+    and panel.has_say(dispute.panel, juror)
+    and dispute.trade.side_of(party) is not none
 }

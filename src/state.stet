@@ -74,6 +74,25 @@ pub type State {
 
 pub State is store.Tables
 
+// What's true of every stored dispute, including those that a change doesn't touch.
+spec fn State.is_valid(self) -> Bool {
+  every id: Text {
+    if @disputes.row(id) is some(dispute) { has_only_strangers(@trades, dispute) }
+  }
+}
+
+// Nobody has a say in an award that's still to be made if they have traded with a party.
+spec fn has_only_strangers(trades: Trades, dispute: Dispute) -> Bool {
+  every juror: Text {
+    if panel.has_say(dispute.panel, juror) {
+      not history.are_partners(trades, juror, dispute.trade.buyer)
+        and not history.are_partners(trades, juror, dispute.trade.seller)
+    }
+  }
+}
+
+pub proof fn new_state_is_valid() { claim State {}.is_valid() }
+
 pub const database = saved_state.Database<State>.new()
 
 // The role of the marketplace's own backend.
@@ -165,6 +184,10 @@ pub State is saved_state.Stored {
     final_is_fixed = disputes.all_old_rows(before.disputes, dispute => dispute.stage is not :final)
     kept_final_is_fixed = tx.keeps_rule("a final dispute never changes", final_is_fixed)
     proved require kept_final_is_fixed
+
+    if not tx.skips_proof {
+      proved require if before.is_valid() { after.is_valid() }
+    }
   }
 }
 
