@@ -31,6 +31,11 @@ fn award_view(panel: Panel) -> AwardView? {
     panel.award == shown.refund and shown.refund + shown.seller_keeps == panel.price
   }
 
+  claim if result is some(shown) {
+    shown.opinions
+      == panel.opinions().map(vote => Opinion { refund: vote.refund, reason: vote.reason })
+  }
+
   Split { refund, remainder } = award.split(panel.price, try panel.award)
   opinions = panel.opinions().map(vote => Opinion { refund: vote.refund, reason: vote.reason })
   AwardView { refund, seller_keeps: remainder, opinions }
@@ -93,6 +98,24 @@ fn view(id: Str, dispute: Dispute) -> DisputeView {
       by: it.by,
       first_award: award_view(it.first_panel),
     }),
+  }
+}
+
+// What a party is told doesn't depend on the secrets of either panel.
+pub proof fn view_keeps_secrets(id: Str, one: Dispute, other: Dispute) {
+  require one.trade_id == other.trade_id and one.trade == other.trade
+  require one.complaint == other.complaint and one.answer == other.answer
+  require one.stage == other.stage and one.appeal?.by == other.appeal?.by
+  require panel.differ_in_secrets(one.panel, other.panel)
+  require if one.appeal is some(first) and other.appeal is some(second) {
+    panel.differ_in_secrets(first.first_panel, second.first_panel)
+  }
+
+  claim view(id, one) == view(id, other)
+
+  panel.opinions_keep_secrets(one.panel, other.panel)
+  if one.appeal is some(first) and other.appeal is some(second) {
+    panel.opinions_keep_secrets(first.first_panel, second.first_panel)
   }
 }
 

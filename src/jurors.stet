@@ -5,8 +5,8 @@ import server/http { Request, Response, SignedIn }
 import server/saved_state { Tx }
 import server/verbs { Verbs }
 import ./access
-import ./dispute { Problem }
-import ./panel { Vote }
+import ./dispute { Dispute, Problem }
+import ./panel { Seat, Vote }
 import ./queue
 import ./refusals
 import ./state { State, database, member_prefix }
@@ -32,8 +32,11 @@ data SeatView {
 
 SeatView is Json { writes_null = true }
 
-fn view(state: State, id: Str, juror: Str) -> SeatView {
-  dispute = state.disputes.get(id) else panic("a dispute is never removed")
+fn seat_on(state: State, id: Str, juror: Str) -> SeatView {
+  view(id, state.disputes.get(id) else panic("a dispute is never removed"), juror)
+}
+
+fn view(id: Str, dispute: Dispute, juror: Str) -> SeatView {
   seat = dispute.panel.awaited().first_where(each => each.juror == juror)
     else panic("the dispute was found by its awaited juror")
 
@@ -49,18 +52,29 @@ fn view(state: State, id: Str, juror: Str) -> SeatView {
   }
 }
 
+// What a juror is told depends only on the evidence and their own seat. The parties, the other
+// seats and any first award may all differ.
+pub proof fn view_keeps_secrets(id: Str, one: Dispute, other: Dispute, own: Seat) {
+  require one.trade.item == other.trade.item and one.trade.price == other.trade.price
+  require one.complaint == other.complaint and one.answer == other.answer
+  require own.status is :due_by(_) and one.panel.award is none and other.panel.award is none
+  require one.panel.seats.has(own) and other.panel.seats.has(own)
+
+  claim view(id, one, own.juror) == view(id, other, own.juror)
+}
+
 fn volunteer(caller: SignedIn<Text>, request: Request) -> Response {
   database.write(request, caller, (state, tx) => {
     member = access.acting_member(tx)
     found = queue.volunteer(edit state, member, tx.now) catch e { fail refusals.to_error(e) }
     id = found else return http.empty(204)
-    http.json_of(200, view(state, id, member))
+    http.json_of(200, seat_on(state, id, member))
   })
 }
 
 fn show_seat(caller: SignedIn<Text>) -> SeatView {
   (member, state) = (access.member(caller), database.state())
-  view(state, error.found(queue.awaiting_vote(state, member)), member)
+  seat_on(state, error.found(queue.awaiting_vote(state, member)), member)
 }
 
 data Ballot is Json { refund: Cents, reason: Statement }

@@ -238,9 +238,43 @@ pub fn Panel.strike(edit self, juror: Str) {
   )
 }
 
+// Leaves out each vote's juror and side, and the seats that have no vote.
+pub spec fn published_votes(panel: Panel) -> [Vote] {
+  claim every vote in result {
+    any seat in panel.seats { seat.status == :voted(vote) }
+  }
+
+  claim every seat in panel.seats {
+    if panel.award is not none and seat.status is :voted(vote) { result.has(vote) }
+  }
+
+  if panel.award is none { [] } else { panel.seats.filter_map(seat => seat.vote()) }
+}
+
 // The votes behind the award, which are secret until there is one. They're sorted by what they say,
 // so their order tells nothing of who cast them, or when.
 pub fn Panel.opinions(self) -> List<Vote> {
+  claim is_permutation(result, published_votes(self))
+
   if @award is none { return [] }
   @seats.filter_map(seat => seat.vote()).sorted_by(vote => (vote.refund, vote.reason[..]))
+}
+
+// Whether two panels differ only in what's secret: who sat, on which side and in what order, who
+// cast which vote, who lost a seat, and before the award, every vote.
+pub spec fn differ_in_secrets(one: Panel, other: Panel) -> Bool {
+  one.price == other.price
+    and one.award == other.award
+    and is_permutation(published_votes(one), published_votes(other))
+}
+
+pub proof fn opinions_keep_secrets(one: Panel, other: Panel) {
+  require differ_in_secrets(one, other)
+  claim one.opinions() == other.opinions()
+
+  permutation_sorted(
+    one.opinions(),
+    other.opinions(),
+    (a, b) => (a.refund, a.reason[..]) < (b.refund, b.reason[..]),
+  )
 }

@@ -1,0 +1,118 @@
+// Each scene is played twice, with different secrets, and outsiders have to be sent the same bytes.
+// Both of a dispute's panels have a seat that expired, and one that was struck after its vote.
+import server/scenarios { Reply, TestClient, anonymous, move_clock, wait }
+import server/two_worlds { Worlds }
+import ./scenes { Case, ask, juror, jurors, marketplace, open_dispute, report_trade, with_server }
+
+with scenarios
+
+type Round = first | appeal
+
+// The members who come up for one panel.
+data Pool {
+  round: Round,
+  silent: TestClient,
+  struck: TestClient,
+  stand_in: TestClient,
+  voters: List<TestClient>,  // the buyers and then the sellers, just enough to make an award
+}
+
+fn pool(round: Round) -> Pool {
+  per_side = if round is :first { 2 } else { 3 }
+  Pool {
+    round,
+    silent: juror("{round}-silent", :buyer),
+    struck: juror("{round}-struck", :seller),
+    stand_in: juror("{round}-stand-in", :seller),
+    voters: jurors("{round}-buyer", :buyer, per_side) + jurors("{round}-seller", :seller, per_side),
+  }
+}
+
+fn sit_and_vote(case: Case, voter: TestClient, reason: Str) -> Reply {
+  expect ask(voter).text_at("dispute") == case.id
+  reply = case.vote(voter, 700, reason)
+  expect reply.status() == 204
+  reply
+}
+
+// A party knows of their own trades and of the time, so only taking the two seats is secret.
+fn lose_two_seats(edit worlds: Worlds, case: Case, pool: Pool, outsiders: [TestClient]) {
+  _ = worlds.secretly(owner: pool.struck, outsiders, () => {
+    expect ask(pool.silent).text_at("dispute") == case.id
+    sit_and_vote(case, pool.struck, "Discarded.")
+  })
+
+  move_clock(24h)
+  wait(5s)
+  expect report_trade("{pool.round}-vase", "ann", pool.struck.name).status() == 201
+  expect pool.silent.get("/seat").status() == 404
+  try_again(case, pool.struck)
+}
+
+// `two_worlds` needs a secret's owner to see it. This gets 409 if they have sat, and otherwise 404.
+fn try_again(case: Case, owner: TestClient) { _ = case.vote(owner, 700) }
+
+// Gives the voters an opinion each, in their order.
+fn give_opinions(case: Case, voters: [TestClient]) -> Reply {
+  replies = List.filled_by(voters.size, i => sit_and_vote(case, voters[i], "Reason {i}"))
+  replies[0]
+}
+
+// The secrets are who sat, for which side, and who gave which opinion. The award's time isn't one.
+fn decide(edit worlds: Worlds, case: Case, pool: Pool, outsiders: [TestClient]) {
+  lose_two_seats(edit worlds, case, pool, outsiders)
+  others = pool.voters[1..]
+  _ = worlds.secretly_either(
+    owner: others[0],
+    outsiders,
+    () => give_opinions(case, others),
+    () => give_opinions(case, others[1..].reversed() + [pool.stand_in]),
+  )
+
+  try_again(case, others[0])
+  _ = sit_and_vote(case, pool.voters[0], "The last word.")
+  expect case.show().int_at("award.opinions.size") == pool.voters.size
+  expect not case.show().contains("Discarded.")
+}
+
+fn decide_and_appeal(edit worlds: Worlds, case: Case, outsiders: [TestClient]) {
+  decide(edit worlds, case, pool(:first), outsiders)
+  first_award = case.show().json_at("award")
+  expect case.seller.post("{case.path()}/appeal", "").json_at("appeal.first_award") == first_award
+}
+
+test "an award tells nobody who gave which opinion, or that a seat was lost" {
+  set_time_limit(120s)
+  round = each(Round.all)
+  two_worlds.run(with_server, worlds => {
+    case = open_dispute("lamp", "ann", "bo")
+    outsiders = [case.buyer, case.seller, marketplace(), anonymous()]
+    if round is :appeal { decide_and_appeal(edit worlds, case, outsiders) }
+    decide(edit worlds, case, pool(round), outsiders)
+  })
+}
+
+test "until an award, nobody can tell that a juror has voted or lost a seat" {
+  set_time_limit(120s)
+  round = each(Round.all)
+  two_worlds.run(with_server, worlds => {
+    case = open_dispute("lamp", "ann", "bo")
+    colleague = juror("colleague", :seller)
+    outsiders = [case.buyer, case.seller, colleague, marketplace(), anonymous()]
+    if round is :appeal { decide_and_appeal(edit worlds, case, outsiders) }
+
+    members = pool(round)
+    lose_two_seats(edit worlds, case, members, outsiders)
+    expect ask(colleague).text_at("dispute") == case.id
+    voter = members.voters[0]
+    _ = worlds.secretly(owner: voter, outsiders, () => sit_and_vote(case, voter, "Secret."))
+    try_again(case, voter)
+
+    // Each of these is refused, and a refusal could tell too.
+    for outsider in outsiders {
+      _ = outsider.post("{case.path()}/appeal", "")
+      _ = outsider.post("{case.path()}/answer", scenes.answer_json)
+      _ = case.vote(outsider, 10_001)
+    }
+  })
+}
