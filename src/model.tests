@@ -1,0 +1,245 @@
+// A slow model of a small marketplace, and random histories to compare a service with it. It's
+// written from the rules in README.md and calls none of the real code.
+import random
+
+pub const member_count = 40
+pub const price = 3  // It's small so that the model can try every remaining vote.
+
+data ModelSeat { juror: Int, is_buyer: Bool, seated_at: Int, refund: Int? = none }
+
+// Times are in hours.
+data ModelCase {
+  buyer: Int,
+  seller: Int,
+  opened_at: Int,
+  is_answered: Bool = false,
+  per_side: Int = 3,
+  seats: List<ModelSeat> = [],
+  ever_seated: List<Int> = [],
+  award: Int? = none,
+  awarded_at: Int = 0,
+  first_award: Int? = none,
+}
+
+pub type Model { hour: Int = 0, trades: List<(Int, Int)> = [], cases: List<ModelCase> = [] }
+
+fn Model.partners(self, member: Int) -> Set<Int> {
+  Set.of(@trades.filter_map(((a, b)) => if a == member {
+    b
+  } else if b == member {
+    a
+  } else {
+    none
+  }))
+}
+
+fn Model.is_close(self, member: Int, party: Int) -> Bool {
+  own = @partners(member)
+  member == party or own.has(party) or own.intersection(@partners(party)).size >= 3
+}
+
+fn ModelCase.awaits(self, member: Int) -> Bool {
+  @award is none and @seats.any(seat => seat.juror == member and seat.refund is none)
+}
+
+fn ModelCase.is_final(self, hour: Int) -> Bool {
+  @award is not none and (@per_side == 5 or hour >= @awarded_at + 72)
+}
+
+fn ModelCase.awaits_answer(self, hour: Int) -> Bool { not @is_answered and hour < @opened_at + 48 }
+
+fn ModelCase.answer(edit self, hour: Int) -> Bool {
+  if not @awaits_answer(hour) { return false }
+  @is_answered = true
+  true
+}
+
+fn Model.ask(edit self, member: Int) -> Offer? {
+  for at, case in @cases {
+    seat = case.seats.first_where(each => each.juror == member) else continue
+    if case.awaits(member) { return Offer { at, is_buyer: seat.is_buyer } }
+  }
+
+  is_buyer = @trades.count(((a, _)) => a == member) >= @trades.count(((_, b)) => b == member)
+  at = try @cases.find_where(case => {
+    case.award is none
+      and not case.awaits_answer(@hour)
+      and case.seats.count(seat => seat.is_buyer == is_buyer) < case.per_side
+      and not case.ever_seated.has(member)
+      and not @is_close(member, case.buyer)
+      and not @is_close(member, case.seller)
+  })
+
+  @cases[at].seats.push(ModelSeat { juror: member, is_buyer, seated_at: @hour })
+  @cases[at].ever_seated.push(member)
+  Offer { at, is_buyer }
+}
+
+// Adds each award that `missing` more votes of `least` or more could lead to.
+fn add_outcomes(edit awards: Set<Int>, votes: [Int], missing: Int, least: Int) {
+  if missing == 0 {
+    in_order = votes.sorted()
+    awards.add((in_order[votes.size / 2 - 1] + in_order[votes.size / 2]) / 2)
+    return
+  }
+
+  for next in least..=price { add_outcomes(edit awards, votes + [next], missing - 1, next) }
+}
+
+fn ModelCase.vote(edit self, member: Int, refund: Int, hour: Int) -> Bool {
+  if not @awaits(member) { return false }
+  for edit seat in @seats {
+    if seat.juror == member { seat.refund = refund }
+  }
+
+  votes = @seats.filter_map(seat => seat.refund)
+  var awards = Set<Int>()
+  add_outcomes(edit awards, votes, 2 * @per_side - votes.size, 0)
+  if awards.size == 1 {
+    @award = awards.keys()[0]
+    @awarded_at = hour
+  }
+
+  true
+}
+
+fn ModelCase.appeal(edit self, hour: Int) -> Bool {
+  if @award is none or @is_final(hour) { return false }
+  self = ModelCase { ..self, per_side: 5, seats: [], award: none, first_award: @award }
+  true
+}
+
+fn Model.trade(edit self, buyer: Int, seller: Int) {
+  @trades.push((buyer, seller))
+  for edit case in @cases {
+    if case.award is not none { continue }
+    parties = [case.buyer, case.seller]
+    case.seats.retain(seat => {
+      not (seat.juror == buyer and parties.has(seller)
+        or seat.juror == seller and parties.has(buyer))
+    })
+  }
+}
+
+fn Model.wait(edit self, hours: Int) {
+  @hour += hours
+  hour = @hour
+  for edit case in @cases {
+    case.seats.retain(seat => seat.refund is not none or hour < seat.seated_at + 24)
+  }
+}
+
+fn ModelCase.outcome(self, hour: Int) -> Outcome {
+  status = if @awaits_answer(hour) {
+    "awaiting_answer"
+  } else if @award is none {
+    "deliberating"
+  } else if @is_final(hour) {
+    "final"
+  } else {
+    "appealable"
+  }
+
+  proposals = if @award is none { [] } else { @seats.filter_map(seat => seat.refund).sorted() }
+  Outcome { status, award: @award, proposals, first_award: @first_award }
+}
+
+// Members are numbers, and `at` is a dispute's place in the order that they were opened.
+pub data Offer { at: Int, is_buyer: Bool }
+pub data Outcome { status: Text, award: Int?, proposals: List<Int>, first_award: Int? }
+
+// What's compared with the model. A Bool says whether the step was accepted.
+pub trait Service {
+  trade(edit self, id: Str, buyer: Int, seller: Int)
+  open(edit self, trade_id: Str, buyer: Int, seller: Int)
+  answer(edit self, at: Int) -> Bool
+  ask(edit self, member: Int) -> Offer?
+  vote(edit self, at: Int, member: Int, refund: Int) -> Bool
+  appeal(edit self, at: Int) -> Bool
+  wait(edit self, hours: Int)
+  outcomes(self) -> List<Outcome>
+}
+
+// Each of these takes a step in both, and expects the same answer from them.
+
+fn trade(edit model: Model, edit service: any Service, buyer: Int, seller: Int) -> Text {
+  id = "{model.trades.size}"
+  model.trade(buyer, seller)
+  service.trade(id, buyer, seller)
+  id
+}
+
+fn open(edit model: Model, edit service: any Service, buyer: Int, seller: Int) {
+  id = trade(edit model, edit service, buyer, seller)
+  model.cases.push(ModelCase { buyer, seller, opened_at: model.hour })
+  service.open(id, buyer, seller)
+}
+
+fn answer(edit model: Model, edit service: any Service, at: Int) {
+  expect service.answer(at) == model.cases[at].answer(model.hour)
+}
+
+fn ask(edit model: Model, edit service: any Service, member: Int) -> Offer? {
+  offer = model.ask(member)
+  expect service.ask(member) == offer
+  offer
+}
+
+fn vote(edit model: Model, edit service: any Service, at: Int, member: Int, refund: Int) {
+  expect service.vote(at, member, refund) == model.cases[at].vote(member, refund, model.hour)
+}
+
+fn take_random_step(edit model: Model, edit service: any Service, edit rng: random.Rng) {
+  (member, at) = (rng.below(member_count), rng.below(model.cases.size))
+  other = (member + 1 + rng.below(member_count - 1)) % member_count
+  match rng.below(105) {
+    0..=1 => {
+      open(edit model, edit service, member, other)
+      if rng.below(2) == 0 { answer(edit model, edit service, model.cases.size - 1) }
+    }
+    2..=21 => _ = trade(edit model, edit service, member, other)
+    22..=26 => {
+      hours = 12 * rng.below(3)
+      model.wait(hours)
+      service.wait(hours)
+    }
+    27..=31 => {
+      expect service.appeal(at) == model.cases[at].appeal(model.hour)
+    }
+    32..=41 => vote(edit model, edit service, at, member, rng.below(price + 1))
+    42..=61 => _ = ask(edit model, edit service, member)
+    // Some sellers only try once it's too late, or nearly every dispute would get an answer.
+    62..=66 => if at % 2 == 0 or not model.cases[at].awaits_answer(model.hour) {
+      answer(edit model, edit service, at)
+    }
+    else => if ask(edit model, edit service, member) is some(offer) {
+      vote(edit model, edit service, offer.at, member, rng.below(price + 1))
+    }
+  }
+}
+
+pub fn play(edit service: any Service, seed: u64) -> Model {
+  var model = Model {}, rng = random.new(seed)
+  for member in 0..member_count {
+    outsider = member_count + member
+    (buyer, seller) = if member % 2 == 0 { (member, outsider) } else { (outsider, member) }
+    for _ in 0..3 { _ = trade(edit model, edit service, buyer, seller) }
+  }
+
+  open(edit model, edit service, 0, 1)
+  answer(edit model, edit service, 0)
+  for _ in 0..420 {
+    take_random_step(edit model, edit service, edit rng)
+    expect service.outcomes() == model.cases.map(case => case.outcome(model.hour))
+  }
+
+  model
+}
+
+pub fn Model.has_decided_appeal(self) -> Bool {
+  @cases.any(case => case.per_side == 5 and case.award is not none)
+}
+
+pub fn Model.has_heard_unanswered_case(self) -> Bool {
+  @cases.any(case => not case.is_answered and not case.ever_seated.is_empty())
+}
