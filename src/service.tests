@@ -1,0 +1,117 @@
+// Compares the real server with the slow model, through its routes alone. So the ids are the ones
+// that the store makes, and the deadlines are acted on by the background job.
+import json { Json }
+import server/scenarios { Reply, TestClient, kill, move_clock, start }
+import ./model { Offer, Outcome, Service, member_count, price }
+import ./scenes {
+  Case, answer_json, ask, complain, juror, marketplace, member, open_dispute, report_trade,
+  with_server,
+}
+
+with scenarios
+
+data Opinion { refund: Int }
+data Award { refund: Int, seller_keeps: Int, opinions: List<Opinion> }
+data Appeal { first_award: Award }
+data Shown { id: Text, status: Text, award: Award?, appeal: Appeal? }
+data Page is Json { disputes: List<Shown> }
+
+fn outcome(shown: Shown) -> Outcome {
+  for award in [shown.award, shown.appeal?.first_award] {
+    if award is some(made) { expect made.refund + made.seller_keeps == price }
+  }
+
+  Outcome {
+    status: shown.status,
+    award: shown.award?.refund,
+    proposals: (shown.award?.opinions else []).map(opinion => opinion.refund),
+    first_award: shown.appeal?.first_award.refund,
+  }
+}
+
+fn is_accepted(reply: Reply, refusal: Str) -> Bool {
+  if reply.status() < 300 { return true }
+  expect reply.text_at("error") == refusal
+  false
+}
+
+type Server { members: List<TestClient>, cases: List<Case> = [] }
+
+Server is Service {
+  fn trade(edit self, id: Str, buyer: Int, seller: Int) {
+    expect report_trade(id, "{buyer}", "{seller}", price).status() == 201
+  }
+
+  fn open(edit self, trade_id: Str, buyer: Int, seller: Int) {
+    id = complain(@members[buyer], trade_id).text_at("id")
+    @cases.push(Case { id, buyer: @members[buyer], seller: @members[seller] })
+  }
+
+  fn answer(edit self, at: Int) -> Bool {
+    case = @cases[at]
+    is_accepted(case.seller.post("{case.path()}/answer", answer_json), "answer_closed")
+  }
+
+  fn ask(edit self, member: Int) -> Offer? {
+    reply = scenes.ask(@members[member])
+    if reply.status() == 204 { return none }
+
+    id = reply.text_at("dispute")
+    at = @cases.find_where(case => case.id == id) else panic("nobody opened that dispute")
+    Offer { at, is_buyer: reply.text_at("sits_as") == "buyer" }
+  }
+
+  fn vote(edit self, at: Int, member: Int, refund: Int) -> Bool {
+    reply = @cases[at].vote(@members[member], refund)
+    reply.status() != 404 and is_accepted(reply, "not_seated")
+  }
+
+  fn appeal(edit self, at: Int) -> Bool {
+    case = @cases[at]
+    party = if at % 2 == 0 { case.buyer } else { case.seller }
+    is_accepted(party.post("{case.path()}/appeal", ""), "appeal_closed")
+  }
+
+  // The job needs a few seconds, and all of those add up to far less than the model's hour.
+  fn wait(edit self, hours: Int) {
+    move_clock(1h * hours)
+    scenarios.wait(5s)
+  }
+
+  fn outcomes(self) -> List<Outcome> {
+    body = marketplace().get("/disputes?limit=200").body
+    page = json.try_decode<Page>(body) else panic("that isn't a page of disputes")
+    expect page.disputes.map(shown => shown.id).reversed() == @cases.map(case => case.id)
+    page.disputes.reversed().map(outcome)
+  }
+}
+
+test "the server agrees with the model" (seed: u64) {
+  set_time_limit(5m)
+  with_server(() => {
+    var server = Server { members: List.filled_by(member_count, i => member("{i}")) }
+    _ = model.play(edit server, seed)
+  })
+}
+
+test "the oldest dispute comes first, even after a restart with the clock set back" {
+  with_server(() => {
+    var cases = List<Case>()
+    for i in 0..20 {
+      if i % 5 == 4 {
+        kill()
+        move_clock(-1h)
+        start([])
+      }
+
+      // These names sort the other way round.
+      cases.push(open_dispute("lamp-{99 - i}", "buyer-{99 - i}", "seller-{99 - i}"))
+    }
+
+    volunteer = juror("jo", :buyer)
+    for case in cases {
+      expect ask(volunteer).text_at("dispute") == case.id
+      expect case.vote(volunteer, 700).status() == 204
+    }
+  })
+}
