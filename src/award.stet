@@ -54,6 +54,17 @@ pub proof fn no_remaining_votes_could_change_it(cast: [Cents], rest: [Cents], pr
   raising_never_lowers(cast + rest, cast + List.filled(rest.size, price))
 }
 
+// A case only stays open if two ways of casting its remaining votes would give different awards.
+pub proof fn an_open_case_could_go_two_ways(cast: [Cents], missing: Size, price: Cents) {
+  require 2 <= cast.size + missing <= 1000 and (cast.size + missing) % 2 == 0
+
+  spec all_for_seller = cast + List.filled(missing, Cents(0))
+  spec all_for_buyer = cast + List.filled(missing, price)
+  claim if settled(cast, cast.size + missing, price) is none {
+    middle(all_for_seller) != middle(all_for_buyer)
+  }
+}
+
 // A case that's open stays open if one of its votes is discarded.
 pub proof fn losing_a_vote_settles_nothing(
   earlier: [Cents],

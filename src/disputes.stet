@@ -8,7 +8,7 @@ import ./award { Split }
 import ./dispute { Complaint, Dispute, Problem }
 import ./panel { Panel }
 import ./refusals
-import ./state { database }
+import ./state { State, database, marketplace_role, member_prefix }
 import ./terms { Cents, Id, Side, Statement }
 
 pub fn add_routes(edit router: http.Router<Text>) {
@@ -63,6 +63,7 @@ DisputeView is Json { writes_null = true }
 fn view(id: Str, dispute: Dispute) -> DisputeView {
   claim if result.award is some(shown) { shown.refund + shown.seller_keeps == result.price }
   claim result.price == dispute.trade.price and result.award?.refund == dispute.panel.award
+  claim result.buyer == dispute.trade.buyer and result.seller == dispute.trade.seller
   claim result.award == award_view(dispute.panel)
 
   // After an appeal, the first award is shown just as it was before.
@@ -145,22 +146,36 @@ data DisputeList { disputes: List<DisputeView>, next: Text? }
 DisputeList is Json { writes_null = true }
 
 fn list(caller: SignedIn<Text>, request: Request, wanted: Wanted) -> DisputeList {
-  database.read(request, state => {
-    page = if access.is_marketplace(caller) {
-      state.disputes.all().reversed().page(wanted.from, wanted.limit, view)
-    } else {
-      own = state.disputes.all_with_key(it => it.party, access.member(caller))
-      own.reversed().page(wanted.from, wanted.limit, view)
-    }
+  database.read(request, state => page_for(state, caller, wanted))
+}
 
-    DisputeList { disputes: page.items, next: page.next }
-  })
+fn page_for(state: State, caller: SignedIn<Text>, wanted: Wanted) -> DisputeList {
+  claim if succeeds {
+    every shown in result.disputes { may_see(caller, shown) }
+  }
+
+  page = if access.is_marketplace(caller) {
+    state.disputes.all().reversed().page(wanted.from, wanted.limit, view)
+  } else {
+    own = state.disputes.all_with_key(it => it.party, access.member(caller))
+    own.reversed().page(wanted.from, wanted.limit, view)
+  }
+
+  DisputeList { disputes: page.items, next: page.next }
 }
 
 fn show(caller: SignedIn<Text>, id: Str) -> DisputeView {
+  claim if succeeds { may_see(caller, result) }
+
   dispute = error.found(database.state().disputes.get(id))
   access.require_reader(caller, dispute.trade)
   view(id, dispute)
+}
+
+spec fn may_see(caller: SignedIn<Text>, shown: DisputeView) -> Bool {
+  caller.role == marketplace_role
+    or (caller.id.strip_prefix(member_prefix) is some(member)
+      and (member == shown.buyer or member == shown.seller))
 }
 
 data Answer is Json { statement: Statement }

@@ -35,6 +35,10 @@ pub DisputeIndexes is store.Indexes<Text, Dispute> {
       if dispute.has_vacancy(side) { @vacancy.has(side.name) }
     }
 
+    claim every key: Text {
+      @party.has(key) == ((old @party).has(key) or dispute.trade.side_of(key) is not none)
+    }
+
     @trade.add_unique(dispute.trade_id)
     @party.add(dispute.trade.buyer)
     @party.add(dispute.trade.seller)
