@@ -118,6 +118,10 @@ pub State is saved_state.Stored {
     trades_are_kept = trades.all_old_rows(before.trades, _ => false)
     tx.guard_rule("a trade is never edited or removed", trades_are_kept)
 
+    final_is_fixed = disputes.all_old_rows(before.disputes, dispute => dispute.stage is not :final)
+    kept_final_is_fixed = tx.keeps_rule("a final dispute never changes", final_is_fixed)
+    proved require kept_final_is_fixed
+
     follows_trade = disputes.all_changes(before.disputes, (_, was, now) => {
       dispute = now else return true
       earlier = was else return trades.get(dispute.trade_id) == dispute.trade
@@ -184,10 +188,6 @@ pub State is saved_state.Stored {
     kept_awards_stand =
       tx.keeps_rule("an award stands unless a party appeals in time", awards_stand)
     proved require kept_awards_stand
-
-    final_is_fixed = disputes.all_old_rows(before.disputes, dispute => dispute.stage is not :final)
-    kept_final_is_fixed = tx.keeps_rule("a final dispute never changes", final_is_fixed)
-    proved require kept_final_is_fixed
 
     if not tx.skips_proof {
       proved require if before.is_valid() { after.is_valid() }

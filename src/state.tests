@@ -1,5 +1,6 @@
 // These tests break each rule in `State.rules` on purpose. The routes never do, so nothing else
-// would notice if a rule were weakened or removed.
+// would notice if a rule were weakened or removed. Each names the first rule that should refuse its
+// change, since a later one often would too.
 import ./dispute { Complaint }
 import ./history { Trade }
 import ./panel { Vote }
@@ -11,19 +12,25 @@ const complaint = Complaint { problem: :damaged, statement: "It broke." }
 fn trade(buyer: Str, seller: Str) -> Trade { Trade { buyer, seller, item: "a lamp", price: 1000 } }
 
 // `by` is the member who makes the change, and `at` is when.
-fn is_allowed(before: State, by: Str = "jo", at: Moment = now, make_edit: fn(edit State)) -> Bool {
+fn broken_rule(
+  before: State,
+  by: Str = "jo",
+  at: Moment = now,
+  make_edit: fn(edit State),
+) -> Text? {
   var after = copy before, tx = saved_state.fake_tx("{member_prefix}{by}", at)
   make_edit(edit after)
   saved_state.run_rules(before, after, edit tx)
-  tx.broken_rule is none
+  "{try tx.broken_rule}"
 }
 
 test "a trade is never edited or removed" {
+  rule = "a trade is never edited or removed"
   var before = State {}
   before.trades.insert("lamp", trade("ann", "bo"))
-  expect is_allowed(before, state => state.trades.insert("vase", trade("ann", "bo")))
-  expect not is_allowed(before, state => state.trades.put("lamp", trade("cy", "bo")))
-  expect not is_allowed(before, state => state.trades.remove("lamp"))
+  expect broken_rule(before, state => state.trades.insert("vase", trade("ann", "bo"))) is none
+  expect broken_rule(before, state => state.trades.put("lamp", trade("cy", "bo"))) == rule
+  expect broken_rule(before, state => state.trades.remove("lamp")) == rule
 }
 
 // Ann's dispute with Bo, which is waiting for jurors.
@@ -43,29 +50,31 @@ fn seat(edit state: State, juror: Str, side: Side = :buyer) {
 }
 
 test "nobody is seated to judge a party they have traded with" {
+  rule = "nobody is seated to judge a party they have traded with"
   var before = State {}
   before.disputes.insert("d", lamp_dispute())
   before.trades.insert("vase", trade("customer", "bo"))
   before.trades.insert("rug", trade("ann", "supplier"))
   for member in ["stranger", "customer", "supplier"] { add_purchases(edit before, member) }
-  expect is_allowed(before, "stranger", now, state => seat(edit state, "stranger"))
-  expect not is_allowed(before, "customer", now, state => seat(edit state, "customer"))
-  expect not is_allowed(before, "supplier", now, state => seat(edit state, "supplier"))
+  expect broken_rule(before, "stranger", now, state => seat(edit state, "stranger")) is none
+  expect broken_rule(before, "customer", now, state => seat(edit state, "customer")) == rule
+  expect broken_rule(before, "supplier", now, state => seat(edit state, "supplier")) == rule
 }
 
 test "a new seat is its caller's, unused, and on their own side" {
+  rule = "a new seat is its caller's, unused, and on their own side"
   var before = State {}
   before.disputes.insert("d", lamp_dispute())
-  expect not is_allowed(before, state => seat(edit state, "jo"))
+  expect broken_rule(before, state => seat(edit state, "jo")) == rule
 
   add_purchases(edit before, "jo")
-  expect is_allowed(before, state => seat(edit state, "jo"))
-  expect not is_allowed(before, state => seat(edit state, "jo", :seller))
-  expect not is_allowed(before, by: "ann", state => seat(edit state, "jo"))
-  expect not is_allowed(before, state => {
+  expect broken_rule(before, state => seat(edit state, "jo")) is none
+  expect broken_rule(before, state => seat(edit state, "jo", :seller)) == rule
+  expect broken_rule(before, by: "ann", state => seat(edit state, "jo")) == rule
+  expect broken_rule(before, state => {
     seat(edit state, "jo")
     vote_as_jo(edit state, 400)
-  })
+  }) == rule
 }
 
 // Seats four jurors who all propose `refund`.
@@ -86,28 +95,32 @@ fn decided_dispute(refund: Int) -> Dispute {
 }
 
 test "a final dispute never changes" {
+  rule = "a final dispute never changes"
   var before = State {}
   before.disputes.insert("d", decided_dispute(400))
-  expect not is_allowed(before, state => state.disputes.put("d", decided_dispute(500)))
-  expect not is_allowed(before, state => state.disputes.remove("d"))
+  expect broken_rule(before, state => state.disputes.put("d", decided_dispute(500))) == rule
+  expect broken_rule(before, state => state.disputes.remove("d")) == rule
 }
 
 test "a dispute remembers everyone who has sat on it" {
+  rule = "a dispute remembers everyone who has sat on it"
   var before = State {}
   before.disputes.insert("d", lamp_dispute())
   seat(edit before, "jo")
-  expect is_allowed(before, at: now + 24h, state => queue.catch_up(edit state, "d", now + 24h))
-  expect not is_allowed(before, state => state.disputes.put("d", lamp_dispute()))
-  expect not is_allowed(before, state => state.disputes.remove("d"))
+  expect broken_rule(before, at: now + 24h, state => queue.catch_up(edit state, "d", now + 24h))
+    is none
+  expect broken_rule(before, state => state.disputes.put("d", lamp_dispute())) == rule
+  expect broken_rule(before, state => state.disputes.remove("d")) == rule
 }
 
 test "a juror who trades with a party stops judging them" {
+  rule = "a juror who trades with a party stops judging them"
   var before = State {}
   before.disputes.insert("d", lamp_dispute())
   seat(edit before, "jo")
   for deal in [trade("jo", "bo"), trade("ann", "jo")] {
-    expect is_allowed(before, state => queue.record_trade(edit state, "vase", deal))
-    expect not is_allowed(before, state => state.trades.insert("vase", deal))
+    expect broken_rule(before, state => queue.record_trade(edit state, "vase", deal)) is none
+    expect broken_rule(before, state => state.trades.insert("vase", deal)) == rule
   }
 }
 
@@ -124,11 +137,13 @@ fn vote_as_jo(edit state: State, refund: Int) {
   expect state.disputes.update("d", dispute => dispute.vote("jo", vote, now))
 }
 
+const seat_rule = "only its juror's vote, its deadline or a trade changes a seat"
+
 test "a vote is only saved by its own juror, in time" {
   before = with_jo_seated()
-  expect is_allowed(before, at: now + 24h - 1ms, state => vote_as_jo(edit state, 400))
-  expect not is_allowed(before, at: now + 24h, state => vote_as_jo(edit state, 400))
-  expect not is_allowed(before, by: "ann", state => vote_as_jo(edit state, 400))
+  expect broken_rule(before, at: now + 24h - 1ms, state => vote_as_jo(edit state, 400)) is none
+  expect broken_rule(before, at: now + 24h, state => vote_as_jo(edit state, 400)) == seat_rule
+  expect broken_rule(before, by: "ann", state => vote_as_jo(edit state, 400)) == seat_rule
 }
 
 test "a vote isn't changed or taken back, even by its juror" {
@@ -137,20 +152,20 @@ test "a vote isn't changed or taken back, even by its juror" {
   vote_as_jo(edit changed, 500)
   for other in [changed, with_jo_seated()] {
     dispute = other.disputes.get("d") else panic("it was inserted")
-    expect not is_allowed(before, state => state.disputes.put("d", dispute))
+    expect broken_rule(before, state => state.disputes.put("d", dispute)) == seat_rule
   }
 }
 
 test "a seat isn't expired early, or struck without a trade" {
   before = with_jo_seated()
-  expect not is_allowed(
+  expect broken_rule(
     before,
     at: now + 24h - 1ms,
     state => queue.catch_up(edit state, "d", now + 24h),
-  )
-  expect not is_allowed(before, state => {
+  ) == seat_rule
+  expect broken_rule(before, state => {
     expect state.disputes.update("d", dispute => dispute.strike("jo"))
-  })
+  }) == seat_rule
 }
 
 fn appealed_by_buyer(refund: Int) -> Dispute {
@@ -160,32 +175,31 @@ fn appealed_by_buyer(refund: Int) -> Dispute {
 }
 
 test "an award stands unless a party appeals in time" {
+  rule = "an award stands unless a party appeals in time"
   var before = State {}
   before.disputes.insert("d", appealable_dispute(400))
   (appealed, decided) = (appealed_by_buyer(400), decided_dispute(400))
-  expect is_allowed(before, "ann", now + 72h - 1ms, state => state.disputes.put("d", appealed))
-  expect not is_allowed(before, "ann", now + 72h, state => state.disputes.put("d", appealed))
-  expect not is_allowed(before, "bo", now, state => state.disputes.put("d", appealed))
-  expect not is_allowed(
-    before,
-    "ann",
-    now,
-    state => state.disputes.put("d", appealed_by_buyer(500)),
-  )
+  expect broken_rule(before, "ann", now + 72h - 1ms, state => state.disputes.put("d", appealed))
+    is none
+  expect broken_rule(before, "ann", now + 72h, state => state.disputes.put("d", appealed)) == rule
+  expect broken_rule(before, "bo", now, state => state.disputes.put("d", appealed)) == rule
+  expect broken_rule(before, "ann", now, state => state.disputes.put("d", appealed_by_buyer(500)))
+    == seat_rule
 
-  expect is_allowed(before, at: now + 72h, state => state.disputes.put("d", decided))
-  expect not is_allowed(before, at: now + 72h - 1ms, state => state.disputes.put("d", decided))
+  expect broken_rule(before, at: now + 72h, state => state.disputes.put("d", decided)) is none
+  expect broken_rule(before, at: now + 72h - 1ms, state => state.disputes.put("d", decided)) == rule
 }
 
 test "a dispute has its trade's parties and price" {
+  rule = "a dispute has its trade's parties and price"
   var before = State {}
-  expect not is_allowed(before, state => state.disputes.insert("d", lamp_dispute()))
+  expect broken_rule(before, state => state.disputes.insert("d", lamp_dispute())) == rule
 
   before.trades.insert("lamp", trade("ann", "bo"))
-  expect is_allowed(before, state => state.disputes.insert("d", lamp_dispute()))
+  expect broken_rule(before, state => state.disputes.insert("d", lamp_dispute())) is none
 
   dearer = Dispute("lamp", Trade { ..trade("ann", "bo"), price: 2000 }, complaint, now)
-  expect not is_allowed(before, state => state.disputes.insert("d", dearer))
+  expect broken_rule(before, state => state.disputes.insert("d", dearer)) == rule
   before.disputes.insert("d", lamp_dispute())
-  expect not is_allowed(before, state => state.disputes.put("d", dearer))
+  expect broken_rule(before, state => state.disputes.put("d", dearer)) == rule
 }
