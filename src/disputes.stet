@@ -114,6 +114,7 @@ pub proof fn view_keeps_secrets(id: Str, one: Dispute, other: Dispute) {
 
   claim view(id, one) == view(id, other)
 
+  // Sorting each panel's opinions is what hides the order of its seats.
   panel.opinions_keep_secrets(one.panel, other.panel)
   if one.appeal is some(first) and other.appeal is some(second) {
     panel.opinions_keep_secrets(first.first_panel, second.first_panel)

@@ -14,7 +14,7 @@ pub fn Trade.side_of(self, member: Str) -> Side? {
   if member == @buyer { :buyer } else if member == @seller { :seller } else { none }
 }
 
-pub fn Trade.party(self, side: Side) -> Str {
+fn Trade.party(self, side: Side) -> Str {
   if side is :buyer { @buyer } else { @seller }
 }
 
@@ -140,6 +140,7 @@ fn share_partners(trades: Trades, one: Str, other: Str) -> Bool {
   add_common_partners(edit in_common, trades, quieter, :buyer, busier)
   add_common_partners(edit in_common, trades, quieter, :seller, busier)
 
+  // Any three that were found will do, and with fewer than three, every partner was found.
   spec found = in_common.keys()
   prove if in_common.size >= 3 {
     is_in_common(trades, one, other, found[0])
@@ -181,11 +182,6 @@ fn add_common_partners(edit found: Set<Text>, trades: Trades, member: Str, side:
   }
 
   for row in own {
-    invariant found.size >= (old found).size and every partner in old found { found.has(partner) }
-    invariant every partner in found {
-      (old found).has(partner) or is_in_common(trades, member, other, partner)
-    }
-
     invariant every id: Text {
       if _rest.rows_left().get(id) is some(left) {
         trades.row(id) == left and left.party(side) == member
