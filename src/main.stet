@@ -9,16 +9,16 @@ import server/http
 import server/jobs
 import server/saved_state
 import ./access
-import ./dispute { Dispute }
 import ./disputes
 import ./jurors
 import ./members
+import ./panel { Panel }
 import ./queue
 import ./state { database, marketplace_role }
 import ./trades
 
 // Seats are only given from the queue, which is what keeps closely linked members out.
-claim never uses Dispute.seat except [queue.seat_on_oldest]
+claim never uses Panel.seat except [queue.seat_on_oldest]
 
 fn add_routes(edit router: http.Router<Text>) {
   disputes.add_routes(edit router)
