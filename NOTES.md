@@ -14,6 +14,9 @@
    48 hours to answer, a juror 24 hours to vote, and a party 72 hours to appeal.
 6. **The service only knows the trades that the marketplace has reported.** One that's reported
    after a panel has decided doesn't reopen the case, even if it was made earlier.
+7. **A volunteer can tell whether their side has a free seat,** by being given it or not. So someone
+   who asks just as an earlier juror's 24 hours end can learn whether that seat was used, though not
+   whose it was or what they proposed. Refilling seats at once makes that hard to avoid.
 
 ## Rules that must always hold
 1. Nobody judges their own dispute, or a party they have traded with.
@@ -24,10 +27,13 @@
 5. The refund and the seller's remainder add up exactly to the price, and neither is negative.
 6. A final award never changes.
 7. Only the parties and the marketplace see an award, and nobody is told who the jurors were.
+8. A vote is only cast by its own juror, in time. It's only lost by a trade with a party.
+9. An award stays as it is unless a party appeals in time, and the appeal has a larger panel.
 
 ## Other rules
 - A juror who trades with a party before the award loses their seat, and their vote is discarded.
   Partners in common are only counted when a seat is given.
+- A seat keeps the side that its juror had when it was given, whatever they trade afterwards.
 - A member owes at most one vote at a time, and can't decline a case. Asking again shows the same one.
 - Jurors can vote before their panel is full, and a vote can't be changed. An award releases those
   who haven't voted, and they still can't sit on its appeal.

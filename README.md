@@ -78,29 +78,66 @@ took 130 MB, and the slowest request for a seat, between two dealers with 200,00
 
 ## What's proved
 
-These hold for every input, given that the store works as its authors say.
+These hold for every input, given that the store works as its authors say. They say nothing of a
+request that panics or runs out of time. The first three groups cover every route and the background
+job, including ones that are added later.
 
-- Nobody is seated on their own dispute, or on that of someone they have a reported trade with.
+**Seats**
+- Nobody is seated on their own dispute, or on that of someone with whom they have a reported trade
+  or three partners in common.
+- Nobody keeps a seat or a vote on an undecided panel once their trade with a party is reported.
 - Nobody sits twice on one dispute, counting lost seats and the appeal.
 - Buyers and sellers have the same number of seats, and neither side fills more than its own.
-- A vote is only recorded on its juror's own unused seat, in time, and for no more than the price.
-- A panel has an award only if every possible set of remaining votes would give the same one. That
-  award is halfway between the two middle proposals, rounded down.
-- The refund and the seller's remainder in a dispute's award add up to the price, and neither is
-  negative.
+- Members only take seats for themselves, and on the side that their trades give them at the time.
+
+**Votes**
+- A vote is only recorded by its own juror, on their unused seat, in time, and for no more than the
+  price.
+- Nothing else changes a seat, except that an unused one expires after its deadline, and that one is
+  struck if its juror has traded with a party.
+
+**Awards**
+- A dispute has the parties and the price of the trade that was reported.
+- A panel has an award exactly when every possible set of remaining votes would give the same one.
+  That award is halfway between the two middle proposals, rounded down.
+- An award stays as it is unless a party appeals in time, and doesn't become final early. After an
+  appeal it's kept unchanged as the first award, and the new panel is larger.
 - A final dispute never changes.
+
+**The functions behind today's routes**
+- Every valid vote is accepted, and saved as it was sent on the dispute that the path names.
+- A new seat is on the dispute with the lowest id of those that its member may judge. An experienced
+  member is only told that there's no case if there's none for them.
+- Acting on a dispute's deadlines frees each late juror's seat, and the queue then offers it.
+- The panels are 3 + 3 and 5 + 5, and the deadlines are set 48, 24 and 72 hours ahead.
+- The two `GET` routes for disputes only show one to its parties and the marketplace.
+- In what they're shown, each award's refund and remainder add up to the price, and neither is
+  negative. That includes the first award after an appeal. Its opinions are the counted votes.
+- What they're shown of a dispute doesn't depend on who its jurors are, their sides, who cast which
+  vote, lost seats, or any vote before its panel's award.
+- What a juror is shown of their case depends only on its id, the item, the price, both statements
+  and their own seat.
+
+Those last two are about the record that a successful reply is made from. They leave out refusals,
+the other routes, and how long a reply takes.
 
 ## What's checked at run time
 
-A change is refused if it edits or removes a trade, leaves a juror judging a party after a trade
-between them, gives a trade a second dispute, or has a member owe two votes at once.
+A change is refused if it edits or removes a trade, gives a trade a second dispute, or has a member
+owe two votes at once. `State.rules` also checks many rules of the first three groups again.
 
 ## What's only tested
 
-- Which side a member sits on, the counting of partners in common, and the order of the queue.
-- That a free seat is offered, that a case closes as soon as it can, and that deadlines are acted on.
-  These and the ones above are compared with a slow model, over random histories.
-- The panels' sizes, who may call each route, and that no reply names a juror or shows a vote before
-  the award.
+- That the store's ids sort by age, so that the lowest is the oldest, and that the background job
+  acts on each deadline.
+- That a member who owes a vote is shown that same case, and that the routes for a seat, a complaint,
+  an answer and an appeal accept what they should. The real server is compared with a slow model
+  over random histories, which covers these and the line above.
+- Signing in, that only the buyer complains and only the seller answers, that the replies to writes
+  only show a dispute to its parties, and the marketplace's routes.
+- That no reply or refusal, on any route, tells a party, the marketplace or another juror who has
+  voted or lost a seat, or who gave which opinion. That's tried on a first panel and on an appeal,
+  each with an expired and a struck seat. NOTES.md says what a volunteer can still tell.
 - That acknowledged votes survive crashes, power losses and full disks, and that callers who act at
-  the same time can't overfill a panel, vote after its award or appeal twice.
+  the same time can't overfill a panel, vote after its award, appeal twice, or keep a seat by taking
+  it as their trade with a party is reported.
