@@ -59,3 +59,19 @@ test "when four buyers ask at once, three are seated, and the sellers' seats sta
     expect jurors("seller", :seller, 4).map(each => ask(each).status()) == [200, 200, 200, 204]
   })
 }
+
+test "asking again for a seat doesn't store another copy of the case" {
+  with_server(() => {
+    case = open_dispute("lamp", "ann", "bo")
+    jo = juror("jo", :buyer)
+    expect ask(jo).text_at("dispute") == case.id
+    copies = scenarios.count_writes_containing("It came in pieces.")
+    expect copies > 0
+
+    for i in 0..3 {
+      expect ask(jo.with_header("idempotency-key", "ask-{i}")).text_at("dispute") == case.id
+    }
+
+    expect scenarios.count_writes_containing("It came in pieces.") == copies
+  })
+}
