@@ -2,7 +2,7 @@
 import tasks
 import server/access_test { Customer }
 import server/request_search
-import server/scenarios { Reply, TestClient }
+import server/scenarios { Reply, TestClient, fill_in_path, served_routes, stored_rows }
 import ./scenes { Case, ask, juror, marketplace, open_dispute, with_server }
 
 with scenarios
@@ -75,4 +75,42 @@ test "each route keeps one dispute's parties out of another's" {
 // a panic or gets a 500.
 test "no sequence of requests breaks a rule" (seed: request_search.Seed) {
   request_search.run(with_server, seed, set_up_customer)
+}
+
+// Sends a request with a new idempotency key. Only a change to a dispute may leave anything behind.
+fn expect_no_waste(member: TestClient, method: Str, path: Str, body: Str) {
+  (disputes, everything) = (stored_rows("disputes"), stored_rows())
+  writes = scenarios.count_writes_containing("")
+  _ = member.with_header("idempotency-key", "key-{writes}").call(method, path, body)
+  if stored_rows("disputes") == disputes {
+    expect stored_rows() == everything and scenarios.count_writes_containing("") == writes
+  }
+}
+
+// A dispute only takes so many changes, so this bounds what any member can have stored.
+test "a member's request that changes no dispute saves nothing, on any route" {
+  set_time_limit(120s)
+  with_server(() => {
+    case = open_dispute("lamp", "ann", "bo")
+    members = [case.buyer, case.seller, juror("jo", :buyer), juror("al", :seller)]
+    bodies = [
+      "",
+      scenes.answer_json,
+      `{"trade":"lamp","problem":"damaged","statement":"Bent."}`,
+      `{"refund":700,"reason":"It's fair."}`,
+    ]
+
+    // The jurors are seated in the first round, and by the last they have no case left.
+    for _ in 0..3 {
+      for (method, pattern) in served_routes() {
+        for path in fill_in_path(pattern, [case.id]) {
+          for member in members {
+            for body in bodies { expect_no_waste(member, method, path, body) }
+          }
+        }
+      }
+    }
+
+    expect ask(members[2]).status() == 204
+  })
 }
