@@ -65,8 +65,13 @@ pub proof fn view_keeps_secrets(id: Str, one: Dispute, other: Dispute, own: Seat
 
 fn volunteer(caller: SignedIn<Text>, request: Request) -> Response {
   database.write(request, caller, (state, tx) => {
-    member = access.acting_member(tx)
+    member = copy access.acting_member(tx)
+    held = queue.awaiting_vote(state, member)
     found = queue.volunteer(edit state, member, tx.now) catch e { fail refusals.to_error(e) }
+
+    // A member can ask without end, so only a new seat is saved, with its idempotency key.
+    if found is none or found == held { tx.rollback() }
+
     id = found else return http.empty(204)
     http.json_of(200, seat_on(state, id, member))
   })

@@ -75,3 +75,14 @@ test "asking again for a seat doesn't store another copy of the case" {
     expect scenarios.count_writes_containing("It came in pieces.") == copies
   })
 }
+
+test "a repeat of the request that gave a seat doesn't give another" {
+  with_server(() => {
+    (lamp, _) = (open_dispute("lamp", "ann", "bo"), open_dispute("vase", "cy", "di"))
+    jo = juror("jo", :buyer)
+    first = ask(jo.with_header("idempotency-key", "ask"))
+    expect lamp.vote(jo, 700).status() == 204
+    expect ask(jo.with_header("idempotency-key", "ask")).body == first.body
+    expect jo.get("/seat").status() == 404
+  })
+}

@@ -41,6 +41,19 @@ test "whatever fails, a volunteer who asks again has one seat" {
   })
 }
 
+// The second request saves nothing itself, so it mustn't show a seat that could still be lost.
+test "whatever fails, a seat that's shown to either of two requests is kept" {
+  set_time_limit(5m)
+  with_server(() => {
+    case = open_dispute("lamp", "ann", "bo")
+    jo = juror("jo", :buyer)
+    replies = simulate(() => tasks.map_index(2, _ => ask(jo)))
+    if replies.any(reply => reply.end is :status(200)) {
+      expect jo.get("/seat").text_at("dispute") == case.id
+    }
+  })
+}
+
 // A customer here is a buyer, a seller and their jurors, with a dispute in each stage that a route
 // acts on. No seat is left free for the next customer's volunteers.
 fn set_up_customer(name: Str) -> Customer {
