@@ -96,10 +96,27 @@ fn search_a_dealers_queue() {
   if member("rival").post("/seat", :empty).status != 204 { panic("the rival was seated") }
 }
 
+fn send_with_key(key: Str, method: Str, path: Url, body: web.Body = :empty) {
+  request = web.Request { method, headers: [("idempotency-key", key)], body }
+  _ = client(marketplace_token).request(path, request)
+}
+
+// By default, the store only lets a caller use 100,000 idempotency keys a day.
+fn import_a_history_with_idempotency_keys() {
+  _ = tasks.map_index(100_001, max_tasks: 50, i => {
+    trade = Trade { buyer: "old-{i}", seller: "old-shop", item: "a lamp", price: 1 }
+    send_with_key("import-{i}", "PUT", "/trades/old-{i}", :json(json.encode(trade)))
+  })
+
+  send_with_key("issue", "POST", "/members/old-shop/key")
+  send_with_key("revoke", "DELETE", "/members/old-shop/key")
+}
+
 fn main() {
   var server = start()
   id = appeal_the_largest_dispute()
   search_a_dealers_queue()
+  import_a_history_with_idempotency_keys()
 
   // The award is really on the disk.
   _ = exec.stop(server, :kill, 0s)
