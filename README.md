@@ -70,7 +70,8 @@ call "$ann" GET "/disputes/$id"    # "award":{"refund":2500,"seller_keeps":5500,
 A `status` is `awaiting_answer`, `deliberating`, `appealable` or `final`. Amounts are whole cents, up
 to 10^12. An id is 1 to 64 letters, digits, `-` or `_`, an item's name up to 500 bytes, and a statement
 or a reason up to 4,000. A refusal has a code in `error` and a `message`. A write that's repeated with
-the same `Idempotency-Key` header is done once.
+the same `Idempotency-Key` header is done once. Each such key takes memory for a day, about twice as
+much as a trade, and reporting a trade is safe to repeat without one.
 
 The data is kept in memory as well as on disk. With 600,000 trades and 10,000 open disputes, that
 took 130 MB, and the slowest request for a seat, between two dealers with 200,000 trades each, took
