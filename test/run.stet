@@ -1,56 +1,17 @@
-// Tries the built server at sizes that a simulation can't show. It's run in an empty folder, with
-// the program's path in PROGRAM, a free port in PORT, and its address in URL.
+// Tries the built server at sizes that a simulation can't show.
 import exec
 import json { Json }
-import settings
 import tasks
 import web
+import ./built {
+  Trade, client, highest_price, marketplace_token, member, open_dispute, report, start,
+}
 
-const marketplace_token = "the-marketplace-secret-token"
-const highest_price = 1_000_000_000_000
 const longest_statement = 4000
 
-data Trade is Json { buyer: Text, seller: Text, item: Text, price: Int }
-data Key is Json { token: Text }
-data Complaint is Json { trade: Text, problem: Text = "damaged", statement: Text }
-data Answer is Json { statement: Text }
 data Ballot is Json { refund: Int, reason: Text }
 data Award is Json { refund: Int, seller_keeps: Int, opinions: List<Ballot> }
 data Dispute is Json { id: Text, status: Text, award: Award? }
-
-fn start() -> exec.Child {
-  program = settings.program("PROGRAM") else panic("PROGRAM isn't set")
-  options = exec.Start {
-    output: :pipe,
-    env: [exec.Variable { name: "MARKETPLACE_TOKEN", value: marketplace_token }],
-    overrides: exec.any_environment(),
-  }
-
-  :started(server) = exec.start(program, options) else panic("the server didn't start")
-  if Exec.stream(server, :output)?.next() is none { panic("the server didn't start") }
-  server
-}
-
-fn client(token: Str) -> web.Client {
-  url = settings.url("URL") else panic("URL isn't set")
-  web.Client { site: web.site(url), auth: web.bearer_from_secret(copy token, url) }
-}
-
-fn member(id: Str) -> web.Client {
-  client(client(marketplace_token).post_json<Key>("/members/{id}/key", "\{}").token)
-}
-
-fn report(id: Str, buyer: Str, seller: Str) {
-  trade = Trade { buyer, seller, item: "i".repeat(500), price: highest_price }
-  request = web.Request { method: "PUT", body: :json(json.encode(trade)) }
-  _ = client(marketplace_token).request("/trades/{id}", request)
-}
-
-fn open_dispute(trade: Str, buyer: web.Client, seller: web.Client, statement: Str) -> Text {
-  id = buyer.post_json<Dispute>("/disputes", json.encode(Complaint { trade, statement })).id
-  _ = seller.post_json<Dispute>("/disputes/{id}/answer", json.encode(Answer { statement }))
-  id
-}
 
 // The proposals count down from the full price, two cents apart, so that every vote is needed.
 fn hear(id: Str, size: Int, reason: Str) {

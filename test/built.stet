@@ -1,0 +1,49 @@
+// Helpers for the scripts that try the built server. A script is run in an empty folder, with the
+// program's path in PROGRAM, a free port in PORT, and its address in URL.
+import exec
+import json { Json }
+import settings
+import web
+
+pub const marketplace_token = "the-marketplace-secret-token"
+pub const highest_price = 1_000_000_000_000
+
+pub data Trade is Json { buyer: Text, seller: Text, item: Text, price: Int }
+data Key is Json { token: Text }
+data Complaint is Json { trade: Text, problem: Text = "damaged", statement: Text }
+data Answer is Json { statement: Text }
+data Opened is Json { id: Text }
+
+pub fn start() -> exec.Child {
+  program = settings.program("PROGRAM") else panic("PROGRAM isn't set")
+  options = exec.Start {
+    output: :pipe,
+    env: [exec.Variable { name: "MARKETPLACE_TOKEN", value: marketplace_token }],
+    overrides: exec.any_environment(),
+  }
+
+  :started(server) = exec.start(program, options) else panic("the server didn't start")
+  if Exec.stream(server, :output)?.next() is none { panic("the server didn't start") }
+  server
+}
+
+pub fn client(token: Str) -> web.Client {
+  url = settings.url("URL") else panic("URL isn't set")
+  web.Client { site: web.site(url), auth: web.bearer_from_secret(copy token, url) }
+}
+
+pub fn member(id: Str) -> web.Client {
+  client(client(marketplace_token).post_json<Key>("/members/{id}/key", "\{}").token)
+}
+
+pub fn report(id: Str, buyer: Str, seller: Str) {
+  trade = Trade { buyer, seller, item: "i".repeat(500), price: highest_price }
+  request = web.Request { method: "PUT", body: :json(json.encode(trade)) }
+  _ = client(marketplace_token).request("/trades/{id}", request)
+}
+
+pub fn open_dispute(trade: Str, buyer: web.Client, seller: web.Client, statement: Str) -> Text {
+  id = buyer.post_json<Opened>("/disputes", json.encode(Complaint { trade, statement })).id
+  _ = seller.post_json<Opened>("/disputes/{id}/answer", json.encode(Answer { statement }))
+  id
+}
