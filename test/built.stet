@@ -36,8 +36,8 @@ pub fn member(id: Str) -> web.Client {
   client(client(marketplace_token).post_json<Key>("/members/{id}/key", "\{}").token)
 }
 
-pub fn report(id: Str, buyer: Str, seller: Str) {
-  trade = Trade { buyer, seller, item: "i".repeat(500), price: highest_price }
+pub fn report(id: Str, buyer: Str, seller: Str, item_size: Size = 500) {
+  trade = Trade { buyer, seller, item: "i".repeat(item_size), price: highest_price }
   request = web.Request { method: "PUT", body: :json(json.encode(trade)) }
   _ = client(marketplace_token).request("/trades/{id}", request)
 }
