@@ -24,25 +24,53 @@ fn fill_the_queue() {
   wholesaler = member("wholesaler")
   for i in 0..shop_count {
     report_sales("shop-{i}")
+    add_shared_customers("shop-{i}")
     report("stock-{i}", "shop-{i}", "wholesaler")
     _ = open_dispute("stock-{i}", member("shop-{i}"), wholesaler, "Hm.")
   }
 }
 
-fn expect_seat(volunteer: Str, id: Str) {
-  seat = member(volunteer).post_json<Seat>("/seat", "\{}")
-  if seat.dispute != id { panic("the volunteer was seated on the wrong dispute") }
+// These trades' ids sort last, so the link is only found at the end of a history.
+fn add_shared_customers(seller: Str) {
+  for i in 0..3 { report("zz-{seller}-{i}", "shared-{i}", seller) }
+}
+
+// However long the search is, it gives the right answer, and other writes don't wait for it.
+fn expect_offer(volunteer: Str, expected: Text?) {
+  asker = member(volunteer)
+  (reply, _) = tasks.all(
+    () => asker.post("/seat", :empty),
+    () => {
+      _ = tasks.sleep(50ms)
+      began = Clock.monotonic()
+      report("meanwhile-{volunteer}-{expected else "none"}", "cy", "di")
+      if Clock.monotonic() - began > 300ms { panic("a write waited for a search") }
+    },
+  )
+
+  offered: Text? = if reply.status == 204 {
+    none
+  } else {
+    json.decode<Seat>(reply.full_body()).dispute
+  }
+
+  if offered != expected { panic("the volunteer was offered the wrong dispute") }
 }
 
 fn main() {
   server = start()
   fill_the_queue()
+
+  // One is kept off every case by a trade with its seller, and one by its buyer's customers.
+  volunteers = ["stockist", "neighbor"]
+  for volunteer in volunteers { report_sales(volunteer) }
+  report("stockist-stock", "stockist", "wholesaler")
+  add_shared_customers("neighbor")
+  for volunteer in volunteers { expect_offer(volunteer, none) }
+
   report("lamp", "ann", "bo")
   last = open_dispute("lamp", member("ann"), member("bo"), "Hm.")
-
-  report_sales("stockist")
-  report("stockist-stock", "stockist", "wholesaler")
-  expect_seat("stockist", last)
+  for volunteer in volunteers { expect_offer(volunteer, last) }
 
   if exec.stop(server, :term, 60s) is not :exited(0) { panic("the server didn't stop cleanly") }
 }
