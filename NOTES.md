@@ -45,5 +45,7 @@
   withdrawn. A trade with a price of 0 counts as a link and as experience, but can't be disputed.
 - Either party may appeal, whatever the award, and the appeal's award may be better or worse for them.
 - Ending a member's key doesn't take away their seat or their vote. An unused seat just expires.
+- A volunteer gets the oldest case that was open to them when they asked, or the next one if it has
+  just been filled. An older seat that's freed during their request is left for the next volunteer.
 - A request for a seat only uses up its `Idempotency-Key` if it gives a new seat. Otherwise nothing
   is saved, and a repeat asks afresh.

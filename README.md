@@ -74,8 +74,11 @@ the same `Idempotency-Key` header is done once. Each such key takes memory for a
 much as a trade, and reporting a trade is safe to repeat without one.
 
 The data is kept in memory as well as on disk. With 600,000 trades and 10,000 open disputes, that
-took 130 MB, and the slowest request for a seat, between two dealers with 200,000 trades each, took
-0.14 s. A write gets about a second, so histories ten times as long would need a different search.
+took 130 MB. A request for a seat compares the member's trades with those of each party that it
+passes in the queue. That's quick for most members, but for a dealer who was passed over 100 shops,
+with two million trades between them, it took a second. Other requests go on meanwhile. The case
+that's found is then checked again in a write, which gets about a second, and takes 0.1 s if the
+member and a party both have 200,000 trades.
 
 ## What's proved
 
@@ -107,8 +110,8 @@ job, including ones that are added later.
 
 **The functions behind today's routes**
 - Every valid vote is accepted, and saved as it was sent on the dispute that the path names.
-- A new seat is on the dispute with the lowest id of those that its member may judge. An experienced
-  member is only told that there's no case if there's none for them.
+- The search for a case finds the lowest id of those that the member may judge, if there is one.
+  Given that id, they're seated there, or if that's no longer open to them, on the next one that is.
 - Acting on a dispute's deadlines frees each late juror's seat, and the queue then offers it.
 - The panels are 3 + 3 and 5 + 5, and the deadlines are set 48, 24 and 72 hours ahead.
 - The two `GET` routes for disputes only show one to its parties and the marketplace.
@@ -129,8 +132,8 @@ owe two votes at once. `State.rules` also checks many rules of the first three g
 
 ## What's only tested
 
-- That the store's ids sort by age, so that the lowest is the oldest, and that the background job
-  acts on each deadline.
+- That the store's ids sort by age, so that the lowest is the oldest, that the route for a seat uses
+  the id that its search found, and that the background job acts on each deadline.
 - That a member who owes a vote is shown that same case, and that the routes for a seat, a complaint,
   an answer and an appeal accept what they should. The real server is compared with a slow model
   over random histories, which covers these and the line above.
@@ -139,6 +142,8 @@ owe two votes at once. `State.rules` also checks many rules of the first three g
 - That no reply or refusal, on any route, tells a party, the marketplace or another juror who has
   voted or lost a seat, or who gave which opinion. That's tried on a first panel and on an appeal,
   each with an expired and a struck seat. NOTES.md says what a volunteer can still tell.
+- That a member's request saves nothing unless it changes a dispute, and that a long search holds up
+  no other write. slow/search.stet tries that one, and is run by hand.
 - That acknowledged votes survive crashes, power losses and full disks, and that callers who act at
   the same time can't overfill a panel, vote after its award, appeal twice, or keep a seat by taking
   it as their trade with a party is reported.

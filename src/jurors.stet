@@ -64,10 +64,12 @@ pub proof fn view_keeps_secrets(id: Str, one: Dispute, other: Dispute, own: Seat
 }
 
 fn volunteer(caller: SignedIn<Text>, request: Request) -> Response {
+  start = database.read(request, state => where_to_start(state, access.member(caller)))
+
   database.write(request, caller, (state, tx) => {
     member = copy access.acting_member(tx)
     held = queue.awaiting_vote(state, member)
-    found = queue.volunteer(edit state, member, tx.now) catch e { fail refusals.to_error(e) }
+    found = queue.volunteer(edit state, member, start, tx.now) catch e { fail refusals.to_error(e) }
 
     // A member can ask without end, so only a new seat is saved, with its idempotency key.
     if found is none or found == held { tx.rollback() }
@@ -75,6 +77,13 @@ fn volunteer(caller: SignedIn<Text>, request: Request) -> Response {
     id = found else return http.empty(204)
     http.json_of(200, seat_on(state, id, member))
   })
+}
+
+// A member who owes a vote is spared the search. In the rare case that their seat has gone before
+// the change runs, that starts from the front of the queue.
+fn where_to_start(state: State, member: Str) -> Text? {
+  if queue.awaiting_vote(state, member) is not none { return "" }
+  queue.search(state, member) catch e { fail refusals.to_error(e) }
 }
 
 fn show_seat(caller: SignedIn<Text>) -> SeatView {

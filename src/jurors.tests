@@ -86,3 +86,13 @@ test "a repeat of the request that gave a seat doesn't give another" {
     expect jo.get("/seat").status() == 404
   })
 }
+
+test "when seven buyers ask at once, they fill two cases, and only one is turned away" {
+  with_server(() => {
+    (lamp, vase) = (open_dispute("lamp", "ann", "bo"), open_dispute("vase", "cy", "di"))
+    buyers = jurors("buyer", :buyer, 7)
+    replies = simulate(only: [], () => tasks.map_index(7, i => ask(buyers[i])))
+    expect replies.count(reply => reply.status() == 204) == 1
+    for case in [lamp, vase] { expect replies.count(reply => reply.contains(case.id)) == 3 }
+  })
+}

@@ -11,61 +11,84 @@ pub fn awaiting_vote(state: State, member: Str) -> Text? {
   id
 }
 
-// Seats the member on the oldest dispute that they may judge, and returns its id. They can't pick a
-// case, and one who already owes a vote gets that same case again.
-pub fn volunteer(edit state: State, member: Str, now: Moment) -> Text? {
+// Returns the id of the oldest dispute that the member may judge. That can mean comparing many long
+// histories, which is too slow for a change, so it's done first and passed to `volunteer`.
+pub fn search(state: State, member: Str) -> Text? {
+  spec own_side = history.experience(state.trades, member).side()
+
+  claim succeeds == (own_side is not none)
+  claim if succeeds and own_side is some(own) {
+    match result {
+      some(id) => is_open_to(state, id, member, own) and every other: Text {
+        if is_open_to(state, other, member, own) { id <= other }
+      }
+      none => every id: Text { not is_open_to(state, id, member, own) }
+    }
+  }
+
+  oldest_for(state, member, side_of(state, member), start: "")
+}
+
+fn side_of(state: State, member: Str) -> Side {
+  history.experience(state.trades, member).side() else fail Refusal.inexperienced
+}
+
+// Seats the member on the first dispute from `start` on that they may judge, and returns its id.
+// That's usually the one that `search` found. One who owes a vote gets that same case again.
+pub fn volunteer(edit state: State, member: Str, start: Text?, now: Moment) -> Text? {
   spec side = history.experience((old state).trades, member).side()
 
-  // No experienced member is turned away while there's a case that they may judge.
+  // No experienced member is turned away while they may judge a dispute from there on.
   claim if side is some(own) {
-    succeeds and (result is not none or every id: Text { not is_open_to(state, id, member, own) })
+    succeeds and if result is none and start is some(id) { has_none_for(state, member, own, id) }
   }
+
+  claim if (old state).is_valid() { state.is_valid() }
 
   if awaiting_vote(state, member) is some(held) {
     catch_up(edit state, held, now)  // The seat may have run out just now.
     if awaiting_vote(state, member) is not none { return held }
   }
 
-  seat_on_oldest(edit state, member, now)
+  seat_on_oldest(edit state, member, try start, now)
 }
 
-fn seat_on_oldest(edit state: State, member: Str, now: Moment) -> Text? {
+fn seat_on_oldest(edit state: State, member: Str, start: Str, now: Moment) -> Text? {
   spec own_side = history.experience((old state).trades, member).side()
 
   claim succeeds == (own_side is not none)
   claim if succeeds and own_side is some(own) {
     match result {
-      some(id) => is_oldest_for(old state, id, member, own)
+      some(id) => is_oldest_for(old state, id, member, own, start)
         and state.disputes.differs_only_at(old state.disputes, id)
         and state.disputes.row(id)?.panel.seats.last()
           == Seat { juror: member, side: own, status: :due_by(now + 24h) }
-      none => identical(state, old state)
-        and every id: Text { not is_open_to(state, id, member, own) }
+      none => identical(state, old state) and has_none_for(state, member, own, start)
     }
   }
 
-  side = history.experience(state.trades, member).side() else fail Refusal.inexperienced
-  id = try oldest_for(state, member, side)
+  side = side_of(state, member)
+  id = try oldest_for(state, member, side, start)
   _ = state.disputes.update(id, dispute => dispute.seat(member, side, now))
   id
 }
 
-fn oldest_for(state: State, member: Str, side: Side) -> Text? {
+fn oldest_for(state: State, member: Str, side: Side, start: Str) -> Text? {
   claim match result {
-    some(id) => is_oldest_for(state, id, member, side)
-    none => every id: Text { not is_open_to(state, id, member, side) }
+    some(id) => is_oldest_for(state, id, member, side, start)
+    none => has_none_for(state, member, side, start)
   }
 
   // A dealer may be a party to much of the queue, and it's slow to compare two long histories.
   var known_links = Map<Text, Bool>()
 
-  for row in state.disputes.all_with_key(it => it.vacancy, side.name) {
+  for row in state.disputes.all_with_key(it => it.vacancy, side.name).from(start) {
     invariant every party, known in known_links {
       known == history.is_close(state.trades, member, party)
     }
 
     invariant every id: Text {
-      if is_open_to(state, id, member, side) { _rest.rows_left().has(id) }
+      if start <= id and is_open_to(state, id, member, side) { _rest.rows_left().has(id) }
     }
 
     dispute = row.value()
@@ -99,9 +122,15 @@ spec fn is_open_to(state: State, id: Str, member: Str, side: Side) -> Bool {
 }
 
 // The store makes ids that sort by age.
-spec fn is_oldest_for(state: State, id: Str, member: Str, side: Side) -> Bool {
-  is_open_to(state, id, member, side) and every other: Text {
-    if is_open_to(state, other, member, side) { id <= other }
+spec fn is_oldest_for(state: State, id: Str, member: Str, side: Side, start: Str) -> Bool {
+  start <= id and is_open_to(state, id, member, side) and every other: Text {
+    if start <= other and is_open_to(state, other, member, side) { id <= other }
+  }
+}
+
+spec fn has_none_for(state: State, member: Str, side: Side, start: Str) -> Bool {
+  every id: Text {
+    if start <= id { not is_open_to(state, id, member, side) }
   }
 }
 

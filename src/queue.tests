@@ -49,7 +49,10 @@ BareQueue is Service {
   }
 
   fn ask(edit self, member: Int) -> Offer? {
-    id = try (volunteer(edit @state, "{member}", @now) catch _ { panic("everyone is experienced") })
+    id = try (volunteer(edit @state, "{member}", search(@state, "{member}"), @now) catch _ {
+      panic("everyone is experienced")
+    })
+
     dispute = @state.disputes.get(id) else panic("it was offered")
     is_buyer = dispute.panel.seats.any(seat => seat.juror == "{member}" and seat.side is :buyer)
     Offer { at: id.to_int() else panic("an id is a number"), is_buyer }
@@ -91,4 +94,28 @@ test "the model's runs get as far as an appeal's award" {
 
 test "the model's runs seat jurors after a seller's silence" {
   expect [1, 2, 3].any(seed => play(u64(seed)).has_heard_unanswered_case())
+}
+
+test "a volunteer whose case changes after their search gets the next one, if there is one" {
+  (change, has_next) = (each("filled", "trade"), each(false, true))
+  var queue = BareQueue {}
+  for member in 0..4 {
+    for i in 0..3 { queue.trade("{member}-{i}", member, 10 + member) }
+  }
+
+  for at in 0..(if has_next { 2 } else { 1 }) {
+    queue.open("lamp-{at}", 20 + at, 30 + at)
+    expect queue.answer(at)
+  }
+
+  found = search(queue.state, "0")
+  expect found == case_id(0)
+  if change == "filled" {
+    for member in 1..4 { expect queue.ask(member)?.at == 0 }
+  } else {
+    queue.trade("vase", 0, 30)
+  }
+
+  expected: Text? = if has_next { case_id(1) } else { none }
+  expect volunteer(edit queue.state, "0", found, queue.now) == expected
 }

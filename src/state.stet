@@ -79,7 +79,7 @@ pub type State {
 pub State is store.Tables
 
 // What's true of every stored dispute, including those that a change doesn't touch.
-spec fn State.is_valid(self) -> Bool {
+pub spec fn State.is_valid(self) -> Bool {
   every id: Text {
     if @disputes.row(id) is some(dispute) { has_only_strangers(@trades, dispute) }
   }
@@ -251,7 +251,7 @@ fn seat_changes_fairly(trades: Trades, dispute: Dispute, was: Seat, now: Seat, t
 fn award_stands(earlier: Dispute, later: Dispute, tx: Tx) -> Bool {
   :appealable(due) = earlier.stage else return later.appeal == earlier.appeal
 
-  if later.appeal is some(appeal) {
+  if earlier.appeal is none and later.appeal is some(appeal) {
     appellant = if appeal.by is :buyer { earlier.trade.buyer } else { earlier.trade.seller }
     return appeal.first_panel == earlier.panel and tx.now < due and is_made_by(tx, appellant)
   }
