@@ -104,8 +104,8 @@ job, including ones that are added later.
 - A dispute has the parties and the price of the trade that was reported.
 - A panel has an award exactly when every possible set of remaining votes would give the same one.
   That award is halfway between the two middle proposals, rounded down.
-- An award stays as it is unless a party appeals in time, and doesn't become final early. After an
-  appeal it's kept unchanged as the first award, and the new panel is larger.
+- A first award isn't final for 72 hours, and stays as it is unless a party appeals in that time.
+  After an appeal it's kept unchanged as the first award, and the new panel is larger.
 - A final dispute never changes.
 
 **The functions behind today's routes**

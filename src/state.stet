@@ -189,6 +189,16 @@ pub State is saved_state.Stored {
       tx.keeps_rule("an award stands unless a party appeals in time", awards_stand)
     proved require kept_awards_stand
 
+    allows_appeal = disputes.all_changes(before.disputes, (_, was, now) => {
+      later = now else return true
+      is_first_award =
+        was?.panel.award is none and later.panel.award is not none and later.appeal is none
+      not is_first_award or later.stage == :appealable(tx.now + 72h)
+    })
+
+    kept_allows_appeal = tx.keeps_rule("a first award can be appealed for 72 hours", allows_appeal)
+    proved require kept_allows_appeal
+
     if not tx.skips_proof {
       proved require if before.is_valid() { after.is_valid() }
     }

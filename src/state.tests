@@ -190,6 +190,24 @@ test "an award stands unless a party appeals in time" {
   expect broken_rule(before, at: now + 72h - 1ms, state => state.disputes.put("d", decided)) == rule
 }
 
+test "a first award can be appealed for 72 hours" {
+  rule = "a first award can be appealed for 72 hours"
+  var before = with_jo_seated()
+  for i in 0..3 {
+    expect before.disputes.update("d", dispute => {
+      dispute.seat("juror-{i}", :seller, now)
+      dispute.vote("juror-{i}", Vote { refund: 400, reason: "It's fair." }, now)
+    })
+  }
+
+  expect broken_rule(before, state => vote_as_jo(edit state, 400)) is none
+  expect broken_rule(before, at: now + 1ms, state => vote_as_jo(edit state, 400)) == rule
+  expect broken_rule(before, state => {
+    vote_as_jo(edit state, 400)
+    queue.catch_up(edit state, "d", now + 72h)
+  }) == rule
+}
+
 test "a dispute has its trade's parties and price" {
   rule = "a dispute has its trade's parties and price"
   var before = State {}
