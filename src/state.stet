@@ -201,6 +201,20 @@ pub State is saved_state.Stored {
 
     if not tx.skips_proof {
       proved require if before.is_valid() { after.is_valid() }
+      proved require seats_nobody_close(before, after)
+    }
+  }
+}
+
+// Finding partners in common is slow, so this rule is only proved, and not run again.
+spec fn seats_nobody_close(before: State, after: State) -> Bool {
+  every id: Text {
+    if after.disputes.row(id) is some(now) {
+      every seat in now.panel.seats {
+        (before.disputes.row(id) is some(earlier) and earlier.has_seated(seat.juror))
+          or (not history.is_close(after.trades, seat.juror, now.trade.buyer)
+            and not history.is_close(after.trades, seat.juror, now.trade.seller))
+      }
     }
   }
 }
