@@ -10,13 +10,27 @@
    they have more trades (as a buyer if that's a tie), and needs three trades on that side.
 4. **What if too few volunteers come?** The case waits for as long as it takes. Nothing shrinks the
    panel or makes a default award, so a marketplace with few members can leave an appeal undecided.
+   The loser can then put off paying by appealing. The first award could stand after a time instead.
 5. **The spec gives no sizes or times.** A panel is 3 + 3, and the one appeal has 5 + 5. A seller has
    48 hours to answer, a juror 24 hours to vote, and a party 72 hours to appeal.
 6. **The service only knows the trades that the marketplace has reported.** One that's reported
-   after a panel has decided doesn't reopen the case, even if it was made earlier.
+   after a panel has decided doesn't reopen the case, even if it was made earlier. While the award
+   can still be appealed, it could be set aside instead.
 7. **A volunteer can tell whether their side has a free seat,** by being given it or not. So someone
    who asks just as an earlier juror's 24 hours end can learn whether that seat was used, though not
    whose it was or what they proposed. Refilling seats at once makes that hard to avoid.
+8. **Should four accounts be able to decide a case?** Two pairs who trade three free items each are
+   experienced, and four equal votes make an award. They can't name a case, but can vote their way
+   down the queue to it, and six can do the same on appeal. The alternatives are to count only paid
+   trades with different partners, or to draw cases at random.
+9. **Should a vote be lost for anything but a trade with a party?** It still counts if its juror
+   comes to have three partners in common with a party, or if the marketplace ends their key, as
+   for fraud. Either could strike the seat instead.
+10. **Should deadlines stop while the service is down?** They don't, so a long outage can use up a
+    party's time to answer or appeal, and the award is then final.
+11. **Is the marketplace trusted with who the jurors are?** It issues every key, so it can sign in
+    as any member, see the case that they owe a vote on, and cast it. Only a sign-in of the
+    members' own would stop that.
 
 ## Rules that must always hold
 1. Nobody judges their own dispute, or a party they have traded with.

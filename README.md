@@ -88,7 +88,7 @@ job, including ones that are added later.
 
 **Seats**
 - Nobody is seated on their own dispute, or on that of someone with whom they have a reported trade
-  or three partners in common.
+  or three partners in common at that time.
 - Nobody keeps a seat or a vote on an undecided panel once their trade with a party is reported.
 - Nobody sits twice on one dispute, counting lost seats and the appeal.
 - Buyers and sellers have the same number of seats, and neither side fills more than its own.
@@ -141,7 +141,8 @@ owe two votes at once. `State.rules` also checks many rules of the first three g
   only show a dispute to its parties, and the marketplace's routes.
 - That no reply or refusal, on any route, tells a party, the marketplace or another juror who has
   voted or lost a seat, or who gave which opinion. That's tried on a first panel and on an appeal,
-  each with an expired and a struck seat. NOTES.md says what a volunteer can still tell.
+  each with an expired and a struck seat. NOTES.md says what a volunteer or the marketplace can
+  still find out.
 - That a member's request saves nothing unless it changes a dispute, and that a long search holds up
   no other write. slow/search.stet tries that one, and is run by hand.
 - That acknowledged votes survive crashes, power losses and full disks, and that callers who act at
