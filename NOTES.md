@@ -1,36 +1,7 @@
 # Notes
 
 ## Open questions about the spec
-1. **A balanced panel has an even size, so it has two middle values.** The award is halfway between
-   them, and an odd cent stays with the seller. Taking either one alone would let one side's jurors
-   decide a case by themselves.
-2. **What is a "close trading link"?** Here it's a trade with the party, or three trading partners
-   in common. One shared partner isn't enough, since a large seller would link nearly everyone.
-3. **Who is "experienced", and who counts as a buyer or a seller?** A member sits on the side where
-   they have more trades (as a buyer if that's a tie), and needs three trades on that side.
-4. **What if too few volunteers come?** The case waits for as long as it takes. Nothing shrinks the
-   panel or makes a default award, so a marketplace with few members can leave an appeal undecided.
-   The loser can then put off paying by appealing. The first award could stand after a time instead.
-5. **The spec gives no sizes or times.** A panel is 3 + 3, and the one appeal has 5 + 5. A seller has
-   48 hours to answer, a juror 24 hours to vote, and a party 72 hours to appeal.
-6. **The service only knows the trades that the marketplace has reported.** One that's reported
-   after a panel has decided doesn't reopen the case, even if it was made earlier. While the award
-   can still be appealed, it could be set aside instead.
-7. **A volunteer can tell whether their side has a free seat,** by being given it or not. So someone
-   who asks just as an earlier juror's 24 hours end can learn whether that seat was used, though not
-   whose it was or what they proposed. Refilling seats at once makes that hard to avoid.
-8. **Should four accounts be able to decide a case?** Two pairs who trade three free items each are
-   experienced, and four equal votes make an award. They can't name a case, but can vote their way
-   down the queue to it, and six can do the same on appeal. The alternatives are to count only paid
-   trades with different partners, or to draw cases at random.
-9. **Should a vote be lost for anything but a trade with a party?** It still counts if its juror
-   comes to have three partners in common with a party, or if the marketplace ends their key, as
-   for fraud. Either could strike the seat instead.
-10. **Should deadlines stop while the service is down?** They don't, so a long outage can use up a
-    party's time to answer or appeal, and the award is then final.
-11. **Is the marketplace trusted with who the jurors are?** It issues every key, so it can sign in
-    as any member, see the case that they owe a vote on, and cast it. Only a sign-in of the
-    members' own would stop that.
+There are none.
 
 ## Rules that must always hold
 1. Nobody judges their own dispute, or a party they have traded with.
@@ -41,25 +12,67 @@
 5. The refund and the seller's remainder add up exactly to the price, and neither is negative.
 6. A final award never changes.
 7. Only the parties and the marketplace see an award, and nobody is told who the jurors were.
-8. A vote is only cast by its own juror, in time. It's only lost by a trade with a party.
+8. A vote is only cast by its own juror, in time. It's lost only by its juror's trade with a party,
+   or by the marketplace ending that juror's key.
 9. An award stays as it is unless a party appeals in time, and the appeal has a larger panel.
+10. Nobody is given a seat without paid trades with three different members on the side where they
+    sit.
+11. Once the marketplace ends a member's key, no seat that they then held counts toward an award
+    that's still to be made.
 
 ## Other rules
-- A juror who trades with a party before the award loses their seat, and their vote is discarded.
-  Partners in common are only counted when a seat is given.
-- A seat keeps the side that its juror had when it was given, whatever they trade afterwards.
+**Who may sit**
+- Only a paid trade, whose price is above 0, counts toward experience and side, and in `GET /me`.
+  That includes the trades that were stored before this rule.
+- A member sits on the side where they have more paid trades, as a buyer on a tie. They're
+  experienced if those are with three different members. The other side's partners don't help, so
+  a member who changes side can stop being experienced.
+- Accounts that pay each other can qualify. Trades alone can't reveal that, so nothing tries to.
+- A close link is a trade with the party, or three trading partners in common. One shared partner
+  isn't enough, since a large seller would link nearly everyone. A free trade counts for both.
+- Experience and partners in common only count when a seat is given. The seat, its side and its vote
+  stay, whatever becomes of those, and even if it was given under an earlier rule.
+
+**Seats and votes**
+- A panel is 3 + 3, and the one appeal has 5 + 5. A seller has 48 hours to answer, a juror 24 hours
+  to vote, and a party 72 hours to appeal.
+- Deadlines go by the clock, even during an outage. So a long one can use up a party's time to
+  answer or appeal, and the award is then final.
+- A volunteer gets the oldest case that was open to them as of their search, or the next one if it
+  has just been filled. An older seat that's freed during their request is left for the next
+  volunteer.
+- A request for a seat only uses up its `Idempotency-Key` if it gives a new seat. Otherwise nothing
+  is saved, and a repeat asks afresh.
 - A member owes at most one vote at a time, and can't decline a case. Asking again shows the same one.
 - Jurors can vote before their panel is full, and a vote can't be changed. An award releases those
   who haven't voted, and they still can't sit on its appeal.
+- A juror whose trade with a party is reported before the award loses their seat, and their vote is
+  discarded. That holds for a free trade too.
+- Ending a member's key by `DELETE` does the same on every undecided panel, first or appeal, and
+  those seats are offered again at once. With a new key, they still can't sit on those disputes.
+  The reply doesn't say whether they were a juror, and a 404 changes nothing.
+- Replacing a key by `POST` takes nothing away, and nor does a key that was ended before that rule.
+  To drop such a member's votes, the marketplace can issue them a key and end it.
+
+**Disputes and awards**
+- Only the buyer opens a dispute, once for each trade, at any time after it, and it can't be
+  withdrawn. A free trade can't be disputed.
+- A case waits for its jurors for as long as it takes, since the spec allows no award that remaining
+  votes could change. So where volunteers are few, the loser can put off paying by appealing.
+- A panel has two middle proposals. The award is halfway between them, and an odd cent stays with
+  the seller. Taking either one alone would let one side's jurors decide a case by themselves.
+- The service only knows the trades that have been reported. One that's reported after an award
+  doesn't set it aside, even if it was made earlier, and nor does ending a key. The remedy is the
+  appeal, so there's none for a final award.
+- Either party may appeal, whatever the award, and the appeal's award may be better or worse for them.
+
+**Who learns what**
 - Jurors see the item, the price and both statements. They don't see the parties' ids, other votes,
   the award, or on an appeal the first award. An appeal adds no evidence.
 - The parties see each counted proposal with its reason, sorted by amount. A reason is shown as it
   was written, so a juror can still give themselves away in it.
-- Only the buyer opens a dispute, once for each trade, at any time after it, and it can't be
-  withdrawn. A trade with a price of 0 counts as a link and as experience, but can't be disputed.
-- Either party may appeal, whatever the award, and the appeal's award may be better or worse for them.
-- Ending a member's key doesn't take away their seat or their vote. An unused seat just expires.
-- A volunteer gets the oldest case that was open to them when they asked, or the next one if it has
-  just been filled. An older seat that's freed during their request is left for the next volunteer.
-- A request for a seat only uses up its `Idempotency-Key` if it gives a new seat. Otherwise nothing
-  is saved, and a repeat asks afresh.
+- A volunteer may learn that their side has a free seat, by being given it. So one who asks just as
+  an earlier juror's 24 hours end can learn whether that seat was used, though not whose it was or
+  what they proposed.
+- The marketplace is trusted. It issues every key, so it can sign in as any member, see the case
+  that they owe a vote on, and cast it.
