@@ -37,7 +37,9 @@ id=$(call "$ann" POST /disputes \
 call "$bo" POST "/disputes/$id/answer" '{"statement": "It was whole when I sent it."}'
 
 # Cy and Di become experienced buyers, and Ed and Flo experienced sellers.
-for n in 1 2 3; do trade "a$n" cy ed; trade "b$n" di flo; done
+for n in 1 2 3; do
+  trade "a$n" cy "shop$n"; trade "b$n" di "shop$n"; trade "c$n" "fan$n" ed; trade "d$n" "fan$n" flo
+done
 
 # Four of six agree, so the last two seats aren't needed.
 for name in cy di ed flo; do

@@ -221,9 +221,11 @@ fn take_random_step(edit model: Model, edit service: any Service, edit rng: rand
 pub fn play(edit service: any Service, seed: u64) -> Model {
   var model = Model {}, rng = random.new(seed)
   for member in 0..member_count {
-    outsider = member_count + member
-    (buyer, seller) = if member % 2 == 0 { (member, outsider) } else { (outsider, member) }
-    for _ in 0..3 { _ = trade(edit model, edit service, buyer, seller) }
+    for i in 0..3 {
+      outsider = member_count + 3 * member + i
+      (buyer, seller) = if member % 2 == 0 { (member, outsider) } else { (outsider, member) }
+      _ = trade(edit model, edit service, buyer, seller)
+    }
   }
 
   open(edit model, edit service, 0, 1)

@@ -100,7 +100,7 @@ test "a volunteer whose case changes after their search gets the next one, if th
   (change, has_next) = (each("filled", "trade"), each(false, true))
   var queue = BareQueue {}
   for member in 0..4 {
-    for i in 0..3 { queue.trade("{member}-{i}", member, 10 + member) }
+    for i in 0..3 { queue.trade("{member}-{i}", member, 100 + 3 * member + i) }
   }
 
   for at in 0..(if has_next { 2 } else { 1 }) {

@@ -53,10 +53,11 @@ pub fn open_dispute(trade: Str, buyer_id: Str, seller_id: Str) -> Case {
   Case { id, buyer, seller }
 }
 
-// A member who has just enough trades on that side, with a partner who trades with nobody else.
+// A member who has just enough trades on that side, with partners who trade with nobody else.
 pub fn juror(id: Str, side: Side) -> TestClient {
-  (buyer, seller) = if side is :buyer { ("{id}", "{id}-shop") } else { ("{id}-fan", "{id}") }
   for i in 0..3 {
+    partner = "{id}-partner-{i}"
+    (buyer, seller) = if side is :buyer { (id, partner[..]) } else { (partner[..], id) }
     expect report_trade("{id}-{i}", buyer, seller).status() == 201
   }
 

@@ -40,9 +40,11 @@ fn lamp_dispute() -> Dispute {
   dispute
 }
 
-// Gives the member three purchases, from someone who has nothing to do with the lamp.
+// Gives the member three purchases, from shops that have nothing to do with the lamp.
 fn add_purchases(edit state: State, member: Str) {
-  for i in 0..3 { state.trades.insert("{member}-{i}", trade(member, "shop")) }
+  for i in 0..3 {
+    state.trades.insert("{member}-{i}", trade(member, "{member}-shop-{i}"))
+  }
 }
 
 fn seat(edit state: State, juror: Str, side: Side = :buyer) {

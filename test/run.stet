@@ -17,8 +17,10 @@ data Dispute is Json { id: Text, status: Text, award: Award? }
 fn hear(id: Str, size: Int, reason: Str) {
   for i in 0..size {
     name = "juror-{size}-{i}"
-    (buyer, seller) = if i % 2 == 0 { (name[..], "shop") } else { ("fan", name[..]) }
-    for n in 0..3 { report("{name}-{n}", buyer, seller) }
+    for n in 0..3 {
+      (buyer, seller) = if i % 2 == 0 { (copy name, "shop-{n}") } else { ("fan-{n}", copy name) }
+      report("{name}-{n}", buyer, seller)
+    }
 
     juror = member(name)
     _ = juror.post("/seat", :empty)
