@@ -2,8 +2,8 @@
 import server/store
 import ./terms { Cents, Id, ItemName, Side }
 
-// How many trades on one side make a member experienced.
-const min_trades = 3
+// How many different members someone needs paid trades with, on their side, to be experienced.
+const min_partners = 3
 
 // How many trading partners two members need in common to be closely linked.
 const close_partner_count = 3
@@ -25,7 +25,9 @@ fn Trade.partner_of(self, side: Side) -> Str {
 pub data TradeIndexes {
   buyer: store.Index<Text>,
   seller: store.Index<Text>,
-  partners: store.Index<(Text, Text)>,  // both ways round
+  partners: store.Index<(Text, Text)>,        // both ways round
+  paid_purchases: store.Index<(Text, Text)>,  // the buyer, and then the seller
+  paid_sales: store.Index<(Text, Text)>,      // the seller, and then the buyer
 }
 
 pub TradeIndexes is store.Indexes<Text, Trade> {
@@ -42,37 +44,92 @@ pub TradeIndexes is store.Indexes<Text, Trade> {
     @seller.add(trade.seller)
     @partners.add((trade.buyer, trade.seller))
     @partners.add((trade.seller, trade.buyer))
+    if trade.price > 0 {
+      @paid_purchases.add((trade.buyer, trade.seller))
+      @paid_sales.add((trade.seller, trade.buyer))
+    }
   }
 }
 
 // The key is the marketplace's id for the trade.
 pub type Trades = store.Table<Text, Trade, store.InMemory, TradeIndexes>
 
-pub data Experience { purchases: Int, sales: Int }
+// A member's paid trades. `side` is the one that they'd sit on, or none if they can't judge.
+pub data Experience { purchases: Int, sales: Int, side: Side? }
 
-// The store only counts up to 2^50.
-spec fn trade_total(trades: Trades, counts: fn(Trade) -> Bool) -> Int {
-  min(trades.contents().filter((_, trade) => counts(trade)).size(), 1 << 50)
+spec fn is_paid_by(trade: Trade, member: Str, side: Side) -> Bool {
+  trade.price > 0 and trade.party(side) == member
 }
 
-pub fn experience(trades: Trades, member: Str) -> Experience {
-  claim result.purchases == trade_total(trades, trade => trade.buyer == member)
-  claim result.sales == trade_total(trades, trade => trade.seller == member)
+// The store only counts up to 2^50.
+spec fn paid_total(trades: Trades, member: Str, side: Side) -> Int {
+  min(trades.contents().filter((_, trade) => is_paid_by(trade, member, side)).size(), 1 << 50)
+}
 
-  Experience {
-    purchases: trades.count_by(it => it.buyer, member),
-    sales: trades.count_by(it => it.seller, member),
+spec fn is_paid_partner(trades: Trades, member: Str, side: Side, partner: Str) -> Bool {
+  any id: Text {
+    trades.row(id) is some(trade)
+      and is_paid_by(trade, member, side)
+      and trade.partner_of(side) == partner
   }
 }
 
-// Returns the side that such a member sits on, or none if they're too new to judge. They don't get
-// to choose, or a dealer who has made a few purchases could take a buyer's seat.
-pub fn Experience.side(self) -> Side? {
-  claim (result == :buyer) == (@purchases >= 3 and @purchases >= @sales)
-  claim (result == :seller) == (@sales >= 3 and @sales > @purchases)
+pub spec fn has_three_paid_partners(trades: Trades, member: Str, side: Side) -> Bool {
+  any a: Text {
+    any b: Text {
+      any c: Text {
+        a != b
+          and a != c
+          and b != c
+          and is_paid_partner(trades, member, side, a)
+          and is_paid_partner(trades, member, side, b)
+          and is_paid_partner(trades, member, side, c)
+      }
+    }
+  }
+}
 
-  if max(@purchases, @sales) < min_trades { return none }
-  if @purchases >= @sales { :buyer } else { :seller }
+pub fn experience(trades: Trades, member: Str) -> Experience {
+  claim result.purchases == paid_total(trades, member, :buyer)
+  claim result.sales == paid_total(trades, member, :seller)
+  claim (result.side == :buyer)
+    == (result.purchases >= result.sales and has_three_paid_partners(trades, member, :buyer))
+  claim (result.side == :seller)
+    == (result.sales > result.purchases and has_three_paid_partners(trades, member, :seller))
+
+  purchases = trades.all_by(it => it.paid_purchases).under(member).count()
+  sales = trades.all_by(it => it.paid_sales).under(member).count()
+
+  // They don't get to choose, or a dealer who has made a few purchases could take a buyer's seat.
+  side: Side = if purchases >= sales { :buyer } else { :seller }
+  Experience {
+    purchases,
+    sales,
+    side: if is_experienced(trades, member, side) { side } else { none },
+  }
+}
+
+// This skips from one partner to the next, since a dealer may have a very long history with each.
+fn is_experienced(trades: Trades, member: Str, side: Side) -> Bool {
+  claim result == has_three_paid_partners(trades, member, side)
+
+  var partner = ""
+  for _ in 0..min_partners {
+    partner = next_paid_partner(trades, member, side, after: partner) else return false
+  }
+
+  true
+}
+
+// Returns the first in the order of their ids.
+fn next_paid_partner(trades: Trades, member: Str, side: Side, after: Str) -> Text? {
+  paid = match side {
+    :buyer => trades.all_by(it => it.paid_purchases)
+    :seller => trades.all_by(it => it.paid_sales)
+  }
+
+  next = paid.under(member).after((member, after)).limit(1).values()
+  (try next.first()).partner_of(side)
 }
 
 pub fn have_traded(trades: Trades, one: Str, other: Str) -> Bool {
@@ -121,9 +178,9 @@ pub fn are_closely_linked(trades: Trades, member: Str, party: Str) -> Bool {
   member == party or have_traded(trades, member, party) or share_partners(trades, member, party)
 }
 
+// This includes free trades, since they're links too.
 fn trade_count(trades: Trades, member: Str) -> Int {
-  Experience { purchases, sales } = experience(trades, member)
-  purchases + sales
+  trades.count_by(it => it.buyer, member) + trades.count_by(it => it.seller, member)
 }
 
 fn share_partners(trades: Trades, one: Str, other: Str) -> Bool {

@@ -8,11 +8,20 @@ fn history_of(pairs: [(Str, Str)]) -> Trades {
   trades
 }
 
-expect Experience { purchases: 2, sales: 2 }.side() is none
-expect Experience { purchases: 3, sales: 0 }.side() == :buyer
-expect Experience { purchases: 0, sales: 3 }.side() == :seller
-expect Experience { purchases: 3, sales: 4 }.side() == :seller
-expect Experience { purchases: 4, sales: 4 }.side() == :buyer
+fn side_with(sellers: [Str], buyers: [Str]) -> Side? {
+  pairs = sellers.map(seller => ("jo"[..], seller)) + buyers.map(buyer => (buyer, "jo"[..]))
+  experience(history_of(pairs), "jo").side
+}
+
+expect side_with([], []) is none
+expect side_with(["a", "b"], ["c", "d"]) is none
+expect side_with(["a", "b", "c"], []) == :buyer
+expect side_with([], ["a", "b", "c"]) == :seller
+expect side_with(["a", "b", "c"], ["a", "b", "c", "c"]) == :seller
+expect side_with(["a", "b", "c", "c"], ["a", "b", "c", "d"]) == :buyer
+expect side_with(["a", "a", "b", "b"], []) is none
+expect side_with(["a", "a", "a"], ["a", "b", "c"]) is none
+expect side_with(["a", "aa", "a-"], []) == :buyer
 
 test "one trade links its two members, whichever of them bought" {
   trades = history_of([("ann", "bo")])
@@ -46,4 +55,28 @@ test "links agree with a plain search of the trades" (drawn: List<(Person, Perso
 
 fn met(pairs: [(Person, Person)], one: Person, other: Person) -> Bool {
   pairs.has((one, other)) or pairs.has((other, one))
+}
+
+test "experience agrees with a plain count of the paid trades" (
+  drawn: List<(Person, Person, Bool)>,
+) {
+  deals = drawn.filter(((buyer, seller, _)) => buyer != seller)
+  var trades = Trades()
+  for at, (buyer, seller, is_paid) in deals {
+    price: Cents = if is_paid { 1 } else { 0 }
+    trades.insert("{at}", Trade { buyer: buyer.name, seller: seller.name, item: "a lamp", price })
+  }
+
+  for member in Person.all {
+    sellers = deals.filter(deal => deal.2 and deal.0 == member).map(deal => deal.1.name)
+    buyers = deals.filter(deal => deal.2 and deal.1 == member).map(deal => deal.0.name)
+    side: Side? = if buyers.size > sellers.size {
+      if Set.of(buyers).size >= 3 { :seller } else { none }
+    } else {
+      if Set.of(sellers).size >= 3 { :buyer } else { none }
+    }
+
+    expect experience(trades, member.name)
+      == Experience { purchases: sellers.size, sales: buyers.size, side }
+  }
 }

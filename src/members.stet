@@ -43,5 +43,5 @@ Profile is Json { writes_null = true }
 fn show_self(caller: SignedIn<Text>) -> Profile {
   member = access.member(caller)
   record = history.experience(database.state().trades, member)
-  Profile { member, purchases: record.purchases, sales: record.sales, sits_as: record.side() }
+  Profile { member, purchases: record.purchases, sales: record.sales, sits_as: record.side }
 }

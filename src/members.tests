@@ -1,5 +1,5 @@
-import server/scenarios
-import ./scenes { marketplace, member, report_trade, trade_json, with_server }
+import server/scenarios { TestClient }
+import ./scenes { ask, marketplace, member, open_dispute, report_trade, trade_json, with_server }
 
 with scenarios
 
@@ -24,14 +24,64 @@ test "a member can't act as the marketplace, whatever their id, nor it as a memb
   })
 }
 
-test "a member's third sale lets them sit as a seller" {
+test "a member's sale to a third buyer lets them sit as a seller" {
   with_server(() => {
     bo = member("bo")
     for i in 0..3 {
       expect bo.get("/me").json_at("sits_as") == "null"
-      _ = report_trade("sale-{i}", "ann", "bo")
+      _ = report_trade("sale-{i}", "customer-{i}", "bo")
     }
 
     expect bo.get("/me").body == `{"member":"bo","purchases":0,"sales":3,"sits_as":"seller"}`
+  })
+}
+
+fn record_of(client: TestClient) -> (Int, Int, Text) {
+  me = client.get("/me")
+  (me.int_at("purchases"), me.int_at("sales"), me.json_at("sits_as"))
+}
+
+test "free items aren't experience, and nor are paid ones from fewer than three sellers" {
+  with_server(() => {
+    (lamp, pat) = (open_dispute("lamp", "ann", "bo"), member("pat"))
+    for seller in ["q", "r", "s"] { _ = report_trade("gift-{seller}", "pat", seller, 0) }
+    expect record_of(pat) == (0, 0, "null")
+    refusal = ask(pat)
+    expect refusal.status() == 403 and refusal.text_at("error") == "inexperienced"
+    expect refusal.text_at("message").contains("paid trades with three different members")
+
+    for i in 0..3 { _ = report_trade("q-{i}", "pat", "q", 1) }
+    expect record_of(pat) == (3, 0, "null") and ask(pat).status() == 403
+    _ = report_trade("r", "pat", "r", 1)
+    expect record_of(pat) == (4, 0, "null") and ask(pat).status() == 403
+    _ = report_trade("s", "pat", "s", 1)
+    expect record_of(pat) == (5, 0, `"buyer"`) and ask(pat).text_at("dispute") == lamp.id
+  })
+}
+
+test "the three partners have to be on the side with more paid trades" {
+  with_server(() => {
+    kim = member("kim")
+    for i in 0..4 { _ = report_trade("stock-{i}", "kim", "shop") }
+    for i in 0..3 { _ = report_trade("sale-{i}", "customer-{i}", "kim") }
+    expect record_of(kim) == (4, 3, "null")
+
+    for i in 3..5 { _ = report_trade("sale-{i}", "customer-0", "kim") }
+    expect record_of(kim) == (4, 5, `"seller"`)
+
+    for i in 0..10 { _ = report_trade("gift-{i}", "kim", "friend-{i}", 0) }
+    expect record_of(kim) == (4, 5, `"seller"`)
+  })
+}
+
+test "a juror who stops being experienced keeps their seat, but gets no other" {
+  with_server(() => {
+    (lamp, _) = (open_dispute("lamp", "ann", "bo"), open_dispute("vase", "cy", "di"))
+    jo = scenes.juror("jo", :buyer)
+    seat = ask(jo)
+    for i in 0..4 { _ = report_trade("sale-{i}", "customer", "jo") }
+    expect record_of(jo) == (3, 4, "null") and ask(jo).body == seat.body
+    expect lamp.vote(jo, 700).status() == 204
+    expect ask(jo).text_at("error") == "inexperienced"
   })
 }

@@ -21,7 +21,14 @@ data ModelCase {
   first_award: Int? = none,
 }
 
-pub type Model { hour: Int = 0, trades: List<(Int, Int)> = [], cases: List<ModelCase> = [] }
+// A trade is its buyer and its seller.
+pub type Model {
+  hour: Int = 0,
+  trades: List<(Int, Int)> = [],
+  paid_trades: List<(Int, Int)> = [],
+  cases: List<ModelCase> = [],
+  refused_count: Int = 0,
+}
 
 fn Model.partners(self, member: Int) -> Set<Int> {
   Set.of(@trades.filter_map(((a, b)) => if a == member {
@@ -54,25 +61,32 @@ fn ModelCase.answer(edit self, hour: Int) -> Bool {
   true
 }
 
-fn Model.ask(edit self, member: Int) -> Offer? {
+fn Model.ask(edit self, member: Int) -> Offer {
   for at, case in @cases {
     seat = case.seats.first_where(each => each.juror == member) else continue
-    if case.awaits(member) { return Offer { at, is_buyer: seat.is_buyer } }
+    if case.awaits(member) { return :seat(at, seat.is_buyer) }
   }
 
-  is_buyer = @trades.count(((a, _)) => a == member) >= @trades.count(((_, b)) => b == member)
-  at = try @cases.find_where(case => {
+  sellers = @paid_trades.filter(((buyer, _)) => buyer == member).map(((_, seller)) => seller)
+  buyers = @paid_trades.filter(((_, seller)) => seller == member).map(((buyer, _)) => buyer)
+  is_buyer = sellers.size >= buyers.size
+  if Set.of(if is_buyer { sellers } else { buyers }).size < 3 {
+    @refused_count += 1
+    return :inexperienced
+  }
+
+  at = @cases.find_where(case => {
     case.award is none
       and not case.awaits_answer(@hour)
       and case.seats.count(seat => seat.is_buyer == is_buyer) < case.per_side
       and not case.ever_seated.has(member)
       and not @is_close(member, case.buyer)
       and not @is_close(member, case.seller)
-  })
+  }) else return :no_case
 
   @cases[at].seats.push(ModelSeat { juror: member, is_buyer, seated_at: @hour })
   @cases[at].ever_seated.push(member)
-  Offer { at, is_buyer }
+  :seat(at, is_buyer)
 }
 
 // Adds each award that `missing` more votes of `least` or more could lead to.
@@ -109,8 +123,9 @@ fn ModelCase.appeal(edit self, hour: Int) -> Bool {
   true
 }
 
-fn Model.trade(edit self, buyer: Int, seller: Int) {
+fn Model.trade(edit self, buyer: Int, seller: Int, cents: Int) {
   @trades.push((buyer, seller))
+  if cents > 0 { @paid_trades.push((buyer, seller)) }
   for edit case in @cases {
     if case.award is not none { continue }
     parties = [case.buyer, case.seller]
@@ -145,15 +160,15 @@ fn ModelCase.outcome(self, hour: Int) -> Outcome {
 }
 
 // Members are numbers, and `at` is a dispute's place in the order that they were opened.
-pub data Offer { at: Int, is_buyer: Bool }
+pub type Offer = seat(at: Int, is_buyer: Bool) | no_case | inexperienced
 pub data Outcome { status: Text, award: Int?, proposals: List<Int>, first_award: Int? }
 
 // What's compared with the model. A Bool says whether the step was accepted.
 pub trait Service {
-  trade(edit self, id: Str, buyer: Int, seller: Int)
+  trade(edit self, id: Str, buyer: Int, seller: Int, cents: Int)
   open(edit self, trade_id: Str, buyer: Int, seller: Int)
   answer(edit self, at: Int) -> Bool
-  ask(edit self, member: Int) -> Offer?
+  ask(edit self, member: Int) -> Offer
   vote(edit self, at: Int, member: Int, refund: Int) -> Bool
   appeal(edit self, at: Int) -> Bool
   wait(edit self, hours: Int)
@@ -162,10 +177,16 @@ pub trait Service {
 
 // Each of these takes a step in both, and expects the same answer from them.
 
-fn trade(edit model: Model, edit service: any Service, buyer: Int, seller: Int) -> Text {
+fn trade(
+  edit model: Model,
+  edit service: any Service,
+  buyer: Int,
+  seller: Int,
+  cents: Int = price,
+) -> Text {
   id = "{model.trades.size}"
-  model.trade(buyer, seller)
-  service.trade(id, buyer, seller)
+  model.trade(buyer, seller, cents)
+  service.trade(id, buyer, seller, cents)
   id
 }
 
@@ -179,7 +200,7 @@ fn answer(edit model: Model, edit service: any Service, at: Int) {
   expect service.answer(at) == model.cases[at].answer(model.hour)
 }
 
-fn ask(edit model: Model, edit service: any Service, member: Int) -> Offer? {
+fn ask(edit model: Model, edit service: any Service, member: Int) -> Offer {
   offer = model.ask(member)
   expect service.ask(member) == offer
   offer
@@ -192,12 +213,12 @@ fn vote(edit model: Model, edit service: any Service, at: Int, member: Int, refu
 fn take_random_step(edit model: Model, edit service: any Service, edit rng: random.Rng) {
   (member, at) = (rng.below(member_count), rng.below(model.cases.size))
   other = (member + 1 + rng.below(member_count - 1)) % member_count
-  match rng.below(105) {
+  match rng.below(106) {
     0..=1 => {
       open(edit model, edit service, member, other)
       if rng.below(2) == 0 { answer(edit model, edit service, model.cases.size - 1) }
     }
-    2..=21 => _ = trade(edit model, edit service, member, other)
+    2..=21 => _ = trade(edit model, edit service, member, other, rng.below(price + 1))
     22..=26 => {
       hours = 12 * rng.below(3)
       model.wait(hours)
@@ -212,8 +233,10 @@ fn take_random_step(edit model: Model, edit service: any Service, edit rng: rand
     62..=66 => if at % 2 == 0 or not model.cases[at].awaits_answer(model.hour) {
       answer(edit model, edit service, at)
     }
-    else => if ask(edit model, edit service, member) is some(offer) {
-      vote(edit model, edit service, offer.at, member, rng.below(price + 1))
+    // A run of trades can move a member to a side where they have too few partners.
+    67 => for _ in 0..5 { _ = trade(edit model, edit service, member, other) }
+    else => if ask(edit model, edit service, member) is :seat(offered, _) {
+      vote(edit model, edit service, offered, member, rng.below(price + 1))
     }
   }
 }
@@ -245,3 +268,5 @@ pub fn Model.has_decided_appeal(self) -> Bool {
 pub fn Model.has_heard_unanswered_case(self) -> Bool {
   @cases.any(case => not case.is_answered and not case.ever_seated.is_empty())
 }
+
+pub fn Model.has_refused_volunteer(self) -> Bool { @refused_count > 0 }

@@ -14,7 +14,7 @@ pub fn awaiting_vote(state: State, member: Str) -> Text? {
 // Returns the id of the oldest dispute that the member may judge. That can mean comparing many long
 // histories, which is too slow for a change, so it's done first and passed to `volunteer`.
 pub fn search(state: State, member: Str) -> Text? {
-  spec own_side = history.experience(state.trades, member).side()
+  spec own_side = history.experience(state.trades, member).side
 
   claim succeeds == (own_side is not none)
   claim if succeeds and own_side is some(own) {
@@ -30,13 +30,13 @@ pub fn search(state: State, member: Str) -> Text? {
 }
 
 fn side_of(state: State, member: Str) -> Side {
-  history.experience(state.trades, member).side() else fail Refusal.inexperienced
+  history.experience(state.trades, member).side else fail Refusal.inexperienced
 }
 
 // Seats the member on the first dispute from `start` on that they may judge, and returns its id.
 // That's usually the one that `search` found. One who owes a vote gets that same case again.
 pub fn volunteer(edit state: State, member: Str, start: Text?, now: Moment) -> Text? {
-  spec side = history.experience((old state).trades, member).side()
+  spec side = history.experience((old state).trades, member).side
 
   // No experienced member is turned away while they may judge a dispute from there on.
   claim if side is some(own) {
@@ -54,7 +54,7 @@ pub fn volunteer(edit state: State, member: Str, start: Text?, now: Moment) -> T
 }
 
 fn seat_on_oldest(edit state: State, member: Str, start: Str, now: Moment) -> Text? {
-  spec own_side = history.experience((old state).trades, member).side()
+  spec own_side = history.experience((old state).trades, member).side
 
   claim succeeds == (own_side is not none)
   claim if succeeds and own_side is some(own) {

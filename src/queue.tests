@@ -7,8 +7,8 @@ type BareQueue { state: State = State {}, now: Moment = Moment.epoch() }
 
 fn case_id(at: Int) -> Text { at.zero_pad(4) }
 
-fn lamp(buyer: Int, seller: Int) -> Trade {
-  Trade { buyer: "{buyer}", seller: "{seller}", item: "a lamp", price }
+fn lamp(buyer: Int, seller: Int, cents: Int = price) -> Trade {
+  Trade { buyer: "{buyer}", seller: "{seller}", item: "a lamp", price: cents }
 }
 
 fn is_accepted(edit state: State, at: Int, action: fn(edit Dispute) fails Refusal) -> Bool {
@@ -30,8 +30,8 @@ fn outcome(dispute: Dispute) -> Outcome {
 }
 
 BareQueue is Service {
-  fn trade(edit self, id: Str, buyer: Int, seller: Int) {
-    record_trade(edit @state, id, lamp(buyer, seller))
+  fn trade(edit self, id: Str, buyer: Int, seller: Int, cents: Int) {
+    record_trade(edit @state, id, lamp(buyer, seller, cents))
   }
 
   fn open(edit self, trade_id: Str, buyer: Int, seller: Int) {
@@ -48,14 +48,21 @@ BareQueue is Service {
     is_accepted(edit @state, at, dispute => dispute.give_answer("Straight.", @now))
   }
 
-  fn ask(edit self, member: Int) -> Offer? {
-    id = try (volunteer(edit @state, "{member}", search(@state, "{member}"), @now) catch _ {
-      panic("everyone is experienced")
-    })
+  fn ask(edit self, member: Int) -> Offer {
+    // As in the route, a member who owes a vote is spared the search.
+    owes_vote = awaiting_vote(@state, "{member}") is not none
+    found = {
+      start: Text? = if owes_vote { "" } else { search(@state, "{member}") }
+      volunteer(edit @state, "{member}", start, @now)
+    } catch refusal {
+      expect refusal == :inexperienced
+      return :inexperienced
+    }
 
+    id = found else return :no_case
     dispute = @state.disputes.get(id) else panic("it was offered")
     is_buyer = dispute.panel.seats.any(seat => seat.juror == "{member}" and seat.side is :buyer)
-    Offer { at: id.to_int() else panic("an id is a number"), is_buyer }
+    :seat(id.to_int() else panic("an id is a number"), is_buyer)
   }
 
   fn vote(edit self, at: Int, member: Int, refund: Int) -> Bool {
@@ -96,11 +103,17 @@ test "the model's runs seat jurors after a seller's silence" {
   expect [1, 2, 3].any(seed => play(u64(seed)).has_heard_unanswered_case())
 }
 
+test "the model's runs refuse a volunteer who is no longer experienced" {
+  expect [1, 2, 3].any(seed => play(u64(seed)).has_refused_volunteer())
+}
+
 test "a volunteer whose case changes after their search gets the next one, if there is one" {
   (change, has_next) = (each("filled", "trade"), each(false, true))
   var queue = BareQueue {}
   for member in 0..4 {
-    for i in 0..3 { queue.trade("{member}-{i}", member, 100 + 3 * member + i) }
+    for i in 0..3 {
+      queue.trade("{member}-{i}", member, 100 + 3 * member + i, price)
+    }
   }
 
   for at in 0..(if has_next { 2 } else { 1 }) {
@@ -111,9 +124,9 @@ test "a volunteer whose case changes after their search gets the next one, if th
   found = search(queue.state, "0")
   expect found == case_id(0)
   if change == "filled" {
-    for member in 1..4 { expect queue.ask(member)?.at == 0 }
+    for member in 1..4 { expect queue.ask(member) is :seat(0, _) }
   } else {
-    queue.trade("vase", 0, 30)
+    queue.trade("vase", 0, 30, price)
   }
 
   expected: Text? = if has_next { case_id(1) } else { none }

@@ -6,7 +6,10 @@ pub fn to_error(refusal: Refusal) -> error.Error {
   match refusal {
     :nothing_to_refund => error.conflict("That item was free.", code: "nothing_to_refund")
     :answer_closed => error.conflict("The time to answer is over.", code: "answer_closed")
-    :inexperienced => error.forbidden("You need more trades to judge.", code: "inexperienced")
+    :inexperienced => error.forbidden(
+      "You need paid trades with three different members, on the side where you have more.",
+      code: "inexperienced",
+    )
     :not_seated => error.conflict("You have no vote to cast on that dispute.", code: "not_seated")
     :over_price => error.bad_request("A refund can't be more than the price.", code: "over_price")
     :appeal_closed => error.conflict("There's no award to appeal now.", code: "appeal_closed")

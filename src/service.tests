@@ -38,8 +38,8 @@ fn is_accepted(reply: Reply, refusal: Str) -> Bool {
 type Server { members: List<TestClient>, cases: List<Case> = [] }
 
 Server is Service {
-  fn trade(edit self, id: Str, buyer: Int, seller: Int) {
-    expect report_trade(id, "{buyer}", "{seller}", price).status() == 201
+  fn trade(edit self, id: Str, buyer: Int, seller: Int, cents: Int) {
+    expect report_trade(id, "{buyer}", "{seller}", cents).status() == 201
   }
 
   fn open(edit self, trade_id: Str, buyer: Int, seller: Int) {
@@ -52,13 +52,14 @@ Server is Service {
     is_accepted(case.seller.post("{case.path()}/answer", answer_json), "answer_closed")
   }
 
-  fn ask(edit self, member: Int) -> Offer? {
+  fn ask(edit self, member: Int) -> Offer {
     reply = scenes.ask(@members[member])
-    if reply.status() == 204 { return none }
+    if reply.status() == 204 { return :no_case }
+    if not is_accepted(reply, "inexperienced") { return :inexperienced }
 
     id = reply.text_at("dispute")
     at = @cases.find_where(case => case.id == id) else panic("nobody opened that dispute")
-    Offer { at, is_buyer: reply.text_at("sits_as") == "buyer" }
+    :seat(at, reply.text_at("sits_as") == "buyer")
   }
 
   fn vote(edit self, at: Int, member: Int, refund: Int) -> Bool {

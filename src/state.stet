@@ -231,7 +231,7 @@ fn new_seats_are_fair(trades: Trades, was: Dispute?, now: Dispute, tx: Tx) -> Bo
     (was is some(earlier) and earlier.has_seated(seat.juror))
       or (is_made_by(tx, seat.juror)
         and seat.status is :due_by(_)
-        and seat.side == history.experience(trades, seat.juror).side())
+        and seat.side == history.experience(trades, seat.juror).side)
   })
 }
 

@@ -69,6 +69,13 @@ test "a new seat is its caller's, unused, and on their own side" {
   before.disputes.insert("d", lamp_dispute())
   expect broken_rule(before, state => seat(edit state, "jo")) == rule
 
+  for i in 0..3 {
+    before.trades.insert("gift-{i}", Trade { ..trade("jo", "friend-{i}"), price: 0 })
+    before.trades.insert("repeat-{i}", trade("jo", "shop"))
+  }
+
+  expect broken_rule(before, state => seat(edit state, "jo")) == rule
+
   add_purchases(edit before, "jo")
   expect broken_rule(before, state => seat(edit state, "jo")) is none
   expect broken_rule(before, state => seat(edit state, "jo", :seller)) == rule

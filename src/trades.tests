@@ -51,6 +51,19 @@ test "a juror who trades with a party loses their seat, and their vote is discar
   })
 }
 
+test "a free trade with a party keeps a member off the case, and costs a juror their seat" {
+  with_server(() => {
+    case = open_dispute("lamp", "ann", "bo")
+    (cy, di) = (juror("cy", :buyer), juror("di", :buyer))
+    _ = report_trade("gift", "cy", "bo", 0)
+    expect ask(cy).status() == 204
+
+    expect ask(di).text_at("dispute") == case.id
+    _ = report_trade("favor", "di", "ann", 0)
+    expect di.get("/seat").status() == 404 and case.vote(di, 8000).status() == 409
+  })
+}
+
 test "a trade that's reported after the award leaves it alone" {
   with_server(() => {
     case = open_dispute("lamp", "ann", "bo")
