@@ -12,6 +12,7 @@ const longest_statement = 4000
 data Ballot is Json { refund: Int, reason: Text }
 data Award is Json { refund: Int, seller_keeps: Int, opinions: List<Ballot> }
 data Dispute is Json { id: Text, status: Text, award: Award? }
+data Profile is Json { sales: Int, sits_as: Text? }
 
 // The proposals count down from the full price, two cents apart, so that every vote is needed.
 fn hear(id: Str, size: Int, reason: Str) {
@@ -59,6 +60,32 @@ fn search_a_dealers_queue() {
   if member("rival").post("/seat", :empty).status != 204 { panic("the rival was seated") }
 }
 
+// Takes the best of many tries, so that a busy machine doesn't matter.
+fn time_to_refuse(volunteer: web.Client) -> Duration {
+  times = List.filled_by(100, _ => {
+    began = Clock.monotonic()
+    if volunteer.get_json<Profile>("/me").sits_as is not none { panic("they're experienced") }
+    reply = volunteer.send("/seat", web.Request { method: "POST" })
+    if reply.status() != 403 { panic("they weren't refused") }
+    Clock.monotonic() - began
+  })
+
+  times.min() else panic("there were tries")
+}
+
+// To find that there's no third partner, walking this history would take tens of milliseconds.
+fn refuse_a_dealer_with_two_partners() {
+  _ = tasks.map_index(100_000, max_tasks: 50, i => {
+    report("crate-{i}", "chain-{i % 2}", "importer", item_size: 1)
+  })
+
+  importer = member("importer")
+  if importer.get_json<Profile>("/me").sales != 100_000 { panic("the count is wrong") }
+  if time_to_refuse(importer) > time_to_refuse(member("newcomer")) + 1ms {
+    panic("a long history slowed the answer")
+  }
+}
+
 fn send_with_key(key: Str, method: Str, path: Url, body: web.Body = :empty) {
   request = web.Request { method, headers: [("idempotency-key", key)], body }
   _ = client(marketplace_token).request(path, request)
@@ -79,6 +106,7 @@ fn main() {
   var server = start()
   id = appeal_the_largest_dispute()
   search_a_dealers_queue()
+  refuse_a_dealer_with_two_partners()
   import_a_history_with_idempotency_keys()
 
   // The award is really on the disk.
