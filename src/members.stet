@@ -7,6 +7,7 @@ import server/http { Request, Response, SignedIn, Staff }
 import server/verbs { Verbs }
 import ./access
 import ./history
+import ./queue
 import ./state { Key, database }
 import ./terms { Id, Side }
 
@@ -32,7 +33,7 @@ fn issue_key(caller: Staff<Text>, request: Request, member: Id) -> Response {
 fn revoke_key(caller: Staff<Text>, request: Request, member: Id) -> Response {
   database.write(request, caller, (state, _) => {
     _ = error.found(state.keys.get(member))
-    state.keys.remove(member)
+    queue.shut_out(edit state, member)
     http.empty(204)
   })
 }

@@ -136,6 +136,12 @@ fn Model.trade(edit self, buyer: Int, seller: Int, cents: Int) {
   }
 }
 
+fn Model.end_key(edit self, member: Int) {
+  for edit case in @cases {
+    if case.award is none { case.seats.retain(seat => seat.juror != member) }
+  }
+}
+
 fn Model.wait(edit self, hours: Int) {
   @hour += hours
   hour = @hour
@@ -171,6 +177,8 @@ pub trait Service {
   ask(edit self, member: Int) -> Offer
   vote(edit self, at: Int, member: Int, refund: Int) -> Bool
   appeal(edit self, at: Int) -> Bool
+  end_key(edit self, member: Int)
+  issue_key(edit self, member: Int)
   wait(edit self, hours: Int)
   outcomes(self) -> List<Outcome>
 }
@@ -213,7 +221,7 @@ fn vote(edit model: Model, edit service: any Service, at: Int, member: Int, refu
 fn take_random_step(edit model: Model, edit service: any Service, edit rng: random.Rng) {
   (member, at) = (rng.below(member_count), rng.below(model.cases.size))
   other = (member + 1 + rng.below(member_count - 1)) % member_count
-  match rng.below(106) {
+  match rng.below(110) {
     0..=1 => {
       open(edit model, edit service, member, other)
       if rng.below(2) == 0 { answer(edit model, edit service, model.cases.size - 1) }
@@ -235,6 +243,12 @@ fn take_random_step(edit model: Model, edit service: any Service, edit rng: rand
     }
     // A run of trades can move a member to a side where they have too few partners.
     67 => for _ in 0..5 { _ = trade(edit model, edit service, member, other) }
+    68..=69 => {
+      model.end_key(member)
+      service.end_key(member)
+      service.issue_key(member)
+    }
+    70..=71 => service.issue_key(member)
     else => if ask(edit model, edit service, member) is :seat(offered, _) {
       vote(edit model, edit service, offered, member, rng.below(price + 1))
     }

@@ -170,6 +170,14 @@ fn strike(edit state: State, juror: Str, party: Str) {
   }
 }
 
+// Ends the member's key. They lose every seat and vote that they have on an undecided panel.
+pub fn shut_out(edit state: State, member: Str) {
+  state.keys.remove(member)
+  for id in state.disputes.all_with_key(it => it.sitting, member).keys() {
+    _ = state.disputes.update(id, dispute => dispute.strike(member))
+  }
+}
+
 spec fn is_at_most_struck(was: Dispute?, now: Dispute?, juror: Str, party: Str) -> Bool {
   match (was, now) {
     (some(earlier), some(later)) => later == earlier

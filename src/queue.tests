@@ -74,6 +74,10 @@ BareQueue is Service {
     is_accepted(edit @state, at, dispute => dispute.lodge_appeal(:buyer, @now))
   }
 
+  fn end_key(edit self, member: Int) { shut_out(edit @state, "{member}") }
+
+  fn issue_key(edit self, _member: Int) {}  // Nobody signs in here.
+
   // As the job does, this only touches the disputes that say they have a deadline.
   fn wait(edit self, hours: Int) {
     @now = @now + 1h * hours

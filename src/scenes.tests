@@ -32,6 +32,8 @@ pub fn member(id: Str) -> TestClient {
   as_user(id).with_login(marketplace().post("/members/{id}/key", ""))
 }
 
+pub fn end_key(id: Str) -> Reply { marketplace().delete("/members/{id}/key") }
+
 pub fn complain(buyer: TestClient, trade: Str, problem: Str = "damaged") -> Reply {
   body =
     json.object().put("trade", trade).put("problem", problem).put("statement", "It came in pieces.")
@@ -44,10 +46,10 @@ pub data Case { id: Text, buyer: TestClient, seller: TestClient }
 
 pub fn Case.path(self) -> Text { "/disputes/{@id}" }
 
-// Reports a trade for 10,000, and takes its dispute as far as the queue.
-pub fn open_dispute(trade: Str, buyer_id: Str, seller_id: Str) -> Case {
+// Reports a trade, and takes its dispute as far as the queue.
+pub fn open_dispute(trade: Str, buyer_id: Str, seller_id: Str, price: Int = 10_000) -> Case {
   (buyer, seller) = (member(buyer_id), member(seller_id))
-  expect report_trade(trade, buyer_id, seller_id).status() == 201
+  expect report_trade(trade, buyer_id, seller_id, price).status() == 201
   id = complain(buyer, trade).text_at("id")
   expect seller.post("/disputes/{id}/answer", answer_json).status() == 200
   Case { id, buyer, seller }
@@ -79,6 +81,21 @@ pub fn Case.fill(self, prefix: Str, per_side: Size) -> List<TestClient> {
 
 pub fn Case.vote(self, voter: TestClient, refund: Int, reason: Str = "It's fair.") -> Reply {
   voter.post("{@path()}/vote", json.object().put("refund", refund).put("reason", reason).finish())
+}
+
+// The volunteer is given this case, and proposes 8,000. Their reason names them.
+pub fn Case.sit_and_vote(self, volunteer: TestClient) {
+  expect ask(volunteer).text_at("dispute") == @id
+  expect @vote(volunteer, 8000, "Says {volunteer.name}.").status() == 204
+}
+
+// Expects an award of 8,000, with just these jurors' opinions, in the order of their names.
+pub fn Case.expect_award_by(self, names: [Str]) {
+  shown = @show()
+  expect shown.int_at("award.refund") == 8000 and shown.int_at("award.opinions.size") == names.size
+  for i, name in names {
+    expect shown.text_at("award.opinions.{i}.reason") == "Says {name}."
+  }
 }
 
 pub fn Case.show(self) -> Reply { @buyer.get(@path()) }

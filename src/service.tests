@@ -73,6 +73,17 @@ Server is Service {
     is_accepted(party.post("{case.path()}/appeal", ""), "appeal_closed")
   }
 
+  fn end_key(edit self, member: Int) { expect scenes.end_key("{member}").status() == 204 }
+
+  fn issue_key(edit self, member: Int) {
+    client = scenes.member("{member}")
+    @members[member] = client
+    for edit case in @cases {
+      if case.buyer.name == client.name { case.buyer = client }
+      if case.seller.name == client.name { case.seller = client }
+    }
+  }
+
   // The job needs a few seconds, and all of those add up to far less than the model's hour.
   fn wait(edit self, hours: Int) {
     move_clock(1h * hours)

@@ -20,6 +20,7 @@ pub data DisputeIndexes {
   party: store.Index<Text>,
   vacancy: store.Index<Text>,  // the name of each side that has a free seat, so this is the queue
   awaited: store.Index<Text>,  // each juror who owes a vote
+  sitting: store.Index<Text>,  // each juror who has a say in an award that's still to be made
   judging: store.Index<(Text, Text)>,  // each sitting juror, with each party
   deadline: store.Due,
 }
@@ -29,6 +30,10 @@ pub DisputeIndexes is store.Indexes<Text, Dispute> {
     claim every key: (Text, Text) {
       @judging.has(key)
         == ((old @judging).has(key) or is_judging(dispute.panel.sitting(), dispute.trade, key))
+    }
+
+    claim every key: Text {
+      @sitting.has(key) == ((old @sitting).has(key) or dispute.panel.sitting().has(key))
     }
 
     claim every side: Side {
@@ -55,6 +60,11 @@ pub DisputeIndexes is store.Indexes<Text, Dispute> {
           == ((old @judging).has(key) or is_judging(sitting[..done], dispute.trade, key))
       }
 
+      invariant every key: Text {
+        @sitting.has(key) == ((old @sitting).has(key) or sitting[..done].has(key))
+      }
+
+      @sitting.add(juror)
       @judging.add((juror, dispute.trade.buyer))
       @judging.add((juror, dispute.trade.seller))
     }
@@ -113,7 +123,7 @@ pub State is saved_state.Stored {
   }
 
   fn rules(before: State, after: State, edit tx: Tx) {
-    State { keys: _, trades, disputes } = after
+    State { keys, trades, disputes } = after
 
     trades_are_kept = trades.all_old_rows(before.trades, _ => false)
     tx.guard_rule("a trade is never edited or removed", trades_are_kept)
@@ -156,6 +166,12 @@ pub State is saved_state.Stored {
 
     tx.guard_rule("a juror who trades with a party stops judging them", ends_judging)
 
+    ends_sitting = keys.all_changes(before.keys, (member, _, now) => {
+      now is not none or disputes.count_by(it => it.sitting, member) == 0
+    })
+
+    tx.guard_rule("a member whose key is ended stops judging", ends_sitting)
+
     // A Dispute can't list a juror twice, so with this nobody sits twice.
     remembers_jurors = disputes.all_changes(before.disputes, (_, was, now) => {
       if was is some(earlier) { now is some(later) and keeps_seats(earlier, later) } else { true }
@@ -167,14 +183,16 @@ pub State is saved_state.Stored {
 
     protects_votes = disputes.all_changes(before.disputes, (_, was, now) => {
       if (was, now) is (some(earlier), some(later)) {
-        seats_change_fairly(trades, earlier, later, tx)
+        seats_change_fairly(before, after, earlier, later, tx)
       } else {
         true
       }
     })
 
-    kept_protects_votes =
-      tx.keeps_rule("only its juror's vote, its deadline or a trade changes a seat", protects_votes)
+    kept_protects_votes = tx.keeps_rule(
+      "only its juror's vote, its deadline, a trade or an ended key changes a seat",
+      protects_votes,
+    )
     proved require kept_protects_votes
 
     awards_stand = disputes.all_changes(before.disputes, (_, was, now) => {
@@ -247,7 +265,13 @@ fn keeps_seats(earlier: Dispute, later: Dispute) -> Bool {
 
 fn is_made_by(tx: Tx, member: Str) -> Bool { tx.user_id.strip_prefix(member_prefix) == member }
 
-fn seats_change_fairly(trades: Trades, earlier: Dispute, later: Dispute, tx: Tx) -> Bool {
+fn seats_change_fairly(
+  before: State,
+  after: State,
+  earlier: Dispute,
+  later: Dispute,
+  tx: Tx,
+) -> Bool {
   // An appeal moves the panel that was sitting.
   seats = if earlier.appeal is none and later.appeal is some(appeal) {
     appeal.first_panel.seats
@@ -256,18 +280,28 @@ fn seats_change_fairly(trades: Trades, earlier: Dispute, later: Dispute, tx: Tx)
   }
 
   seats.size >= earlier.panel.seats.size and every at, was in earlier.panel.seats {
-    seat_changes_fairly(trades, earlier, was, seats[at], tx)
+    seat_changes_fairly(before, after, earlier, was, seats[at], tx)
   }
 }
 
-fn seat_changes_fairly(trades: Trades, dispute: Dispute, was: Seat, now: Seat, tx: Tx) -> Bool {
+fn seat_changes_fairly(
+  before: State,
+  after: State,
+  dispute: Dispute,
+  was: Seat,
+  now: Seat,
+  tx: Tx,
+) -> Bool {
   if now.juror != was.juror or now.side != was.side { return false }
   if now.status == was.status { return true }
 
   match now.status {
     :voted(_) => was.status is :due_by(due) and tx.now < due and is_made_by(tx, was.juror)
     :expired => was.status is :due_by(due) and due <= tx.now
-    :struck => has_traded_with_party(trades, was.juror, dispute)
+    :struck => has_traded_with_party(after.trades, was.juror, dispute)
+      or (tx.role == marketplace_role
+        and before.keys.has(was.juror)
+        and not after.keys.has(was.juror))
     :due_by(_) => false
   }
 }

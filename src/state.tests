@@ -16,9 +16,10 @@ fn broken_rule(
   before: State,
   by: Str = "jo",
   at: Moment = now,
+  role: Int = 0,
   make_edit: fn(edit State),
 ) -> Text? {
-  var after = copy before, tx = saved_state.fake_tx("{member_prefix}{by}", at)
+  var after = copy before, tx = saved_state.fake_tx("{member_prefix}{by}", at, role)
   make_edit(edit after)
   saved_state.run_rules(before, after, edit tx)
   "{try tx.broken_rule}"
@@ -146,7 +147,7 @@ fn vote_as_jo(edit state: State, refund: Int) {
   expect state.disputes.update("d", dispute => dispute.vote("jo", vote, now))
 }
 
-const seat_rule = "only its juror's vote, its deadline or a trade changes a seat"
+const seat_rule = "only its juror's vote, its deadline, a trade or an ended key changes a seat"
 
 test "a vote is only saved by its own juror, in time" {
   before = with_jo_seated()
@@ -175,6 +176,30 @@ test "a seat isn't expired early, or struck without a trade" {
   expect broken_rule(before, state => {
     expect state.disputes.update("d", dispute => dispute.strike("jo"))
   }) == seat_rule
+}
+
+test "a seat is struck when the marketplace ends its juror's key, and for no other change of key" {
+  var before = with_jo_seated()
+  role = marketplace_role
+  expect broken_rule(before, role: role, state => queue.shut_out(edit state, "jo")) == seat_rule
+
+  for member in ["jo", "al"] { before.keys.put(member, Key { hash: member }) }
+  expect broken_rule(before, role: role, state => queue.shut_out(edit state, "jo")) is none
+  expect broken_rule(before, by: "ann", state => queue.shut_out(edit state, "jo")) == seat_rule
+  expect broken_rule(before, role: role, state => {
+    queue.shut_out(edit state, "jo")
+    state.keys.put("jo", Key { hash: "new" })
+    state.keys.remove("al")
+  }) == seat_rule
+}
+
+test "a member whose key is ended stops judging" {
+  var before = with_jo_seated()
+  if each(false, true) { vote_as_jo(edit before, 400) }
+  before.keys.put("jo", Key { hash: "old" })
+  expect broken_rule(before, state => state.keys.put("jo", Key { hash: "new" })) is none
+  expect broken_rule(before, state => state.keys.remove("jo"))
+    == "a member whose key is ended stops judging"
 }
 
 fn appealed_by_buyer(refund: Int) -> Dispute {
