@@ -54,6 +54,26 @@ test "whatever fails, a seat that's shown to either of two requests is kept" {
   })
 }
 
+test "whatever fails, a member's key and their seats are ended together" {
+  set_time_limit(5m)
+  with_server(() => {
+    (lamp, vase) = (open_dispute("lamp", "ann", "bo"), open_dispute("vase", "cy", "di"))
+    jo = juror("jo", :buyer)
+    lamp.sit_and_vote(jo)
+    expect ask(jo).text_at("dispute") == vase.id
+    for other in scenes.jurors("other", :buyer, 4) { expect ask(other).status() == 200 }
+    spares = scenes.jurors("spare", :buyer, 2)
+
+    reply = simulate(() => scenes.end_key("jo"))
+    if reply.end is :status(204) or jo.get("/me").status() == 401 {
+      expect jo.get("/me").status() == 401
+      for i, case in [lamp, vase] { expect ask(spares[i]).text_at("dispute") == case.id }
+    } else {
+      expect jo.get("/seat").text_at("dispute") == vase.id and ask(spares[0]).status() == 204
+    }
+  })
+}
+
 // A customer here is a buyer, a seller and their jurors, with a dispute in each stage that a route
 // acts on. No seat is left free for the next customer's volunteers.
 fn set_up_customer(name: Str) -> Customer {

@@ -116,3 +116,20 @@ test "until an award, nobody can tell that a juror has voted or lost a seat" {
     }
   })
 }
+
+test "ending a key tells nobody whether its member was a juror" {
+  set_time_limit(120s)
+  has_voted = each(false, true)
+  two_worlds.run(with_server, worlds => {
+    case = open_dispute("lamp", "ann", "bo")
+    outsiders = [case.buyer, case.seller, marketplace(), anonymous()]
+    jo = juror("jo", :buyer)
+    _ = worlds.secretly(owner: jo, outsiders, () => {
+      if has_voted { sit_and_vote(case, jo, "Discarded.") } else { ask(jo) }
+    })
+
+    expect scenes.end_key("jo").status() == 204 and scenes.end_key("jo").status() == 404
+    try_again(case, scenes.member("jo"))
+    for outsider in outsiders { _ = outsider.post("{case.path()}/appeal", "") }
+  })
+}

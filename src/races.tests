@@ -2,7 +2,7 @@
 // each has one exact outcome.
 import tasks
 import server/scenarios { Reply, move_clock, wait }
-import ./scenes { ask, juror, open_dispute, report_trade, with_server }
+import ./scenes { ask, end_key, juror, member, open_dispute, report_trade, with_server }
 
 with scenarios
 
@@ -33,6 +33,34 @@ test "a deciding vote counts only if it comes before its juror's trade with a pa
       expect case.show().int_at("award.opinions.size") == 4
     } else {
       expect statuses == [409, 201] and case.show().json_at("award") == "null"
+    }
+  })
+}
+
+test "a volunteer whose key is ended as they ask doesn't keep the seat" {
+  with_server(() => {
+    case = open_dispute("lamp", "ann", "bo")
+    jo = juror("jo", :buyer)
+    statuses = at_once(() => ask(jo), () => end_key("jo"))
+    expect statuses == [200, 204] or statuses == [401, 204]
+
+    renewed = member("jo")
+    expect renewed.get("/seat").status() == 404
+    expect case.vote(renewed, 700).status() == if statuses[0] == 200 { 409 } else { 404 }
+  })
+}
+
+test "a deciding vote counts only if it comes before its juror's key is ended" {
+  with_server(() => {
+    case = open_dispute("lamp", "ann", "bo")
+    panel = case.fill("juror", 2)
+    for voter in panel[1..] { expect case.vote(voter, 700).status() == 204 }
+
+    statuses = at_once(() => case.vote(panel[0], 700), () => end_key(panel[0].name))
+    if statuses == [204, 204] {
+      expect case.show().int_at("award.opinions.size") == 4
+    } else {
+      expect statuses == [401, 204] and case.show().json_at("award") == "null"
     }
   })
 }
