@@ -55,8 +55,12 @@ fn main() {
   http_config = http.Config { max_body: 65_536, staff_role: marketplace_role }
 
   // The marketplace may send its whole history in a day. A member only uses up an idempotency key
-  // by changing a dispute, so they need no limit either.
-  store_options = saved_state.Options { max_idempotency_keys_per_caller: system.no_limit }
+  // by changing a dispute, so they need no limit either. Ending a key may rewrite every open
+  // dispute.
+  store_options = saved_state.Options {
+    max_idempotency_keys_per_caller: system.no_limit,
+    max_change_bytes: system.no_limit,
+  }
 
   // Check the settings first, since opening the data may upgrade it, and that can't be undone.
   http_config.validate(host)

@@ -2,6 +2,7 @@
 import codec
 import error
 import json { Json }
+import system
 import server/auth
 import server/http { Request, Response, SignedIn, Staff }
 import server/verbs { Verbs }
@@ -13,8 +14,13 @@ import ./terms { Id, Side }
 
 pub fn add_routes(edit router: http.Router<Text>) {
   router.write("POST /members/:member/key", issue_key)
-  router.write("DELETE /members/:member/key", revoke_key)
   router.read("GET /me", show_self)
+
+  // This rewrites each undecided dispute that the member sits on, and that may be all of them. A
+  // fraud mustn't be able to keep their key by voting a lot.
+  router.with(http.Options { cpu: 60s, memory: system.no_limit }, group => {
+    group.write("DELETE /members/:member/key", revoke_key)
+  })
 }
 
 data Issued is Json { member: Text }

@@ -1,0 +1,52 @@
+// Ends the key of a member who has voted their way down a long queue. Their disputes add up to more
+// than the 64 MiB that the store lets one change write by default.
+import exec
+import json { Json }
+import tasks
+import web
+import ./built { client, marketplace_token, member, open_dispute, report, start }
+
+const dispute_count = 6000
+
+data Seat is Json { dispute: Text }
+data Ballot is Json { refund: Int = 0, reason: Text }
+
+fn experienced_buyer(name: Str) -> web.Client {
+  for i in 0..3 { report("{name}-{i}", name, "shop-{i}") }
+  member(name)
+}
+
+// Returns the number of cases that they were given.
+fn vote_down_the_queue(juror: web.Client, reason: Str) -> Int {
+  var count = 0
+  loop {
+    reply = juror.post("/seat", :empty)
+    if reply.status == 204 { return count }
+
+    id = json.decode<Seat>(reply.full_body()).dispute
+    _ = juror.post("/disputes/{id}/vote", :json(json.encode(Ballot { reason })))
+    count += 1
+  }
+}
+
+fn main() {
+  var server = start()
+  text = "x".repeat(4000)
+  (ann, bo) = (member("ann"), member("bo"))
+  _ = tasks.map_index(dispute_count, max_tasks: 50, i => {
+    report("lamp-{i}", "ann", "bo")
+    open_dispute("lamp-{i}", ann, bo, text)
+  })
+
+  buyers = ["fraud", "cy", "di"].map(name => experienced_buyer(name))
+  _ = tasks.map_index(3, i => vote_down_the_queue(buyers[i], text))
+  spare = experienced_buyer("spare")
+  if vote_down_the_queue(spare, "Hm.") != 0 { panic("a buyer's seat is free") }
+
+  _ = client(marketplace_token).request("/members/fraud/key", web.Request { method: "DELETE" })
+  _ = exec.stop(server, :kill, 0s)
+  server = start()
+  if vote_down_the_queue(spare, "Hm.") != dispute_count { panic("the fraud kept a seat") }
+
+  if exec.stop(server, :term, 60s) is not :exited(0) { panic("the server didn't stop cleanly") }
+}
