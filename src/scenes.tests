@@ -10,6 +10,11 @@ pub fn with_server(scene: fn()) {
   scenarios.run(main.main, settings: ["MARKETPLACE_TOKEN={token}"], scene)
 }
 
+// The scene has to start the server itself.
+pub fn with_stopped_server(scene: fn()) {
+  scenarios.run(main.main, autostart: false, settings: ["MARKETPLACE_TOKEN={token}"], scene)
+}
+
 pub fn marketplace() -> TestClient {
   as_user("marketplace").with_header("authorization", "Bearer {token}")
 }

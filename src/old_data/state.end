@@ -1,0 +1,2 @@
+
+1244749225 3964 22 2 2010
