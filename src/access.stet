@@ -38,6 +38,11 @@ fn member_with(caller_id: Str) -> Str {
 
 pub fn is_marketplace(caller: SignedIn<Text>) -> Bool { caller.role == marketplace_role }
 
+// A staff route has tested this already, but `State.rules` knows the caller only from `tx`.
+pub fn require_marketplace(tx: Tx) {
+  if tx.role != marketplace_role { fail error.forbidden() }
+}
+
 // Returns the member's side in the trade. Anyone else gets 404, as if there were no such trade.
 pub fn party(member_id: Str, trade: Trade) -> Side { error.found(trade.side_of(member_id)) }
 

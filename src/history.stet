@@ -2,9 +2,6 @@
 import server/store
 import ./terms { Cents, Id, ItemName, Side }
 
-// How many different members someone needs paid trades with, on their side, to be experienced.
-const min_partners = 3
-
 // How many trading partners two members need in common to be closely linked.
 const close_partner_count = 3
 
@@ -23,8 +20,8 @@ fn Trade.partner_of(self, side: Side) -> Str {
 }
 
 pub data TradeIndexes {
-  buyer: store.Index<Text>,
-  seller: store.Index<Text>,
+  buyer: store.Index<(Text, Bool)>,           // with whether it was paid
+  seller: store.Index<(Text, Bool)>,          // the same
   partners: store.Index<(Text, Text)>,        // both ways round
   paid_purchases: store.Index<(Text, Text)>,  // the buyer, and then the seller
   paid_sales: store.Index<(Text, Text)>,      // the seller, and then the buyer
@@ -32,19 +29,20 @@ pub data TradeIndexes {
 
 pub TradeIndexes is store.Indexes<Text, Trade> {
   fn add_keys(edit self, _id: Text, trade: Trade) {
-    claim every key: Text {
-      @buyer.has(key) == ((old @buyer).has(key) or key == trade.buyer)
+    claim every key: (Text, Bool) {
+      @buyer.has(key) == ((old @buyer).has(key) or key == (trade.buyer, trade.price > 0))
     }
 
-    claim every key: Text {
-      @seller.has(key) == ((old @seller).has(key) or key == trade.seller)
+    claim every key: (Text, Bool) {
+      @seller.has(key) == ((old @seller).has(key) or key == (trade.seller, trade.price > 0))
     }
 
-    @buyer.add(trade.buyer)
-    @seller.add(trade.seller)
+    is_paid = trade.price > 0
+    @buyer.add((trade.buyer, is_paid))
+    @seller.add((trade.seller, is_paid))
     @partners.add((trade.buyer, trade.seller))
     @partners.add((trade.seller, trade.buyer))
-    if trade.price > 0 {
+    if is_paid {
       @paid_purchases.add((trade.buyer, trade.seller))
       @paid_sales.add((trade.seller, trade.buyer))
     }
@@ -97,8 +95,8 @@ pub fn experience(trades: Trades, member: Str) -> Experience {
   claim (result.side == :seller)
     == (result.sales > result.purchases and has_three_paid_partners(trades, member, :seller))
 
-  purchases = trades.all_by(it => it.paid_purchases).under(member).count()
-  sales = trades.all_by(it => it.paid_sales).under(member).count()
+  purchases = paid_count(trades, member, :buyer)
+  sales = paid_count(trades, member, :seller)
 
   // They don't get to choose, or a dealer who has made a few purchases could take a buyer's seat.
   side: Side = if purchases >= sales { :buyer } else { :seller }
@@ -109,27 +107,58 @@ pub fn experience(trades: Trades, member: Str) -> Experience {
   }
 }
 
+fn paid_count(trades: Trades, member: Str, side: Side) -> Int {
+  claim result == paid_total(trades, member, side)
+
+  if side is :buyer { return trades.count_by(it => it.buyer, (member, true)) }
+  trades.count_by(it => it.seller, (member, true))
+}
+
 // This skips from one partner to the next, since a dealer may have a very long history with each.
 fn is_experienced(trades: Trades, member: Str, side: Side) -> Bool {
   claim result == has_three_paid_partners(trades, member, side)
 
-  var partner = ""
-  for _ in 0..min_partners {
-    partner = next_paid_partner(trades, member, side, after: partner) else return false
-  }
-
-  true
+  first = next_paid_partner(trades, member, side, after: "") else return false
+  second = next_paid_partner(trades, member, side, after: first) else return false
+  next_paid_partner(trades, member, side, after: second) is not none
 }
 
 // Returns the first in the order of their ids.
 fn next_paid_partner(trades: Trades, member: Str, side: Side, after: Str) -> Text? {
-  paid = match side {
-    :buyer => trades.all_by(it => it.paid_purchases)
-    :seller => trades.all_by(it => it.paid_sales)
+  claim if result is some(next) { after < next and is_paid_partner(trades, member, side, next) }
+  claim every other: Text {
+    if after < other and is_paid_partner(trades, member, side, other) {
+      result is some(next) and next <= other
+    }
   }
 
-  next = paid.under(member).after((member, after)).limit(1).values()
-  (try next.first()).partner_of(side)
+  trade = try next_paid_trade(trades, member, side, after).first()
+  if trade.party(side) == member { trade.partner_of(side) } else { none }
+}
+
+// Returns the next trade in that side's index, if there is one. It may be another member's.
+fn next_paid_trade(trades: Trades, member: Str, side: Side, after: Str) -> List<Trade> {
+  claim every next in result {
+    next.price > 0
+      and (member, after) < (next.party(side), next.partner_of(side))
+      and any id: Text { trades.row(id) == next }
+  }
+
+  claim every id: Text {
+    if trades.row(id) is some(own)
+        and is_paid_by(own, member, side)
+        and after < own.partner_of(side) {
+      result.size > 0
+        and (result[0].party(side), result[0].partner_of(side))
+          <= (own.party(side), own.partner_of(side))
+    }
+  }
+
+  if side is :buyer {
+    return trades.all_by(it => it.paid_purchases).after((member, after)).limit(1).values()
+  }
+
+  trades.all_by(it => it.paid_sales).after((member, after)).limit(1).values()
 }
 
 pub fn have_traded(trades: Trades, one: Str, other: Str) -> Bool {
@@ -180,7 +209,7 @@ pub fn are_closely_linked(trades: Trades, member: Str, party: Str) -> Bool {
 
 // This includes free trades, since they're links too.
 fn trade_count(trades: Trades, member: Str) -> Int {
-  trades.count_by(it => it.buyer, member) + trades.count_by(it => it.seller, member)
+  trades.all_by(it => it.partners).under(member).count()
 }
 
 fn share_partners(trades: Trades, one: Str, other: Str) -> Bool {
@@ -233,9 +262,33 @@ fn add_common_partners(edit found: Set<Text>, trades: Trades, member: Str, side:
 
   claim found.size >= 3 or every id: Text { is_counted(found, trades, member, side, other, id) }
 
+  add_common_among(edit found, trades, member, side, is_paid: true, other)
+  add_common_among(edit found, trades, member, side, is_paid: false, other)
+}
+
+// The same, for just the paid trades or just the free ones.
+fn add_common_among(
+  edit found: Set<Text>,
+  trades: Trades,
+  member: Str,
+  side: Side,
+  is_paid: Bool,
+  other: Str,
+) {
+  claim found.size >= (old found).size and every partner in old found { found.has(partner) }
+  claim every partner in found {
+    (old found).has(partner) or is_in_common(trades, member, other, partner)
+  }
+
+  claim found.size >= 3 or every id: Text {
+    if trades.row(id) is some(trade) and (trade.price > 0) == is_paid {
+      is_counted(found, trades, member, side, other, id)
+    }
+  }
+
   own = match side {
-    :buyer => trades.all_with_key(it => it.buyer, member)
-    :seller => trades.all_with_key(it => it.seller, member)
+    :buyer => trades.all_with_key(it => it.buyer, (member, is_paid))
+    :seller => trades.all_with_key(it => it.seller, (member, is_paid))
   }
 
   for row in own {
@@ -246,7 +299,9 @@ fn add_common_partners(edit found: Set<Text>, trades: Trades, member: Str, side:
     }
 
     invariant every id: Text {
-      _rest.rows_left().has(id) or is_counted(found, trades, member, side, other, id)
+      if trades.row(id) is some(trade) and (trade.price > 0) == is_paid {
+        _rest.rows_left().has(id) or is_counted(found, trades, member, side, other, id)
+      }
     }
 
     if found.size >= close_partner_count { return }

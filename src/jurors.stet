@@ -64,6 +64,19 @@ pub proof fn view_keeps_secrets(id: Str, one: Dispute, other: Dispute, own: Seat
 }
 
 fn volunteer(caller: SignedIn<Text>, request: Request) -> Response {
+  // The change starts from what the search found. From any later case it would pass over the
+  // oldest, and from an earlier one it would search again while every other write waits.
+  claim before queue.volunteer(_, _, first, _) {
+    any where_to_start(_, searcher) returned found {
+      found == first and caller.id.strip_prefix(member_prefix) == searcher
+    }
+  }
+
+  // The reply shows the case that they were given.
+  claim before seat_on(_, shown, _) {
+    any queue.volunteer(_, _, _, _) returned found { found == shown }
+  }
+
   start = database.read(request, state => where_to_start(state, access.member(caller)))
 
   database.write(request, caller, (state, tx) => {
@@ -82,6 +95,14 @@ fn volunteer(caller: SignedIn<Text>, request: Request) -> Response {
 // A member who owes a vote is spared the search. In the rare case that their seat has gone before
 // the change runs, that starts from the front of the queue.
 fn where_to_start(state: State, member: Str) -> Text? {
+  claim if succeeds {
+    if queue.awaiting_vote(state, member) is none {
+      queue.is_oldest_case(state, member, result)
+    } else {
+      result == ""
+    }
+  }
+
   if queue.awaiting_vote(state, member) is not none { return "" }
   queue.search(state, member) catch e { fail refusals.to_error(e) }
 }

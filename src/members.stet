@@ -37,7 +37,8 @@ fn issue_key(caller: Staff<Text>, request: Request, member: Id) -> Response {
 }
 
 fn revoke_key(caller: Staff<Text>, request: Request, member: Id) -> Response {
-  database.write(request, caller, (state, _) => {
+  database.write(request, caller, (state, tx) => {
+    access.require_marketplace(tx)
     _ = error.found(state.keys.get(member))
     queue.shut_out(edit state, member)
     http.empty(204)

@@ -17,16 +17,19 @@ pub fn search(state: State, member: Str) -> Text? {
   spec own_side = history.experience(state.trades, member).side
 
   claim succeeds == (own_side is not none)
-  claim if succeeds and own_side is some(own) {
-    match result {
-      some(id) => is_open_to(state, id, member, own) and every other: Text {
-        if is_open_to(state, other, member, own) { id <= other }
-      }
-      none => every id: Text { not is_open_to(state, id, member, own) }
-    }
-  }
+  claim if succeeds { is_oldest_case(state, member, result) }
 
   oldest_for(state, member, side_of(state, member), start: "")
+}
+
+// Whether `found` is the oldest dispute that the member may judge, or none if there's no such one.
+pub spec fn is_oldest_case(state: State, member: Str, found: Text?) -> Bool {
+  history.experience(state.trades, member).side is some(own) and match found {
+    some(id) => is_open_to(state, id, member, own) and every other: Text {
+      if is_open_to(state, other, member, own) { id <= other }
+    }
+    none => every id: Text { not is_open_to(state, id, member, own) }
+  }
 }
 
 fn side_of(state: State, member: Str) -> Side {
@@ -42,6 +45,17 @@ pub fn volunteer(edit state: State, member: Str, start: Text?, now: Moment) -> T
   claim if side is some(own) {
     succeeds and if result is none and start is some(id) { has_none_for(state, member, own, id) }
   }
+
+  // Unless they owe a vote, they're seated on the first such dispute, and on none before `start`.
+  claim if succeeds and awaiting_vote(old state, member) is none and result is some(id) {
+    side is some(own)
+      and start is some(first)
+      and is_oldest_for(old state, id, member, own, first)
+      and state.disputes.row(id)?.panel.seats.last()
+        == Seat { juror: member, side: own, status: :due_by(now + 24h) }
+  }
+
+  claim before seat_on_oldest(_, _, first, _) { start == first }
 
   claim if (old state).is_valid() { state.is_valid() }
 
@@ -172,9 +186,32 @@ fn strike(edit state: State, juror: Str, party: Str) {
 
 // Ends the member's key. They lose every seat and vote that they have on an undecided panel.
 pub fn shut_out(edit state: State, member: Str) {
+  claim identical(state.trades, old state.trades) and not state.keys.has(member)
+  claim state.keys.differs_only_at(old state.keys, member)
+  claim every id: Text {
+    is_shut_out((old state).disputes.row(id), state.disputes.row(id), member)
+  }
+
   state.keys.remove(member)
-  for id in state.disputes.all_with_key(it => it.sitting, member).keys() {
+  ids = state.disputes.all_with_key(it => it.sitting, member).keys()
+  for done, id in ids {
+    invariant every other: Text {
+      is_shut_out((old state).disputes.row(other), state.disputes.row(other), member)
+        or (ids[done..].has(other) and state.disputes.row(other) == (old state).disputes.row(other))
+    }
+
     _ = state.disputes.update(id, dispute => dispute.strike(member))
+  }
+}
+
+// Whether the member has lost any say that they had in the dispute, and nothing else has changed.
+spec fn is_shut_out(was: Dispute?, now: Dispute?, member: Str) -> Bool {
+  match (was, now) {
+    (some(earlier), some(later)) => not panel.has_say(later.panel, member)
+      and (later == earlier
+        or earlier.panel.award is none and dispute.has_struck(earlier, later, member))
+    (none, none) => true
+    else => false
   }
 }
 

@@ -220,6 +220,8 @@ pub State is saved_state.Stored {
     if not tx.skips_proof {
       proved require if before.is_valid() { after.is_valid() }
       proved require seats_nobody_close(before, after)
+      proved require seats_nobody_inexperienced(before, after)
+      proved require ended_keys_have_no_say(before, after)
     }
   }
 }
@@ -232,6 +234,32 @@ spec fn seats_nobody_close(before: State, after: State) -> Bool {
         (before.disputes.row(id) is some(earlier) and earlier.has_seated(seat.juror))
           or (not history.is_close(after.trades, seat.juror, now.trade.buyer)
             and not history.is_close(after.trades, seat.juror, now.trade.seller))
+      }
+    }
+  }
+}
+
+// This says what `new_seats_are_fair` is for, in terms of the stored trades alone.
+spec fn seats_nobody_inexperienced(before: State, after: State) -> Bool {
+  every id: Text {
+    if after.disputes.row(id) is some(now) {
+      every seat in now.panel.seats {
+        (before.disputes.row(id) is some(earlier) and earlier.has_seated(seat.juror))
+          or history.has_three_paid_partners(after.trades, seat.juror, seat.side)
+      }
+    }
+  }
+}
+
+// The change that ends a key makes no award with that member's vote, and leaves them no say in one.
+spec fn ended_keys_have_no_say(before: State, after: State) -> Bool {
+  every member: Text {
+    every id: Text {
+      if before.keys.has(member)
+          and not after.keys.has(member)
+          and after.disputes.row(id) is some(now) {
+        not panel.has_say(now.panel, member)
+          and (now.panel.award is none or before.disputes.row(id)?.panel == now.panel)
       }
     }
   }
