@@ -59,12 +59,50 @@ pub fn volunteer(edit state: State, member: Str, start: Text?, now: Moment) -> T
 
   claim if (old state).is_valid() { state.is_valid() }
 
+  // This is all that it changes, which the proofs of `State.rules` rely on.
+  claim identical(state.trades, old state.trades) and identical(state.keys, old state.keys)
+  claim every id: Text {
+    match ((old state).disputes.row(id), state.disputes.row(id)) {
+      (some(earlier), some(later)) => has_only_aged(earlier, later, now)
+        and every at in earlier.panel.seats.size..later.panel.seats.size {
+          is_fair_seat(state.trades, earlier, later.panel.seats[at], member)
+        }
+      (none, none) => true
+      else => false
+    }
+  }
+
   if awaiting_vote(state, member) is some(held) {
     catch_up(edit state, held, now)  // The seat may have run out just now.
     if awaiting_vote(state, member) is not none { return held }
   }
 
   seat_on_oldest(edit state, member, try start, now)
+}
+
+// Whether nothing but its deadlines has changed the dispute, leaving aside any new seats.
+spec fn has_only_aged(was: Dispute, dispute: Dispute, now: Moment) -> Bool {
+  (dispute.trade_id, dispute.trade, dispute.appeal, dispute.panel.award)
+      == (was.trade_id, was.trade, was.appeal, was.panel.award)
+    and (was.panel.award is none or dispute.panel == was.panel)
+    and (was.panel.award is none
+      or dispute.stage == was.stage
+      or was.stage is :appealable(due) and due <= now and dispute.stage is :final)
+    and dispute.panel.seats.size >= was.panel.seats.size
+    and every at, seat in was.panel.seats {
+      dispute.panel.seats[at] == seat
+        or (seat.status is :due_by(due)
+          and due <= now
+          and dispute.panel.seats[at] == Seat { ..seat, status: :expired })
+    }
+}
+
+spec fn is_fair_seat(trades: Trades, dispute: Dispute, seat: Seat, member: Str) -> Bool {
+  seat.juror == member
+    and seat.status is :due_by(_)
+    and seat.side == history.experience(trades, member).side
+    and not history.is_close(trades, member, dispute.trade.buyer)
+    and not history.is_close(trades, member, dispute.trade.seller)
 }
 
 fn seat_on_oldest(edit state: State, member: Str, start: Str, now: Moment) -> Text? {
