@@ -10,7 +10,12 @@ proposal is the award, which is made as soon as the remaining votes can't change
 either party may appeal to ten new jurors, whose award is final. The service moves no money: the
 marketplace pays out once a dispute's `status` is `final`.
 
-[NOTES.md](NOTES.md) says what "experienced", "close" and "middle" mean here.
+A member is experienced once they have paid trades with three different members, on the side where
+they have more paid trades. **Accounts that pay each other can still qualify,** and four of them can
+then decide a case. Trades alone can't reveal that, so the service doesn't try to. If the marketplace
+finds such an account and ends its key, it loses every seat and vote on an undecided panel.
+
+[NOTES.md](NOTES.md) says what "close" and "middle" mean here, and has the other rules.
 
 ## Running it
 
@@ -56,9 +61,9 @@ call "$ann" GET "/disputes/$id"    # "award":{"refund":2500,"seller_keeps":5500,
 | Caller | Route | What it does |
 |-|-|-|
 | Marketplace | `PUT /trades/:id` | Records `buyer`, `seller`, `item` and `price`. It can be repeated, but not changed |
-| Marketplace | `POST /members/:member/key` | Returns the member's new `token`, and ends their old one |
-| Marketplace | `DELETE /members/:member/key` | Ends the member's token |
-| Member | `GET /me` | Shows their purchases and sales, and the side that they'd sit on |
+| Marketplace | `POST /members/:member/key` | Returns the member's new `token`, which replaces any old one. Their seats and votes stay |
+| Marketplace | `DELETE /members/:member/key` | Ends the member's token, and takes away their seats and votes on undecided panels |
+| Member | `GET /me` | Shows their paid purchases and sales, and the side that they'd sit on |
 | Buyer | `POST /disputes` | Takes `trade`, `problem` (`damaged` or `not_as_described`) and `statement` |
 | Seller | `POST /disputes/:id/answer` | Takes `statement` |
 | Party, marketplace | `GET /disputes/:id` | Shows the `status`, its `deadline`, the `award` and any `appeal` |
@@ -72,15 +77,20 @@ call "$ann" GET "/disputes/$id"    # "award":{"refund":2500,"seller_keeps":5500,
 A `status` is `awaiting_answer`, `deliberating`, `appealable` or `final`. Amounts are whole cents, up
 to 10^12. An id is 1 to 64 letters, digits, `-` or `_`, an item's name up to 500 bytes, and a statement
 or a reason up to 4,000. A refusal has a code in `error` and a `message`. A write that's repeated with
-the same `Idempotency-Key` header is done once. Each such key takes memory for a day, about twice as
-much as a trade, and reporting a trade is safe to repeat without one.
+the same `Idempotency-Key` header is done once. Each such key takes more memory than a trade, for a
+day, and reporting a trade is safe to repeat without one.
 
-The data is kept in memory as well as on disk. With 600,000 trades and 10,000 open disputes, that
-took 130 MB. A request for a seat compares the member's trades with those of each party that it
-passes in the queue. That's quick for most members, but for a dealer who was passed over 100 shops,
-with two million trades between them, it took a second. Other requests go on meanwhile. The case
-that's found is then checked again in a write, which gets about a second, and takes 0.1 s if the
-member and a party both have 200,000 trades.
+The data is kept in memory as well as on disk. With three million paid trades, that took 1 GB, and
+starting took 11 s. A request for a seat compares the member's trades with those of each party that
+it passes in the queue. That's quick for most members, but for a dealer who was passed over 100
+shops, with two million trades between them, it took a second. Other requests go on meanwhile. The
+case that's found is then checked again in a write, which gets about a second, and takes 0.1 s if
+the member and a party both have 200,000 trades.
+
+Ending a key rewrites every undecided dispute that the member sits on, in one change that other
+writes wait for. With 10,000 disputes that each held 20 KB of text, that took a second, and needed a
+memory limit of 1 GB. If memory is too short for it, the reply is 503 or 507 and nothing changes.
+Replacing the key by `POST` still locks the member out, until the `DELETE` can be sent again.
 
 ## What's proved
 
@@ -92,15 +102,19 @@ job, including ones that are added later.
 - Nobody is seated on their own dispute, or on that of someone with whom they have a reported trade
   or three partners in common at that time.
 - Nobody keeps a seat or a vote on an undecided panel once their trade with a party is reported.
+- Nobody is seated without paid trades with three different members on the side where they sit.
+- The change that ends a member's key makes no award, and leaves them no seat or vote on an
+  undecided panel.
 - Nobody sits twice on one dispute, counting lost seats and the appeal.
 - Buyers and sellers have the same number of seats, and neither side fills more than its own.
-- Members only take seats for themselves, and on the side that their trades give them at the time.
+- Members only take seats for themselves, and on the side that their paid trades give them at the time.
 
 **Votes**
 - A vote is only recorded by its own juror, on their unused seat, in time, and for no more than the
   price.
 - Nothing else changes a seat, except that an unused one expires after its deadline, and that one is
-  struck if its juror has traded with a party.
+  struck if its juror has traded with a party, or as the marketplace ends their key. So a lost seat
+  or vote never comes back.
 
 **Awards**
 - A dispute has the parties and the price of the trade that was reported.
@@ -112,8 +126,12 @@ job, including ones that are added later.
 
 **The functions behind today's routes**
 - Every valid vote is accepted, and saved as it was sent on the dispute that the path names.
-- The search for a case finds the lowest id of those that the member may judge, if there is one.
-  Given that id, they're seated there, or if that's no longer open to them, on the next one that is.
+- `POST /seat` gives the oldest case as of its search, taking the lowest id as the oldest. The search
+  finds the lowest that the caller may judge, if there is one, and the change starts from just that
+  id. They're seated there, or if that's no longer open to them, on the next one that is, and the
+  reply is made from that dispute. A member who owes a vote has no search. If that seat has just
+  gone, their change is only proved to start from the front of the queue, and to miss no case.
+- Experience and side are worked out from just the paid trades, by the rule in NOTES.md.
 - Acting on a dispute's deadlines frees each late juror's seat, and the queue then offers it.
 - The panels are 3 + 3 and 5 + 5, and the deadlines are set 48, 24 and 72 hours ahead.
 - The two `GET` routes for disputes only show one to its parties and the marketplace.
@@ -134,19 +152,22 @@ owe two votes at once. `State.rules` also checks many rules of the first three g
 
 ## What's only tested
 
-- That the store's ids sort by age, so that the lowest is the oldest, that the route for a seat uses
-  the id that its search found, and that the background job acts on each deadline.
+- That the store's ids sort by age, so that the lowest is the oldest, that the route for a seat
+  searches the current data and saves the seat, and that the background job acts on each deadline.
 - That a member who owes a vote is shown that same case, and that the routes for a seat, a complaint,
   an answer and an appeal accept what they should. The real server is compared with a slow model
   over random histories, which covers these and the line above.
 - Signing in, that only the buyer complains and only the seller answers, that the replies to writes
-  only show a dispute to its parties, and the marketplace's routes.
+  only show a dispute to its parties, and the marketplace's routes. That includes that `DELETE` ends
+  the key, however many votes its member has, and that a 404 changes nothing.
+- That `GET /me` shows the experience that was worked out, and as fast for a dealer as for anyone.
+- That data from before the rules on paid trades and ended keys opens with its seats and votes.
 - That no reply or refusal, on any route, tells a party, the marketplace or another juror who has
   voted or lost a seat, or who gave which opinion. That's tried on a first panel and on an appeal,
-  each with an expired and a struck seat. NOTES.md says what a volunteer or the marketplace can
-  still find out.
+  each with an expired and a struck seat, and for the ending of a juror's key. NOTES.md says what a
+  volunteer or the marketplace can still find out.
 - That a member's request saves nothing unless it changes a dispute, and that a long search holds up
   no other write. slow/search.stet tries that one, and is run by hand.
 - That acknowledged votes survive crashes, power losses and full disks, and that callers who act at
   the same time can't overfill a panel, vote after its award, appeal twice, or keep a seat by taking
-  it as their trade with a party is reported.
+  it as their trade with a party is reported or their key is ended.
