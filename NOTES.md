@@ -7,18 +7,25 @@ There are none.
 1. Nobody judges their own dispute, or a party they have traded with.
 2. Nobody sits twice on one dispute, even after their seat expired, or on its appeal.
 3. A panel has as many seats for buyers as for sellers, and neither side takes the other's.
-4. The award is the middle of the jurors' proposals. A case closes early only if no possible
-   remaining votes could change it.
-5. The refund and the seller's remainder add up exactly to the price, and neither is negative.
-6. A final award never changes.
+4. The award is the middle of the jurors' proposals. It's only made early if no possible remaining
+   votes could change it. A settlement isn't an award, so a dispute may end with none.
+5. In an award or a settlement, the refund and the seller's remainder add up exactly to the price,
+   and neither is negative.
+6. A final award never changes, and a final dispute is never settled.
 7. Only the parties and the marketplace see an award, and nobody is told who the jurors were.
 8. A vote is only cast by its own juror, in time. It's lost only by its juror's trade with a party,
    or by the marketplace ending that juror's key.
-9. An award stays as it is unless a party appeals in time, and the appeal has a larger panel.
+9. An award stays as it is unless a party appeals in time, and the appeal has a larger panel. A
+   settlement may take the place of a first award, but only within its 72 hours.
 10. Nobody is given a seat without paid trades with three different members on the side where they
     sit.
 11. Once the marketplace ends a member's key, no seat that they then held counts toward an award
     that's still to be made.
+12. A dispute is settled only by a party who accepts the other's standing offer, or who concedes
+    everything.
+13. A settled dispute never changes.
+14. No juror is shown an offer or a settlement, and nobody is shown a vote from a panel that made no
+    award.
 
 ## Other rules
 **Who may sit**
@@ -55,10 +62,11 @@ There are none.
   To drop such a member's votes, the marketplace can issue them a key and end it.
 
 **Disputes and awards**
-- Only the buyer opens a dispute, once for each trade, at any time after it, and it can't be
-  withdrawn. A free trade can't be disputed.
-- A case waits for its jurors for as long as it takes, since the spec allows no award that remaining
-  votes could change. So where volunteers are few, the loser can put off paying by appealing.
+- Only the buyer opens a dispute, once for each trade, at any time after it. They drop it by
+  conceding, and can't open it again. A free trade can't be disputed.
+- Unless its parties settle, a case waits for its jurors for as long as it takes, since the spec
+  allows no award that remaining votes could change. So where volunteers are few, the loser can put
+  off paying by appealing.
 - A panel has two middle proposals. The award is halfway between them, and an odd cent stays with
   the seller. Taking either one alone would let one side's jurors decide a case by themselves.
 - The service only knows the trades that have been reported. One that's reported after an award
@@ -66,9 +74,28 @@ There are none.
   appeal, so there's none for a final award.
 - Either party may appeal, whatever the award, and the appeal's award may be better or worse for them.
 
+**Offers and settlements**
+- Either party may offer, withdraw, accept or concede until the dispute is `settled` or `final`, or
+  its time to appeal has run out, even if the status hasn't turned yet.
+- Offers settle nothing by themselves, even equal ones. An offer isn't the seller's answer, and moves
+  no deadline.
+- Each party may make 20 offers on a dispute. Repeating an amount counts, and a refusal doesn't.
+  Nothing gives one back, not even an appeal or the ending of their key.
+- Both offers end when a panel makes an award, an appeal is lodged, or the dispute becomes `final` or
+  `settled`. The seller's answer, or its deadline, ends neither.
+- Ending a party's key by `DELETE` withdraws all of their offers, and replacing it by `POST` doesn't.
+  Neither undoes a settlement, even one that a thief made.
+- A settlement takes the dispute out of the queue, and releases those who owe it a vote. Its `award`
+  and `appeal` stay as they were, for the record.
+- On these four routes, a malformed body is 400, and so is an amount below 0 or above 10^12. Then
+  the first of these applies: 403 `not_a_member` for the marketplace, 404 for anyone but a party, 409
+  `dispute_closed`, 400 `over_price`, 409 `too_many_offers` and 409 `no_such_offer`. Accepting more
+  than the price is `no_such_offer`.
+
 **Who learns what**
 - Jurors see the item, the price and both statements. They don't see the parties' ids, other votes,
   the award, or on an appeal the first award. An appeal adds no evidence.
+- The parties can't tell whether anyone had voted on the panel that their settlement cut short.
 - The parties see each counted proposal with its reason, sorted by amount. A reason is shown as it
   was written, so a juror can still give themselves away in it.
 - A volunteer may learn that their side has a free seat, by being given it. So one who asks just as
