@@ -1,8 +1,8 @@
-// One dispute, from the buyer's complaint to the final award.
+// One dispute, from the buyer's complaint to the final award or a settlement.
 import server/store
 import ./history { Trade }
-import ./panel { Panel, Vote }
-import ./terms { Refusal, Side, Statement }
+import ./panel { Awaited, Panel, Vote }
+import ./terms { Cents, Refusal, Side, Statement }
 
 const time_to_answer = 48h
 const time_to_appeal = 72h
@@ -12,8 +12,16 @@ const appeal_seats_per_side = 5
 pub type Problem = damaged | not_as_described
 pub data Complaint { problem: Problem, statement: Statement }
 
+pub type How = agreed | conceded
+pub data Settlement { refund: Cents, how: How }
+
 // A Moment is when the stage runs out.
-pub type Stage = awaiting_answer(Moment) | deliberating | appealable(Moment) | final
+pub type Stage =
+  | awaiting_answer(Moment)
+  | deliberating
+  | appealable(Moment)
+  | final
+  | settled(Settlement)
 
 pub data Appeal { by: Side, first_panel: Panel }
 
@@ -31,10 +39,17 @@ pub type Dispute {
   // Nobody judges their own dispute.
   claim every seat in @panel.seats { seat.juror != @trade.buyer and seat.juror != @trade.seller }
 
-  claim (@stage is :appealable(_) | :final) == (@panel.award is not none)
+  // A settlement leaves the panel as it was, with or without an award.
+  claim if @stage is :settled(settlement) {
+    settlement.refund <= @trade.price
+  } else {
+    (@stage is :appealable(_) | :final) == (@panel.award is not none)
+  }
 
-  // There's only one appeal.
-  claim if @appeal is not none { @stage is :deliberating | :final }
+  // There's only one appeal, and no settlement takes the place of its award.
+  claim if @appeal is not none {
+    @stage is :deliberating | :final or @stage is :settled(_) and @panel.award is none
+  }
 
   // An appeal follows an award on the same price, and has a larger panel.
   claim if @appeal is some(appeal) {
@@ -84,9 +99,25 @@ pub fn Dispute.give_answer(edit self, take answer: Statement, now: Moment) {
 }
 
 pub fn Dispute.has_vacancy(self, side: Side) -> Bool {
-  claim result == (@stage is not :awaiting_answer(_) and @panel.has_vacancy(side))
+  claim result == (@stage is not :awaiting_answer(_) | :settled(_) and @panel.has_vacancy(side))
 
   @stage is :deliberating and @panel.has_vacancy(side)
+}
+
+// The jurors who still owe a vote. A settlement releases them, as an award does.
+pub fn Dispute.awaited(self) -> List<Awaited> {
+  if @stage is :settled(_) { [] } else { @panel.awaited() }
+}
+
+// Whether the juror has a say in an award that's still to be made.
+pub spec fn Dispute.gives_say(self, juror: Str) -> Bool {
+  @stage is not :settled(_) and panel.has_say(@panel, juror)
+}
+
+pub fn Dispute.sitting(self) -> List<Text> {
+  claim every juror: Text { result.has(juror) == @gives_say(juror) }
+
+  if @stage is :settled(_) { [] } else { @panel.sitting() }
 }
 
 pub fn Dispute.has_seated(self, member: Str) -> Bool {
@@ -112,7 +143,7 @@ pub fn Dispute.seat(edit self, juror: Str, side: Side, now: Moment) {
 }
 
 pub fn Dispute.vote(edit self, juror: Str, take vote: Vote, now: Moment) {
-  claim succeeds == panel.may_cast(old @panel, juror, vote, now)
+  claim succeeds == (old @stage is not :settled(_) and panel.may_cast(old @panel, juror, vote, now))
   claim if fails {
     identical(self, old self)
   } else {
@@ -123,6 +154,8 @@ pub fn Dispute.vote(edit self, juror: Str, take vote: Vote, now: Moment) {
   claim if succeeds and @panel.award is not none {
     @stage == if @appeal is none { Stage.appealable(now + 72h) } else { Stage.final }
   }
+
+  if @stage is :settled(_) { fail Refusal.not_seated }
 
   @panel.vote(juror, vote, now)
   if @panel.award is none { return }
@@ -135,9 +168,9 @@ pub spec fn has_struck(was: Dispute, dispute: Dispute, juror: Str) -> Bool {
 }
 
 pub fn Dispute.strike(edit self, juror: Str) {
-  claim has_struck(old self, self, juror)
+  claim if old @stage is :settled(_) { self == old self } else { has_struck(old self, self, juror) }
 
-  @panel.strike(juror)
+  if @stage is not :settled(_) { @panel.strike(juror) }
 }
 
 // Sets the award aside, and puts the case back in the queue for a larger panel.
@@ -159,6 +192,23 @@ pub fn Dispute.lodge_appeal(edit self, by: Side, now: Moment) {
   @stage = :deliberating
 }
 
+// Whether the parties may still settle. An award that's too late to appeal is as good as final.
+fn Dispute.is_open(self, now: Moment) -> Bool {
+  match @stage {
+    :awaiting_answer(_) | :deliberating => true
+    :appealable(due) => now < due
+    :final | :settled(_) => false
+  }
+}
+
+// Gives the other party everything.
+pub fn Dispute.concede(edit self, by: Side, now: Moment) {
+  if not @is_open(now) { fail Refusal.dispute_closed }
+
+  @stage =
+    :settled(Settlement { refund: if by is :buyer { 0 } else { @trade.price }, how: :conceded })
+}
+
 // Returns the next time at which `catch_up` has something to do.
 pub fn Dispute.next_deadline(self) -> Moment? {
   claim if @stage is :awaiting_answer(due) | :appealable(due) { result == due }
@@ -171,7 +221,7 @@ pub fn Dispute.next_deadline(self) -> Moment? {
   match @stage {
     :awaiting_answer(due) | :appealable(due) => due
     :deliberating => @panel.awaited().map(seat => seat.due).min()
-    :final => none
+    :final | :settled(_) => none
   }
 }
 
@@ -197,6 +247,6 @@ pub fn Dispute.catch_up(edit self, now: Moment) {
     :awaiting_answer(due) => if due <= now { @stage = :deliberating }
     :deliberating => @panel.expire_seats(now)
     :appealable(due) => if due <= now { @stage = :final }
-    :final => {}
+    :final | :settled(_) => {}
   }
 }

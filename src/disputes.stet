@@ -2,14 +2,15 @@
 import error
 import json { Json }
 import server/http { Request, Response, SignedIn }
+import server/saved_state { Tx }
 import server/verbs { Verbs }
 import ./access
 import ./award { Split }
-import ./dispute { Complaint, Dispute, Problem }
+import ./dispute { Complaint, Dispute, How, Problem }
 import ./panel { Panel }
 import ./refusals
 import ./state { State, database, marketplace_role, member_prefix }
-import ./terms { Cents, Id, Side, Statement }
+import ./terms { Cents, Id, Refusal, Side, Statement }
 
 pub fn add_routes(edit router: http.Router<Text>) {
   router.write("POST /disputes", open)
@@ -17,13 +18,15 @@ pub fn add_routes(edit router: http.Router<Text>) {
   router.read("GET /disputes/:id", show)
   router.write("POST /disputes/:id/answer", answer)
   router.write("POST /disputes/:id/appeal", appeal)
+  router.write("POST /disputes/:id/concede", concede)
 }
 
-type Status = awaiting_answer | deliberating | appealable | final
+type Status = awaiting_answer | deliberating | appealable | final | settled
 
 data Opinion { refund: Cents, reason: Text }
 data AwardView { refund: Cents, seller_keeps: Cents, opinions: List<Opinion> }
 data AppealView { by: Side, first_award: AwardView? }
+data SettlementView { refund: Cents, seller_keeps: Cents, how: How }
 
 fn award_view(panel: Panel) -> AwardView? {
   claim (result is none) == (panel.award is none)
@@ -41,6 +44,12 @@ fn award_view(panel: Panel) -> AwardView? {
   AwardView { refund, seller_keeps: remainder, opinions }
 }
 
+fn settlement_view(dispute: Dispute) -> SettlementView? {
+  :settled(settlement) = dispute.stage else return none
+  Split { refund, remainder } = award.split(dispute.trade.price, settlement.refund)
+  SettlementView { refund, seller_keeps: remainder, how: settlement.how }
+}
+
 // All that a party is told. It mustn't say who the jurors are, or which side gave an opinion.
 data DisputeView {
   id: Text,
@@ -56,6 +65,7 @@ data DisputeView {
   deadline: Moment?,
   award: AwardView?,
   appeal: AppealView?,
+  settlement: SettlementView?,
 }
 
 DisputeView is Json { writes_null = true }
@@ -80,6 +90,7 @@ fn view(id: Str, dispute: Dispute) -> DisputeView {
     :deliberating => (:deliberating, none)
     :appealable(due) => (:appealable, due)
     :final => (:final, none)
+    :settled(_) => (:settled, none)
   }
 
   DisputeView {
@@ -99,6 +110,7 @@ fn view(id: Str, dispute: Dispute) -> DisputeView {
       by: it.by,
       first_award: award_view(it.first_panel),
     }),
+    settlement: settlement_view(dispute),
   }
 }
 
@@ -199,4 +211,26 @@ fn appeal(caller: SignedIn<Text>, request: Request, id: Str) -> Response {
     state.disputes.put(id, dispute)
     http.json_of(200, view(id, dispute))
   })
+}
+
+fn concede(caller: SignedIn<Text>, request: Request, id: Str) -> Response {
+  database.write(request, caller, (state, tx) => {
+    negotiate(edit state, tx, id, (dispute, side) => dispute.concede(side, tx.now))
+  })
+}
+
+// Has the caller take a step as their own side of the dispute. The marketplace is refused first,
+// whether or not there's such a dispute.
+fn negotiate(
+  edit state: State,
+  tx: Tx,
+  id: Str,
+  step: fn(edit Dispute, Side) fails Refusal,
+) -> Response {
+  member = access.acting_member(tx)
+  var dispute = error.found(state.disputes.get(id))
+  side = access.party(member, dispute.trade)
+  step(edit dispute, side) catch e { fail refusals.to_error(e) }
+  state.disputes.put(id, dispute)
+  http.json_of(200, view(id, dispute))
 }

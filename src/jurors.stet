@@ -132,6 +132,7 @@ fn save_vote(edit state: State, tx: Tx, id: Str, ballot: Ballot) {
   // Every valid vote is saved as it was sent, on the caller's seat in that dispute.
   claim succeeds
     == (was is some(earlier)
+      and earlier.stage is not :settled(_)
       and caller is some(juror)
       and panel.may_cast(earlier.panel, juror, sent, tx.now))
   claim if succeeds and was is some(earlier) and caller is some(juror) {

@@ -89,6 +89,11 @@ test "an award tells nobody who gave which opinion, or that a seat was lost" {
     outsiders = [case.buyer, case.seller, marketplace(), anonymous()]
     if round is :appeal { decide_and_appeal(edit worlds, case, outsiders) }
     decide(edit worlds, case, pool(round), outsiders)
+
+    // A final dispute refuses every settlement, so `two_worlds` can't find one to send by itself.
+    if round is :appeal {
+      for outsider in outsiders { _ = case.concede(outsider) }
+    }
   })
 }
 

@@ -245,7 +245,7 @@ pub fn shut_out(edit state: State, member: Str) {
 // Whether the member has lost any say that they had in the dispute, and nothing else has changed.
 spec fn is_shut_out(was: Dispute?, now: Dispute?, member: Str) -> Bool {
   match (was, now) {
-    (some(earlier), some(later)) => not panel.has_say(later.panel, member)
+    (some(earlier), some(later)) => not later.gives_say(member)
       and (later == earlier
         or earlier.panel.award is none and dispute.has_struck(earlier, later, member))
     (none, none) => true
@@ -264,6 +264,6 @@ spec fn is_at_most_struck(was: Dispute?, now: Dispute?, juror: Str, party: Str) 
 
 spec fn is_judging(state: State, id: Str, juror: Str, party: Str) -> Bool {
   state.disputes.row(id) is some(dispute)
-    and panel.has_say(dispute.panel, juror)
+    and dispute.gives_say(juror)
     and dispute.trade.side_of(party) is not none
 }

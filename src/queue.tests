@@ -22,6 +22,7 @@ fn outcome(dispute: Dispute) -> Outcome {
       :deliberating => "deliberating"
       :appealable(_) => "appealable"
       :final => "final"
+      :settled(_) => "settled"
     },
     award: dispute.panel.award,
     proposals: dispute.panel.opinions().map(vote => Int(vote.refund)),

@@ -13,5 +13,6 @@ pub fn to_error(refusal: Refusal) -> error.Error {
     :not_seated => error.conflict("You have no vote to cast on that dispute.", code: "not_seated")
     :over_price => error.bad_request("A refund can't be more than the price.", code: "over_price")
     :appeal_closed => error.conflict("There's no award to appeal now.", code: "appeal_closed")
+    :dispute_closed => error.conflict("That dispute is over.", code: "dispute_closed")
   }
 }

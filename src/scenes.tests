@@ -51,13 +51,17 @@ pub data Case { id: Text, buyer: TestClient, seller: TestClient }
 
 pub fn Case.path(self) -> Text { "/disputes/{@id}" }
 
-// Reports a trade, and takes its dispute as far as the queue.
-pub fn open_dispute(trade: Str, buyer_id: Str, seller_id: Str, price: Int = 10_000) -> Case {
+pub fn open_unanswered(trade: Str, buyer_id: Str, seller_id: Str, price: Int = 10_000) -> Case {
   (buyer, seller) = (member(buyer_id), member(seller_id))
   expect report_trade(trade, buyer_id, seller_id, price).status() == 201
-  id = complain(buyer, trade).text_at("id")
-  expect seller.post("/disputes/{id}/answer", answer_json).status() == 200
-  Case { id, buyer, seller }
+  Case { id: complain(buyer, trade).text_at("id"), buyer, seller }
+}
+
+// Reports a trade, and takes its dispute as far as the queue.
+pub fn open_dispute(trade: Str, buyer_id: Str, seller_id: Str, price: Int = 10_000) -> Case {
+  case = open_unanswered(trade, buyer_id, seller_id, price)
+  expect case.seller.post("{case.path()}/answer", answer_json).status() == 200
+  case
 }
 
 // A member who has just enough trades on that side, with partners who trade with nobody else.
@@ -104,3 +108,13 @@ pub fn Case.expect_award_by(self, names: [Str]) {
 }
 
 pub fn Case.show(self) -> Reply { @buyer.get(@path()) }
+
+// Two buyers and two sellers make the first award.
+pub fn Case.award(self, refund: Int) {
+  for voter in @fill("first", 2) { expect @vote(voter, refund).status() == 204 }
+}
+
+pub fn Case.concede(self, by: TestClient) -> Reply { by.post("{@path()}/concede", "") }
+
+// Returns a refusal's status and code, as in "409 not_seated".
+pub fn refusal(reply: Reply) -> Text { "{reply.status()} {reply.text_at("error")}" }

@@ -29,11 +29,11 @@ pub DisputeIndexes is store.Indexes<Text, Dispute> {
   fn add_keys(edit self, _id: Text, dispute: Dispute) {
     claim every key: (Text, Text) {
       @judging.has(key)
-        == ((old @judging).has(key) or is_judging(dispute.panel.sitting(), dispute.trade, key))
+        == ((old @judging).has(key) or is_judging(dispute.sitting(), dispute.trade, key))
     }
 
     claim every key: Text {
-      @sitting.has(key) == ((old @sitting).has(key) or dispute.panel.sitting().has(key))
+      @sitting.has(key) == ((old @sitting).has(key) or dispute.sitting().has(key))
     }
 
     claim every side: Side {
@@ -51,10 +51,10 @@ pub DisputeIndexes is store.Indexes<Text, Dispute> {
       if dispute.has_vacancy(side) { @vacancy.add(side.name) }
     }
 
-    for seat in dispute.panel.awaited() { @awaited.add_unique(seat.juror) }
+    for seat in dispute.awaited() { @awaited.add_unique(seat.juror) }
 
-    spec sitting = dispute.panel.sitting()
-    for done, juror in dispute.panel.sitting() {
+    spec sitting = dispute.sitting()
+    for done, juror in dispute.sitting() {
       invariant every key: (Text, Text) {
         @judging.has(key)
           == ((old @judging).has(key) or is_judging(sitting[..done], dispute.trade, key))
@@ -98,7 +98,7 @@ pub spec fn State.is_valid(self) -> Bool {
 // Nobody has a say in an award that's still to be made if they have traded with a party.
 spec fn has_only_strangers(trades: Trades, dispute: Dispute) -> Bool {
   every juror: Text {
-    if panel.has_say(dispute.panel, juror) {
+    if dispute.gives_say(juror) {
       not history.are_partners(trades, juror, dispute.trade.buyer)
         and not history.are_partners(trades, juror, dispute.trade.seller)
     }
@@ -131,6 +131,11 @@ pub State is saved_state.Stored {
     final_is_fixed = disputes.all_old_rows(before.disputes, dispute => dispute.stage is not :final)
     kept_final_is_fixed = tx.keeps_rule("a final dispute never changes", final_is_fixed)
     proved require kept_final_is_fixed
+
+    settled_is_fixed =
+      disputes.all_old_rows(before.disputes, dispute => dispute.stage is not :settled(_))
+    kept_settled_is_fixed = tx.keeps_rule("a settled dispute never changes", settled_is_fixed)
+    proved require kept_settled_is_fixed
 
     follows_trade = disputes.all_changes(before.disputes, (_, was, now) => {
       dispute = now else return true
@@ -204,7 +209,7 @@ pub State is saved_state.Stored {
     })
 
     kept_awards_stand =
-      tx.keeps_rule("an award stands unless a party appeals in time", awards_stand)
+      tx.keeps_rule("an award stands unless a party appeals or settles in time", awards_stand)
     proved require kept_awards_stand
 
     allows_appeal = disputes.all_changes(before.disputes, (_, was, now) => {
@@ -258,7 +263,7 @@ spec fn ended_keys_have_no_say(before: State, after: State) -> Bool {
       if before.keys.has(member)
           and not after.keys.has(member)
           and after.disputes.row(id) is some(now) {
-        not panel.has_say(now.panel, member)
+        not now.gives_say(member)
           and (now.panel.award is none or before.disputes.row(id)?.panel == now.panel)
       }
     }
@@ -342,6 +347,9 @@ fn award_stands(earlier: Dispute, later: Dispute, tx: Tx) -> Bool {
     return appeal.first_panel == earlier.panel and tx.now < due and is_made_by(tx, appellant)
   }
 
-  later.panel == earlier.panel
-    and (later.stage == earlier.stage or later.stage is :final and due <= tx.now)
+  later.panel == earlier.panel and match later.stage {
+    :final => due <= tx.now
+    :settled(_) => tx.now < due
+    else => later.stage == earlier.stage
+  }
 }

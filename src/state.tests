@@ -112,6 +112,22 @@ test "a final dispute never changes" {
   expect broken_rule(before, state => state.disputes.remove("d")) == rule
 }
 
+fn conceded(take dispute: Dispute, by: Side) -> Dispute {
+  dispute.concede(by, now)
+  dispute
+}
+
+test "a settled dispute never changes" {
+  rule = "a settled dispute never changes"
+  var before = State {}
+  before.disputes.insert("d", conceded(lamp_dispute(), :buyer))
+  for other in [conceded(lamp_dispute(), :seller), lamp_dispute()] {
+    expect broken_rule(before, "bo", now, state => state.disputes.put("d", other)) == rule
+  }
+
+  expect broken_rule(before, state => state.disputes.remove("d")) == rule
+}
+
 test "a dispute remembers everyone who has sat on it" {
   rule = "a dispute remembers everyone who has sat on it"
   var before = State {}
@@ -208,8 +224,8 @@ fn appealed_by_buyer(refund: Int) -> Dispute {
   dispute
 }
 
-test "an award stands unless a party appeals in time" {
-  rule = "an award stands unless a party appeals in time"
+test "an award stands unless a party appeals or settles in time" {
+  rule = "an award stands unless a party appeals or settles in time"
   var before = State {}
   before.disputes.insert("d", appealable_dispute(400))
   (appealed, decided) = (appealed_by_buyer(400), decided_dispute(400))
@@ -222,6 +238,11 @@ test "an award stands unless a party appeals in time" {
 
   expect broken_rule(before, at: now + 72h, state => state.disputes.put("d", decided)) is none
   expect broken_rule(before, at: now + 72h - 1ms, state => state.disputes.put("d", decided)) == rule
+
+  settled = conceded(appealable_dispute(400), :buyer)
+  expect broken_rule(before, "ann", now + 72h - 1ms, state => state.disputes.put("d", settled))
+    is none
+  expect broken_rule(before, "ann", now + 72h, state => state.disputes.put("d", settled)) == rule
 }
 
 test "a first award can be appealed for 72 hours" {

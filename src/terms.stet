@@ -27,3 +27,4 @@ pub type Refusal =
   | not_seated
   | over_price
   | appeal_closed
+  | dispute_closed

@@ -1,0 +1,85 @@
+// What a settlement does to a dispute and its jurors.
+import server/scenarios { kill, move_clock, start, stored_rows, wait }
+import ./scenes {
+  answer_json, ask, complain, end_key, juror, jurors, marketplace, open_dispute, open_unanswered,
+  refusal, report_trade, with_server,
+}
+
+with scenarios
+
+test "a buyer drops an unanswered complaint, and nothing reopens it" {
+  with_server(() => {
+    lamp = open_unanswered("lamp", "ann", "bo", 8000)
+    expect lamp.show().json_at("settlement") == "null"
+    settled = lamp.concede(lamp.buyer)
+    expect settled.status() == 200 and settled.text_at("status") == "settled"
+    expect settled.json_at("settlement") == `{"refund":0,"seller_keeps":8000,"how":"conceded"}`
+    expect settled.json_at("deadline") == "null" and settled.json_at("award") == "null"
+
+    expect refusal(lamp.seller.post("{lamp.path()}/answer", answer_json)) == "409 answer_closed"
+    expect refusal(lamp.buyer.post("{lamp.path()}/appeal", "")) == "409 appeal_closed"
+    expect refusal(lamp.concede(lamp.seller)) == "409 dispute_closed"
+    expect refusal(complain(lamp.buyer, "lamp")) == "409 already_disputed"
+
+    kill()
+    start([])
+    wait(49h)
+    expect lamp.show().body == settled.body and ask(juror("jo", :buyer)).status() == 204
+    expect marketplace().get("/disputes").json_at("disputes.0") == settled.body
+  })
+}
+
+test "a settlement releases the jurors, and their trades and keys no longer touch the dispute" {
+  with_server(() => {
+    lamp = open_dispute("lamp", "ann", "bo", 8000)
+    for voter in [juror("cy", :buyer), juror("di", :buyer), juror("ed", :seller)] {
+      lamp.sit_and_vote(voter)
+    }
+
+    flo = juror("flo", :seller)
+    expect ask(flo).text_at("dispute") == lamp.id
+    vase = open_dispute("vase", "al", "bea")
+
+    settled = lamp.concede(lamp.seller)
+    expect settled.json_at("award") == "null" and not settled.contains("Says")
+    expect flo.get("/seat").status() == 404 and refusal(lamp.vote(flo, 8000)) == "409 not_seated"
+    expect ask(flo).text_at("dispute") == vase.id
+
+    rows = stored_rows("disputes")
+    expect report_trade("rug", "cy", "bo").status() == 201 and end_key("di").status() == 204
+    expect lamp.show().body == settled.body and stored_rows("disputes") == rows
+  })
+}
+
+test "a seller who concedes on appeal leaves the first award on the record" {
+  with_server(() => {
+    lamp = open_dispute("lamp", "ann", "bo", 8000)
+    lamp.award(2500)
+    appealed = lamp.buyer.post("{lamp.path()}/appeal", "")
+    for voter in jurors("buyer", :buyer, 3) + jurors("seller", :seller, 2) {
+      lamp.sit_and_vote(voter)
+    }
+
+    expect lamp.show().text_at("status") == "deliberating"
+    settled = lamp.concede(lamp.seller)
+    expect settled.json_at("settlement") == `{"refund":8000,"seller_keeps":0,"how":"conceded"}`
+    expect settled.json_at("award") == "null" and not settled.contains("Says")
+    expect settled.json_at("appeal") == appealed.json_at("appeal")
+    expect settled.int_at("appeal.first_award.refund") == 2500
+  })
+}
+
+test "an award that's too late to appeal can't be settled, whether or not the status has turned" {
+  with_server(() => {
+    lamp = open_dispute("lamp", "ann", "bo", 8000)
+    lamp.award(2500)
+    move_clock(72h)
+    expect refusal(lamp.concede(lamp.seller)) == "409 dispute_closed"
+
+    wait(5s)
+    expect refusal(lamp.concede(lamp.seller)) == "409 dispute_closed"
+    shown = lamp.show()
+    expect shown.text_at("status") == "final" and shown.int_at("award.refund") == 2500
+    expect shown.json_at("settlement") == "null"
+  })
+}
