@@ -1,6 +1,7 @@
 // One dispute, from the buyer's complaint to the final award or a settlement.
 import server/store
 import ./history { Trade }
+import ./offers { Offers }
 import ./panel { Awaited, Panel, Vote }
 import ./terms { Cents, Refusal, Side, Statement }
 
@@ -33,8 +34,14 @@ pub type Dispute {
   pub readonly stage: Stage,
   pub readonly panel: Panel,  // After an appeal, this is the appeal's panel.
   pub readonly appeal: Appeal? = none,
+  pub readonly offers: Offers = Offers(),
 }
   claim @panel.price == @trade.price
+
+  // An offer is for no more than the price, and doesn't outlast its dispute.
+  claim if @offers.buyer.standing is some(refund) { refund <= @trade.price }
+  claim if @offers.seller.standing is some(refund) { refund <= @trade.price }
+  claim if @stage is :final | :settled(_) { @offers.are_ended() }
 
   // Nobody judges their own dispute.
   claim every seat in @panel.seats { seat.juror != @trade.buyer and seat.juror != @trade.seller }
@@ -159,6 +166,8 @@ pub fn Dispute.vote(edit self, juror: Str, take vote: Vote, now: Moment) {
 
   @panel.vote(juror, vote, now)
   if @panel.award is none { return }
+
+  @offers.end_both()
   @stage = if @appeal is none { :appealable(now + time_to_appeal) } else { :final }
 }
 
@@ -189,6 +198,7 @@ pub fn Dispute.lodge_appeal(edit self, by: Side, now: Moment) {
 
   @appeal = Appeal { by, first_panel: @panel }
   @panel = Panel(@trade.price, appeal_seats_per_side)
+  @offers.end_both()
   @stage = :deliberating
 }
 
@@ -201,12 +211,36 @@ fn Dispute.is_open(self, now: Moment) -> Bool {
   }
 }
 
+pub fn Dispute.offer(edit self, by: Side, refund: Cents, now: Moment) {
+  if not @is_open(now) { fail Refusal.dispute_closed }
+  if refund > @trade.price { fail Refusal.over_price }
+
+  @offers.make(by, refund)
+}
+
+pub fn Dispute.withdraw(edit self, by: Side, now: Moment) {
+  if not @is_open(now) { fail Refusal.dispute_closed }
+  if @offers.of(by).standing is none { fail Refusal.no_such_offer }
+
+  @offers.end(by)
+}
+
+// The party names the amount, so that they can't be held to an offer that has just been replaced.
+pub fn Dispute.accept(edit self, by: Side, refund: Cents, now: Moment) {
+  if not @is_open(now) { fail Refusal.dispute_closed }
+  if @offers.of(by.other()).standing != refund { fail Refusal.no_such_offer }
+
+  @offers.end_both()
+  @stage = :settled(Settlement { refund, how: :agreed })
+}
+
 // Gives the other party everything.
 pub fn Dispute.concede(edit self, by: Side, now: Moment) {
   if not @is_open(now) { fail Refusal.dispute_closed }
 
-  @stage =
-    :settled(Settlement { refund: if by is :buyer { 0 } else { @trade.price }, how: :conceded })
+  refund = if by is :buyer { 0 } else { @trade.price }
+  @offers.end_both()
+  @stage = :settled(Settlement { refund, how: :conceded })
 }
 
 // Returns the next time at which `catch_up` has something to do.
@@ -246,7 +280,10 @@ pub fn Dispute.catch_up(edit self, now: Moment) {
   match @stage {
     :awaiting_answer(due) => if due <= now { @stage = :deliberating }
     :deliberating => @panel.expire_seats(now)
-    :appealable(due) => if due <= now { @stage = :final }
+    :appealable(due) => if due <= now {
+      @offers.end_both()
+      @stage = :final
+    }
     :final | :settled(_) => {}
   }
 }

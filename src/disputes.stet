@@ -18,6 +18,9 @@ pub fn add_routes(edit router: http.Router<Text>) {
   router.read("GET /disputes/:id", show)
   router.write("POST /disputes/:id/answer", answer)
   router.write("POST /disputes/:id/appeal", appeal)
+  router.write("POST /disputes/:id/offer", offer)
+  router.write("DELETE /disputes/:id/offer", withdraw)
+  router.write("POST /disputes/:id/accept", accept)
   router.write("POST /disputes/:id/concede", concede)
 }
 
@@ -26,6 +29,10 @@ type Status = awaiting_answer | deliberating | appealable | final | settled
 data Opinion { refund: Cents, reason: Text }
 data AwardView { refund: Cents, seller_keeps: Cents, opinions: List<Opinion> }
 data AppealView { by: Side, first_award: AwardView? }
+
+data OffersView { buyer: Cents?, seller: Cents? }
+OffersView is Json { writes_null = true }
+
 data SettlementView { refund: Cents, seller_keeps: Cents, how: How }
 
 fn award_view(panel: Panel) -> AwardView? {
@@ -65,6 +72,7 @@ data DisputeView {
   deadline: Moment?,
   award: AwardView?,
   appeal: AppealView?,
+  offers: OffersView,
   settlement: SettlementView?,
 }
 
@@ -110,6 +118,10 @@ fn view(id: Str, dispute: Dispute) -> DisputeView {
       by: it.by,
       first_award: award_view(it.first_panel),
     }),
+    offers: OffersView {
+      buyer: dispute.offers.buyer.standing,
+      seller: dispute.offers.seller.standing,
+    },
     settlement: settlement_view(dispute),
   }
 }
@@ -118,7 +130,9 @@ fn view(id: Str, dispute: Dispute) -> DisputeView {
 pub proof fn view_keeps_secrets(id: Str, one: Dispute, other: Dispute) {
   require one.trade_id == other.trade_id and one.trade == other.trade
   require one.complaint == other.complaint and one.answer == other.answer
-  require one.stage == other.stage and one.appeal?.by == other.appeal?.by
+  require one.stage == other.stage
+    and one.offers == other.offers
+    and one.appeal?.by == other.appeal?.by
   require panel.differ_in_secrets(one.panel, other.panel)
   require if one.appeal is some(first) and other.appeal is some(second) {
     panel.differ_in_secrets(first.first_panel, second.first_panel)
@@ -210,6 +224,26 @@ fn appeal(caller: SignedIn<Text>, request: Request, id: Str) -> Response {
     dispute.lodge_appeal(side, tx.now) catch e { fail refusals.to_error(e) }
     state.disputes.put(id, dispute)
     http.json_of(200, view(id, dispute))
+  })
+}
+
+data Amount is Json { refund: Cents }
+
+fn offer(caller: SignedIn<Text>, request: Request, id: Str, sent: Amount) -> Response {
+  database.write(request, caller, (state, tx) => {
+    negotiate(edit state, tx, id, (dispute, side) => dispute.offer(side, sent.refund, tx.now))
+  })
+}
+
+fn withdraw(caller: SignedIn<Text>, request: Request, id: Str) -> Response {
+  database.write(request, caller, (state, tx) => {
+    negotiate(edit state, tx, id, (dispute, side) => dispute.withdraw(side, tx.now))
+  })
+}
+
+fn accept(caller: SignedIn<Text>, request: Request, id: Str, sent: Amount) -> Response {
+  database.write(request, caller, (state, tx) => {
+    negotiate(edit state, tx, id, (dispute, side) => dispute.accept(side, sent.refund, tx.now))
   })
 }
 

@@ -82,18 +82,28 @@ fn set_up_customer(name: Str) -> Customer {
   voters = decided.fill("{name}-voter", 2)
   for voter in voters { _ = decided.vote(voter, 700) }
 
-  heard = open_dispute("{name}-rug", buyer_id, seller_id)
-  sitting = heard.fill("{name}-juror", 3)
-
-  for item in ["vase", "clock", "chair"] {
+  (buyer, seller) = (decided.buyer, decided.seller)
+  for item in ["rug", "vase", "clock", "chair", "desk", "stool"] {
     _ = scenes.report_trade("{name}-{item}", buyer_id, seller_id)
   }
 
-  _ = scenes.complain(heard.buyer, "{name}-vase")
-  _ = scenes.complain(heard.buyer, "{name}-clock", "not_as_described")
+  heard = Case { ..decided, id: scenes.complain(buyer, "{name}-rug").text_at("id") }
+  expect seller.post("{heard.path()}/answer", scenes.answer_json).status() == 200
+  sitting = heard.fill("{name}-juror", 3)
+
+  _ = scenes.complain(buyer, "{name}-vase")
+  _ = scenes.complain(buyer, "{name}-clock", "not_as_described")
+
+  agreed = Case { ..decided, id: scenes.complain(buyer, "{name}-desk").text_at("id") }
+  for case in [decided, heard, agreed] { expect case.offer(seller, 700).status() == 200 }
+  expect agreed.offer(buyer, 900).status() == 200 and agreed.withdraw(buyer).status() == 200
+  expect agreed.accept(buyer, 700).status() == 200
+
+  dropped = Case { ..decided, id: scenes.complain(buyer, "{name}-stool").text_at("id") }
+  expect dropped.concede(buyer).status() == 200
 
   Customer {
-    people: [heard.buyer, heard.seller, sitting[0]][..] + voters,
+    people: [buyer, seller, sitting[0]][..] + voters,
     staff: [marketplace()],
     staff_only: ["/trades/*", "/members/*"],
   }
@@ -107,6 +117,7 @@ test "each route keeps one dispute's parties out of another's" {
 // This sends thousands of generated requests, and fails if one breaks a rule in state.stet, causes
 // a panic or gets a 500.
 test "no sequence of requests breaks a rule" (seed: request_search.Seed) {
+  set_time_limit(5m)
   request_search.run(with_server, seed, set_up_customer)
 }
 
@@ -131,11 +142,19 @@ test "a member's request that changes no dispute saves nothing, on any route" {
       scenes.answer_json,
       `{"trade":"lamp","problem":"damaged","statement":"Bent."}`,
       `{"refund":700,"reason":"It's fair."}`,
+      `{"refund":700}`,
     ]
 
-    // The jurors are seated in the first round, and by the last they have no case left.
-    for _ in 0..3 {
+    scenarios.wait(2m)  // The store writes once by itself, a minute after it starts.
+
+    // The jurors are seated in the first round, and by the third they have no case left. Only then
+    // may the parties settle, since that leaves the other routes nothing to change.
+    for round in 0..5 {
       for (method, pattern) in served_routes() {
+        if round < 3 and (pattern.ends_with("/accept") or pattern.ends_with("/concede")) {
+          continue
+        }
+
         for path in fill_in_path(pattern, [case.id]) {
           for member in members {
             for body in bodies { expect_no_waste(member, method, path, body) }
@@ -144,6 +163,6 @@ test "a member's request that changes no dispute saves nothing, on any route" {
       }
     }
 
-    expect ask(members[2]).status() == 204
+    expect ask(members[2]).status() == 204 and case.show().text_at("status") == "settled"
   })
 }

@@ -90,9 +90,10 @@ test "an award tells nobody who gave which opinion, or that a seat was lost" {
     if round is :appeal { decide_and_appeal(edit worlds, case, outsiders) }
     decide(edit worlds, case, pool(round), outsiders)
 
-    // A final dispute refuses every settlement, so `two_worlds` can't find one to send by itself.
-    if round is :appeal {
-      for outsider in outsiders { _ = case.concede(outsider) }
+    // `two_worlds` can't find an offer to accept by itself, or any way to settle a final dispute.
+    for outsider in outsiders {
+      _ = case.accept(outsider, 700)
+      if round is :appeal { _ = case.try_to_settle(outsider, 700) }
     }
   })
 }
@@ -118,6 +119,7 @@ test "until an award, nobody can tell that a juror has voted or lost a seat" {
       _ = outsider.post("{case.path()}/appeal", "")
       _ = outsider.post("{case.path()}/answer", scenes.answer_json)
       _ = case.vote(outsider, 10_001)
+      _ = case.accept(outsider, 700)
     }
   })
 }
@@ -135,6 +137,9 @@ test "ending a key tells nobody whether its member was a juror" {
 
     expect scenes.end_key("jo").status() == 204 and scenes.end_key("jo").status() == 404
     try_again(case, scenes.member("jo"))
-    for outsider in outsiders { _ = outsider.post("{case.path()}/appeal", "") }
+    for outsider in outsiders {
+      _ = outsider.post("{case.path()}/appeal", "")
+      _ = case.accept(outsider, 700)
+    }
   })
 }

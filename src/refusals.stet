@@ -14,5 +14,7 @@ pub fn to_error(refusal: Refusal) -> error.Error {
     :over_price => error.bad_request("A refund can't be more than the price.", code: "over_price")
     :appeal_closed => error.conflict("There's no award to appeal now.", code: "appeal_closed")
     :dispute_closed => error.conflict("That dispute is over.", code: "dispute_closed")
+    :too_many_offers => error.conflict("You have used all of your offers.", code: "too_many_offers")
+    :no_such_offer => error.conflict("There's no such offer standing.", code: "no_such_offer")
   }
 }

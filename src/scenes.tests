@@ -114,7 +114,24 @@ pub fn Case.award(self, refund: Int) {
   for voter in @fill("first", 2) { expect @vote(voter, refund).status() == 204 }
 }
 
+pub fn Case.offer(self, by: TestClient, refund: Int) -> Reply {
+  by.post("{@path()}/offer", json.object().put("refund", refund).finish())
+}
+
+pub fn Case.withdraw(self, by: TestClient) -> Reply { by.delete("{@path()}/offer") }
+
+pub fn Case.accept(self, by: TestClient, refund: Int) -> Reply {
+  by.post("{@path()}/accept", json.object().put("refund", refund).finish())
+}
+
 pub fn Case.concede(self, by: TestClient) -> Reply { by.post("{@path()}/concede", "") }
+
+// Calls each of the four routes for settling.
+pub fn Case.try_to_settle(self, by: TestClient, refund: Int) -> List<Reply> {
+  [@offer(by, refund), @withdraw(by), @accept(by, refund), @concede(by)]
+}
+
+pub const no_offers = `{"buyer":null,"seller":null}`
 
 // Returns a refusal's status and code, as in "409 not_seated".
 pub fn refusal(reply: Reply) -> Text { "{reply.status()} {reply.text_at("error")}" }

@@ -2,7 +2,7 @@
 import server/scenarios { kill, move_clock, start, stored_rows, wait }
 import ./scenes {
   answer_json, ask, complain, end_key, juror, jurors, marketplace, open_dispute, open_unanswered,
-  refusal, report_trade, with_server,
+  no_offers, refusal, report_trade, with_server,
 }
 
 with scenarios
@@ -40,7 +40,15 @@ test "a settlement releases the jurors, and their trades and keys no longer touc
     expect ask(flo).text_at("dispute") == lamp.id
     vase = open_dispute("vase", "al", "bea")
 
-    settled = lamp.concede(lamp.seller)
+    seat = flo.get("/seat").body
+    expect lamp.offer(lamp.seller, 6000).status() == 200 and flo.get("/seat").body == seat
+
+    settled = if each(false, true) {
+      lamp.concede(lamp.seller)
+    } else {
+      lamp.accept(lamp.buyer, 6000)
+    }
+
     expect settled.json_at("award") == "null" and not settled.contains("Says")
     expect flo.get("/seat").status() == 404 and refusal(lamp.vote(flo, 8000)) == "409 not_seated"
     expect ask(flo).text_at("dispute") == vase.id
@@ -51,11 +59,36 @@ test "a settlement releases the jurors, and their trades and keys no longer touc
   })
 }
 
+test "an award ends the offers, and a settlement can still take its place" {
+  with_server(() => {
+    lamp = open_dispute("lamp", "ann", "bo", 8000)
+    expect lamp.offer(lamp.seller, 5000).status() == 200
+    lamp.award(2500)
+    awarded = lamp.show()
+    expect awarded.json_at("offers") == no_offers
+    expect refusal(lamp.accept(lamp.buyer, 5000)) == "409 no_such_offer"
+
+    wait(1h)
+    expect lamp.offer(lamp.buyer, 3000).text_at("deadline") == awarded.text_at("deadline")
+    settled = lamp.accept(lamp.seller, 3000)
+    expect settled.text_at("status") == "settled" and settled.int_at("settlement.refund") == 3000
+    expect settled.json_at("award") == awarded.json_at("award")
+    expect settled.int_at("award.refund") == 2500 and settled.int_at("award.opinions.size") == 4
+    expect refusal(lamp.buyer.post("{lamp.path()}/appeal", "")) == "409 appeal_closed"
+
+    wait(72h)
+    expect lamp.show().body == settled.body
+  })
+}
+
 test "a seller who concedes on appeal leaves the first award on the record" {
   with_server(() => {
     lamp = open_dispute("lamp", "ann", "bo", 8000)
     lamp.award(2500)
+    expect lamp.offer(lamp.seller, 3000).status() == 200
     appealed = lamp.buyer.post("{lamp.path()}/appeal", "")
+    expect appealed.json_at("offers") == no_offers
+    expect refusal(lamp.accept(lamp.buyer, 3000)) == "409 no_such_offer"
     for voter in jurors("buyer", :buyer, 3) + jurors("seller", :seller, 2) {
       lamp.sit_and_vote(voter)
     }
@@ -73,13 +106,22 @@ test "an award that's too late to appeal can't be settled, whether or not the st
   with_server(() => {
     lamp = open_dispute("lamp", "ann", "bo", 8000)
     lamp.award(2500)
-    move_clock(72h)
-    expect refusal(lamp.concede(lamp.seller)) == "409 dispute_closed"
+    move_clock(71h)
+    expect lamp.offer(lamp.seller, 3000).status() == 200
 
-    wait(5s)
-    expect refusal(lamp.concede(lamp.seller)) == "409 dispute_closed"
+    move_clock(1h)
+    for _ in 0..2 {
+      for party in [lamp.buyer, lamp.seller] {
+        for reply in lamp.try_to_settle(party, 3000) {
+          expect refusal(reply) == "409 dispute_closed"
+        }
+      }
+
+      wait(5s)
+    }
+
     shown = lamp.show()
     expect shown.text_at("status") == "final" and shown.int_at("award.refund") == 2500
-    expect shown.json_at("settlement") == "null"
+    expect shown.json_at("settlement") == "null" and shown.json_at("offers") == no_offers
   })
 }

@@ -15,6 +15,10 @@ pub type ItemName = Text
 
 pub type Side = buyer | seller
 
+pub fn Side.other(self) -> Side {
+  if self is :buyer { :seller } else { :buyer }
+}
+
 // What a party or a juror writes.
 pub type Statement = Text
   where not it.is_blank() and it.size <= 4000, "must be 1 to 4,000 bytes of text"
@@ -28,3 +32,5 @@ pub type Refusal =
   | over_price
   | appeal_closed
   | dispute_closed
+  | too_many_offers
+  | no_such_offer
