@@ -225,6 +225,11 @@ pub fn Dispute.withdraw(edit self, by: Side, now: Moment) {
   @offers.end(by)
 }
 
+// Withdraws the member's offer, if they have one. Unlike `withdraw`, this is never too late.
+pub fn Dispute.drop_offer(edit self, member: Str) {
+  if @trade.side_of(member) is some(side) { @offers.end(side) }
+}
+
 // The party names the amount, so that they can't be held to an offer that has just been replaced.
 pub fn Dispute.accept(edit self, by: Side, refund: Cents, now: Moment) {
   if not @is_open(now) { fail Refusal.dispute_closed }

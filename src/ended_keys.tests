@@ -1,6 +1,9 @@
-// What becomes of a member's seats and votes when the marketplace ends or replaces their key.
+// What becomes of a member's seats, votes and offers when the marketplace ends or replaces their
+// key.
 import server/scenarios { kill, start }
-import ./scenes { ask, end_key, juror, jurors, member, open_dispute, with_server }
+import ./scenes {
+  Case, ask, end_key, juror, jurors, member, no_offers, open_dispute, refusal, with_server,
+}
 
 with scenarios
 
@@ -93,5 +96,40 @@ test "with a new key, a member is free for a new case, and a repeat of the endin
     expect cy.get("/seat").status() == 404 and ask(cy).text_at("dispute") == vase.id
     expect once.delete("/members/cy/key").status() == 204
     expect vase.vote(cy, 700).status() == 204
+  })
+}
+
+test "ending a party's key withdraws all of their offers, and replacing it doesn't" {
+  with_server(() => {
+    lamp = open_dispute("lamp", "ann", "bo", 8000)
+    if each(false, true) { lamp.award(2500) }
+    vase = open_dispute("vase", "bo", "cy", 8000)
+    expect lamp.offer(vase.buyer, 8000).status() == 200
+      and vase.offer(vase.buyer, 0).status() == 200
+    expect lamp.offer(lamp.buyer, 7000).status() == 200
+
+    _ = member("bo")
+    expect lamp.show().json_at("offers") == `{"buyer":7000,"seller":8000}`
+    expect vase.seller.get(vase.path()).json_at("offers") == `{"buyer":0,"seller":null}`
+
+    expect end_key("bo").status() == 204
+    expect lamp.show().json_at("offers") == `{"buyer":7000,"seller":null}`
+    expect vase.seller.get(vase.path()).json_at("offers") == no_offers
+    expect refusal(lamp.accept(lamp.buyer, 8000)) == "409 no_such_offer"
+    expect lamp.accept(member("bo"), 7000).json_at("settlement")
+      == `{"refund":7000,"seller_keeps":1000,"how":"agreed"}`
+  })
+}
+
+test "ending a party's key gives back no offers, and undoes no settlement" {
+  with_server(() => {
+    lamp = open_dispute("lamp", "ann", "bo", 8000)
+    for _ in 0..20 { expect lamp.offer(lamp.seller, 8000).status() == 200 }
+    expect end_key("bo").status() == 204
+
+    bo = member("bo")
+    expect refusal(lamp.offer(bo, 100)) == "409 too_many_offers"
+    settled = lamp.concede(bo)
+    expect end_key("bo").status() == 204 and lamp.show().body == settled.body
   })
 }

@@ -222,7 +222,8 @@ fn strike(edit state: State, juror: Str, party: Str) {
   }
 }
 
-// Ends the member's key. They lose every seat and vote that they have on an undecided panel.
+// Ends the member's key. They lose every seat and vote that they have on an undecided panel, and
+// their offers are withdrawn, since a thief may have made them.
 pub fn shut_out(edit state: State, member: Str) {
   claim identical(state.trades, old state.trades) and not state.keys.has(member)
   claim state.keys.differs_only_at(old state.keys, member)
@@ -239,6 +240,10 @@ pub fn shut_out(edit state: State, member: Str) {
     }
 
     _ = state.disputes.update(id, dispute => dispute.strike(member))
+  }
+
+  for id in state.disputes.all_with_key(it => it.offering, member).keys() {
+    _ = state.disputes.update(id, dispute => dispute.drop_offer(member))
   }
 }
 

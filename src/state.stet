@@ -22,6 +22,7 @@ pub data DisputeIndexes {
   awaited: store.Index<Text>,  // each juror who owes a vote
   sitting: store.Index<Text>,  // each juror who has a say in an award that's still to be made
   judging: store.Index<(Text, Text)>,  // each sitting juror, with each party
+  offering: store.Index<Text>,  // each party who has a standing offer
   deadline: store.Due,
 }
 
@@ -69,6 +70,8 @@ pub DisputeIndexes is store.Indexes<Text, Dispute> {
       @judging.add((juror, dispute.trade.seller))
     }
 
+    if dispute.offers.buyer.standing is not none { @offering.add(dispute.trade.buyer) }
+    if dispute.offers.seller.standing is not none { @offering.add(dispute.trade.seller) }
     @deadline.add(dispute.next_deadline())
   }
 }
@@ -176,6 +179,12 @@ pub State is saved_state.Stored {
     })
 
     tx.guard_rule("a member whose key is ended stops judging", ends_sitting)
+
+    ends_offering = keys.all_changes(before.keys, (member, _, now) => {
+      now is not none or disputes.count_by(it => it.offering, member) == 0
+    })
+
+    tx.guard_rule("a member whose key is ended has no standing offer", ends_offering)
 
     // A Dispute can't list a juror twice, so with this nobody sits twice.
     remembers_jurors = disputes.all_changes(before.disputes, (_, was, now) => {

@@ -218,6 +218,23 @@ test "a member whose key is ended stops judging" {
     == "a member whose key is ended stops judging"
 }
 
+// Bo has offered 400 on the lamp's dispute.
+fn with_offer(take dispute: Dispute) -> State {
+  var state = State {}
+  dispute.offer(:seller, 400, now)
+  state.disputes.insert("d", dispute)
+  for member in ["ann", "bo"] { state.keys.put(member, Key { hash: member }) }
+  state
+}
+
+test "a member whose key is ended has no standing offer" {
+  (before, role) = (with_offer(lamp_dispute()), marketplace_role)
+  expect broken_rule(before, role: role, state => queue.shut_out(edit state, "bo")) is none
+  expect broken_rule(before, role: role, state => state.keys.remove("ann")) is none
+  expect broken_rule(before, role: role, state => state.keys.remove("bo"))
+    == "a member whose key is ended has no standing offer"
+}
+
 fn appealed_by_buyer(refund: Int) -> Dispute {
   var dispute = appealable_dispute(refund)
   dispute.lodge_appeal(:buyer, now)

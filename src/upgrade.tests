@@ -2,7 +2,7 @@
 // a vote alone when its juror's key was ended. It has Ann's dispute with Bo over a lamp at 8,000.
 // Jo was seated on it with only three free purchases. Di voted, and then had their key ended.
 import server/scenarios { move_clock, start, write_file }
-import ./scenes { Case, ask, end_key, juror, member, with_stopped_server }
+import ./scenes { Case, ask, end_key, juror, member, no_offers, with_stopped_server }
 
 with scenarios
 
@@ -40,5 +40,16 @@ test "an old vote is dropped if its juror is given a key, and that's ended" {
     for name in ["al", "cy"] { lamp.sit_and_vote(juror(name, :buyer)) }
     for name in ["ed", "flo"] { lamp.sit_and_vote(juror(name, :seller)) }
     lamp.expect_award_by(["al", "cy", "ed", "flo"])
+  })
+}
+
+test "an old dispute starts with no offers, and can be settled" {
+  with_stopped_server(() => {
+    lamp = start_on_old_data()
+    expect lamp.show().json_at("offers") == no_offers
+      and lamp.show().json_at("settlement") == "null"
+    for _ in 0..20 { expect lamp.offer(lamp.seller, 3000).status() == 200 }
+    expect lamp.accept(lamp.buyer, 3000).int_at("settlement.seller_keeps") == 5000
+    expect member("jo").get("/seat").status() == 404
   })
 }
