@@ -2,8 +2,9 @@
 import error
 import server/saved_state { Tx }
 import server/store
-import ./dispute { Dispute }
+import ./dispute { Dispute, Settlement }
 import ./history { Trade, Trades }
+import ./offers { Position }
 import ./panel { Seat }
 import ./terms { Side }
 
@@ -231,6 +232,30 @@ pub State is saved_state.Stored {
     kept_allows_appeal = tx.keeps_rule("a first award can be appealed for 72 hours", allows_appeal)
     proved require kept_allows_appeal
 
+    needs_consent = disputes.all_changes(before.disputes, (_, was, now) => {
+      later = now else return true
+      :settled(settlement) = later.stage else return true
+      earlier = was else return false
+      has_consent(earlier, settlement, tx)
+        and later.panel == earlier.panel
+        and later.appeal == earlier.appeal
+    })
+
+    kept_needs_consent =
+      tx.keeps_rule("only a party who accepts or concedes settles a dispute", needs_consent)
+    proved require kept_needs_consent
+
+    protects_offers = disputes.all_changes(before.disputes, (_, was, now) => {
+      later = now else return true
+      earlier = was else return later.offers.are_ended()
+      offer_changes_fairly(before, after, earlier, later, :buyer, tx)
+        and offer_changes_fairly(before, after, earlier, later, :seller, tx)
+    })
+
+    kept_protects_offers =
+      tx.keeps_rule("only its party, new facts or an ended key changes an offer", protects_offers)
+    proved require kept_protects_offers
+
     if not tx.skips_proof {
       proved require if before.is_valid() { after.is_valid() }
       proved require seats_nobody_close(before, after)
@@ -307,6 +332,10 @@ fn keeps_seats(earlier: Dispute, later: Dispute) -> Bool {
 
 fn is_made_by(tx: Tx, member: Str) -> Bool { tx.user_id.strip_prefix(member_prefix) == member }
 
+fn ends_key(before: State, after: State, member: Str, tx: Tx) -> Bool {
+  tx.role == marketplace_role and before.keys.has(member) and not after.keys.has(member)
+}
+
 fn seats_change_fairly(
   before: State,
   after: State,
@@ -341,9 +370,7 @@ fn seat_changes_fairly(
     :voted(_) => was.status is :due_by(due) and tx.now < due and is_made_by(tx, was.juror)
     :expired => was.status is :due_by(due) and due <= tx.now
     :struck => has_traded_with_party(after.trades, was.juror, dispute)
-      or (tx.role == marketplace_role
-        and before.keys.has(was.juror)
-        and not after.keys.has(was.juror))
+      or ends_key(before, after, was.juror, tx)
     :due_by(_) => false
   }
 }
@@ -361,4 +388,44 @@ fn award_stands(earlier: Dispute, later: Dispute, tx: Tx) -> Bool {
     :settled(_) => tx.now < due
     else => later.stage == earlier.stage
   }
+}
+
+// Whether the caller takes what the other party had offered, or gives them everything.
+fn has_consent(dispute: Dispute, settlement: Settlement, tx: Tx) -> Bool {
+  (by_buyer, by_seller) =
+    (is_made_by(tx, dispute.trade.buyer), is_made_by(tx, dispute.trade.seller))
+  match settlement.how {
+    :agreed => (by_buyer and dispute.offers.seller.standing == settlement.refund)
+      or (by_seller and dispute.offers.buyer.standing == settlement.refund)
+    :conceded => (by_buyer and settlement.refund == 0)
+      or (by_seller and settlement.refund == dispute.trade.price)
+  }
+}
+
+fn offer_changes_fairly(
+  before: State,
+  after: State,
+  earlier: Dispute,
+  later: Dispute,
+  side: Side,
+  tx: Tx,
+) -> Bool {
+  (party, was, now) = if side is :buyer {
+    (earlier.trade.buyer[..], earlier.offers.buyer, later.offers.buyer)
+  } else {
+    (earlier.trade.seller[..], earlier.offers.seller, later.offers.seller)
+  }
+
+  ended = Position { ..was, standing: none }
+  has_new_facts = later.panel.award != earlier.panel.award
+    or later.appeal?.by != earlier.appeal?.by
+    or later.stage is :final | :settled(_)
+  if has_new_facts { return now == ended }
+
+  if now == was { return true }
+  if now == ended {
+    return is_made_by(tx, party) or ends_key(before, after, party, tx)
+  }
+
+  is_made_by(tx, party) and was.made < 20 and now.made == was.made + 1
 }

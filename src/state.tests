@@ -235,6 +235,79 @@ test "a member whose key is ended has no standing offer" {
     == "a member whose key is ended has no standing offer"
 }
 
+fn edit_dispute(edit state: State, change: fn(edit Dispute) fails terms.Refusal) {
+  expect state.disputes.update("d", change)
+}
+
+test "only a party who accepts or concedes settles a dispute" {
+  rule = "only a party who accepts or concedes settles a dispute"
+  before = with_offer(lamp_dispute())
+  for caller in ["ann", "bo", "jo"] {
+    accepted = broken_rule(before, caller, now, state => {
+      edit_dispute(edit state, dispute => dispute.accept(:buyer, 400, now))
+    })
+
+    expect accepted == if caller == "ann" { none } else { some(rule) }
+    for (party, side) in [("ann", Side.buyer), ("bo", Side.seller)] {
+      given_up = broken_rule(before, caller, now, state => {
+        edit_dispute(edit state, dispute => dispute.concede(side, now))
+      })
+
+      expect given_up == if caller == party { none } else { some(rule) }
+    }
+  }
+
+  // Ann can't make up Bo's offer.
+  expect broken_rule(before, "ann", now, state => {
+    edit_dispute(edit state, dispute => dispute.offer(:seller, 900, now))
+    edit_dispute(edit state, dispute => dispute.accept(:buyer, 900, now))
+  }) == rule
+
+  var unopened = State {}
+  unopened.trades.insert("lamp", trade("ann", "bo"))
+  settled = conceded(lamp_dispute(), :buyer)
+  expect broken_rule(unopened, "ann", now, state => state.disputes.insert("d", settled)) == rule
+}
+
+const offer_rule = "only its party, new facts or an ended key changes an offer"
+
+test "nobody makes or withdraws an offer for a party" {
+  before = with_offer(lamp_dispute())
+  for caller in ["ann", "bo", "jo"] {
+    expected: Text? = if caller == "bo" { none } else { offer_rule }
+    expect broken_rule(before, caller, now, state => {
+      edit_dispute(edit state, dispute => dispute.offer(:seller, 900, now))
+    }) == expected
+
+    expect broken_rule(before, caller, now, state => {
+      edit_dispute(edit state, dispute => dispute.withdraw(:seller, now))
+    }) == expected
+  }
+
+  expect broken_rule(before, role: marketplace_role, state => {
+    queue.shut_out(edit state, "ann")
+    edit_dispute(edit state, dispute => dispute.drop_offer("bo"))
+  }) == offer_rule
+}
+
+test "a party's count of offers never goes down" {
+  before = with_offer(lamp_dispute())
+  expect broken_rule(before, "bo", now, state => state.disputes.put("d", lamp_dispute()))
+    == offer_rule
+}
+
+test "no offer stands after an appeal" {
+  before = with_offer(appealable_dispute(400))
+  expect broken_rule(before, "ann", now, state => {
+    edit_dispute(edit state, dispute => dispute.lodge_appeal(:buyer, now))
+  }) is none
+
+  // This has the same offer and the same count as before.
+  var kept = appealed_by_buyer(400)
+  kept.offer(:seller, 400, now)
+  expect broken_rule(before, "ann", now, state => state.disputes.put("d", kept)) == offer_rule
+}
+
 fn appealed_by_buyer(refund: Int) -> Dispute {
   var dispute = appealable_dispute(refund)
   dispute.lodge_appeal(:buyer, now)
