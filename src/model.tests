@@ -19,6 +19,9 @@ data ModelCase {
   award: Int? = none,
   awarded_at: Int = 0,
   first_award: Int? = none,
+  offers: Map<Int, Int> = Map(),  // by member
+  offered_by: List<Int> = [],     // the member who made each offer, standing or not
+  settlement: (Int, Text)? = none,
 }
 
 // A trade is its buyer and its seller.
@@ -45,15 +48,19 @@ fn Model.is_close(self, member: Int, party: Int) -> Bool {
   member == party or own.has(party) or own.intersection(@partners(party)).size >= 3
 }
 
+fn ModelCase.is_undecided(self) -> Bool { @award is none and @settlement is none }
+
 fn ModelCase.awaits(self, member: Int) -> Bool {
-  @award is none and @seats.any(seat => seat.juror == member and seat.refund is none)
+  @is_undecided() and @seats.any(seat => seat.juror == member and seat.refund is none)
 }
 
 fn ModelCase.is_final(self, hour: Int) -> Bool {
-  @award is not none and (@per_side == 5 or hour >= @awarded_at + 72)
+  @settlement is none and @award is not none and (@per_side == 5 or hour >= @awarded_at + 72)
 }
 
-fn ModelCase.awaits_answer(self, hour: Int) -> Bool { not @is_answered and hour < @opened_at + 48 }
+fn ModelCase.awaits_answer(self, hour: Int) -> Bool {
+  @settlement is none and not @is_answered and hour < @opened_at + 48
+}
 
 fn ModelCase.answer(edit self, hour: Int) -> Bool {
   if not @awaits_answer(hour) { return false }
@@ -76,7 +83,7 @@ fn Model.ask(edit self, member: Int) -> Offer {
   }
 
   at = @cases.find_where(case => {
-    case.award is none
+    case.is_undecided()
       and not case.awaits_answer(@hour)
       and case.seats.count(seat => seat.is_buyer == is_buyer) < case.per_side
       and not case.ever_seated.has(member)
@@ -112,15 +119,40 @@ fn ModelCase.vote(edit self, member: Int, refund: Int, hour: Int) -> Bool {
   if awards.size == 1 {
     @award = awards.keys()[0]
     @awarded_at = hour
+    @offers.clear()
   }
 
   true
 }
 
 fn ModelCase.appeal(edit self, hour: Int) -> Bool {
-  if @award is none or @is_final(hour) { return false }
+  if @award is none or @is_final(hour) or @settlement is not none { return false }
   self = ModelCase { ..self, per_side: 5, seats: [], award: none, first_award: @award }
+  @offers.clear()
   true
+}
+
+// Returns the code of the refusal, if there is one.
+fn ModelCase.negotiate(edit self, is_buyer: Bool, move: Move, hour: Int) -> Text? {
+  if @settlement is not none or @is_final(hour) { return "dispute_closed" }
+
+  (own, other) = if is_buyer { (@buyer, @seller) } else { (@seller, @buyer) }
+  match move {
+    :offer(refund) => {
+      if refund > price { return "over_price" }
+      if @offered_by.count(member => member == own) == 20 { return "too_many_offers" }
+      @offers[own] = refund
+      @offered_by.push(own)
+    }
+    :withdraw => if @offers.swap_remove(own) is none { return "no_such_offer" }
+    :accept(refund) => {
+      if @offers.get(other) != refund { return "no_such_offer" }
+      @settlement = (refund, "agreed")
+    }
+    :concede => @settlement = (if is_buyer { 0 } else { price }, "conceded")
+  }
+
+  none
 }
 
 fn Model.trade(edit self, buyer: Int, seller: Int, cents: Int) {
@@ -139,6 +171,7 @@ fn Model.trade(edit self, buyer: Int, seller: Int, cents: Int) {
 fn Model.end_key(edit self, member: Int) {
   for edit case in @cases {
     if case.award is none { case.seats.retain(seat => seat.juror != member) }
+    _ = case.offers.swap_remove(member)
   }
 }
 
@@ -151,7 +184,9 @@ fn Model.wait(edit self, hours: Int) {
 }
 
 fn ModelCase.outcome(self, hour: Int) -> Outcome {
-  status = if @awaits_answer(hour) {
+  status = if @settlement is not none {
+    "settled"
+  } else if @awaits_answer(hour) {
     "awaiting_answer"
   } else if @award is none {
     "deliberating"
@@ -162,12 +197,29 @@ fn ModelCase.outcome(self, hour: Int) -> Outcome {
   }
 
   proposals = if @award is none { [] } else { @seats.filter_map(seat => seat.refund).sorted() }
-  Outcome { status, award: @award, proposals, first_award: @first_award }
+  is_over = status == "settled" or status == "final"
+  Outcome {
+    status,
+    award: @award,
+    proposals,
+    first_award: @first_award,
+    offers: if is_over { (none, none) } else { (@offers.get(@buyer), @offers.get(@seller)) },
+    settlement: @settlement,
+  }
 }
 
 // Members are numbers, and `at` is a dispute's place in the order that they were opened.
 pub type Offer = seat(at: Int, is_buyer: Bool) | no_case | inexperienced
-pub data Outcome { status: Text, award: Int?, proposals: List<Int>, first_award: Int? }
+pub type Move = offer(Int) | withdraw | accept(Int) | concede
+
+pub data Outcome {
+  status: Text,
+  award: Int?,
+  proposals: List<Int>,
+  first_award: Int?,
+  offers: (Int?, Int?),      // the buyer's and the seller's
+  settlement: (Int, Text)?,  // the refund, and how it came about
+}
 
 // What's compared with the model. A Bool says whether the step was accepted.
 pub trait Service {
@@ -177,6 +229,7 @@ pub trait Service {
   ask(edit self, member: Int) -> Offer
   vote(edit self, at: Int, member: Int, refund: Int) -> Bool
   appeal(edit self, at: Int) -> Bool
+  negotiate(edit self, at: Int, is_buyer: Bool, move: Move) -> Text?  // the code of any refusal
   end_key(edit self, member: Int)
   issue_key(edit self, member: Int)
   wait(edit self, hours: Int)
@@ -218,6 +271,35 @@ fn vote(edit model: Model, edit service: any Service, at: Int, member: Int, refu
   expect service.vote(at, member, refund) == model.cases[at].vote(member, refund, model.hour)
 }
 
+fn negotiate(edit model: Model, edit service: any Service, at: Int, is_buyer: Bool, move: Move) {
+  expect service.negotiate(at, is_buyer, move)
+    == model.cases[at].negotiate(is_buyer, move, model.hour)
+}
+
+fn end_key(edit model: Model, edit service: any Service, member: Int) {
+  model.end_key(member)
+  service.end_key(member)
+  service.issue_key(member)
+}
+
+fn take_partys_step(edit model: Model, edit service: any Service, edit rng: random.Rng) {
+  (at, is_buyer) = (rng.below(model.cases.size), rng.below(2) == 0)
+  refund = rng.below(price + 2)  // This may be over the price.
+  match rng.below(30) {
+    0..=12 => negotiate(edit model, edit service, at, is_buyer, :offer(refund))
+    13 => for _ in 0..19 {
+      negotiate(edit model, edit service, at, is_buyer, :offer(refund))
+    }
+    14..=17 => negotiate(edit model, edit service, at, is_buyer, :withdraw)
+    18..=19 => {
+      party = if is_buyer { model.cases[at].buyer } else { model.cases[at].seller }
+      end_key(edit model, edit service, party)
+    }
+    20..=28 => negotiate(edit model, edit service, at, is_buyer, :accept(refund))
+    else => negotiate(edit model, edit service, at, is_buyer, :concede)
+  }
+}
+
 fn take_random_step(edit model: Model, edit service: any Service, edit rng: random.Rng) {
   (member, at) = (rng.below(member_count), rng.below(model.cases.size))
   other = (member + 1 + rng.below(member_count - 1)) % member_count
@@ -243,11 +325,7 @@ fn take_random_step(edit model: Model, edit service: any Service, edit rng: rand
     }
     // A run of trades can move a member to a side where they have too few partners.
     67 => for _ in 0..5 { _ = trade(edit model, edit service, member, other) }
-    68..=69 => {
-      model.end_key(member)
-      service.end_key(member)
-      service.issue_key(member)
-    }
+    68..=69 => end_key(edit model, edit service, member)
     70..=71 => service.issue_key(member)
     else => if ask(edit model, edit service, member) is :seat(offered, _) {
       vote(edit model, edit service, offered, member, rng.below(price + 1))
@@ -269,6 +347,7 @@ pub fn play(edit service: any Service, seed: u64) -> Model {
   answer(edit model, edit service, 0)
   for _ in 0..420 {
     take_random_step(edit model, edit service, edit rng)
+    if rng.below(8) == 0 { take_partys_step(edit model, edit service, edit rng) }
     expect service.outcomes() == model.cases.map(case => case.outcome(model.hour))
   }
 
@@ -284,3 +363,7 @@ pub fn Model.has_heard_unanswered_case(self) -> Bool {
 }
 
 pub fn Model.has_refused_volunteer(self) -> Bool { @refused_count > 0 }
+
+pub fn Model.has_settled_with_jurors(self, how: Str) -> Bool {
+  @cases.any(case => case.settlement?.1 == how and case.award is none and not case.seats.is_empty())
+}

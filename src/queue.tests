@@ -1,6 +1,6 @@
 // Compares the real queue with the slow model. There's no server here, so it tries many histories.
 import ./dispute { Complaint }
-import ./model { Model, Offer, Outcome, Service, price }
+import ./model { Model, Move, Offer, Outcome, Service, price }
 import ./panel { Vote }
 
 type BareQueue { state: State = State {}, now: Moment = Moment.epoch() }
@@ -27,6 +27,8 @@ fn outcome(dispute: Dispute) -> Outcome {
     award: dispute.panel.award,
     proposals: dispute.panel.opinions().map(vote => Int(vote.refund)),
     first_award: dispute.appeal?.first_panel.award,
+    offers: (dispute.offers.buyer.standing, dispute.offers.seller.standing),
+    settlement: if dispute.stage is :settled(made) { (made.refund, made.how.name) } else { none },
   }
 }
 
@@ -75,6 +77,20 @@ BareQueue is Service {
     is_accepted(edit @state, at, dispute => dispute.lodge_appeal(:buyer, @now))
   }
 
+  fn negotiate(edit self, at: Int, is_buyer: Bool, move: Move) -> Text? {
+    side: Side = if is_buyer { :buyer } else { :seller }
+    _ = @state.disputes.update(case_id(at), dispute => match move {
+      :offer(refund) => dispute.offer(side, refund, @now)
+      :withdraw => dispute.withdraw(side, @now)
+      :accept(refund) => dispute.accept(side, refund, @now)
+      :concede => dispute.concede(side, @now)
+    }) catch refusal {
+      return refusal.name
+    }
+
+    none
+  }
+
   fn end_key(edit self, member: Int) { shut_out(edit @state, "{member}") }
 
   fn issue_key(edit self, _member: Int) {}  // Nobody signs in here.
@@ -112,8 +128,13 @@ test "the model's runs refuse a volunteer who is no longer experienced" {
   expect [1, 2, 3].any(seed => play(u64(seed)).has_refused_volunteer())
 }
 
+test "the model's runs settle disputes that have jurors, in both ways" {
+  how = each("agreed", "conceded")
+  expect [1, 2, 3, 4, 5].any(seed => play(u64(seed)).has_settled_with_jurors(how))
+}
+
 test "a volunteer whose case changes after their search gets the next one, if there is one" {
-  (change, has_next) = (each("filled", "trade"), each(false, true))
+  (change, has_next) = (each("filled", "trade", "settled"), each(false, true))
   var queue = BareQueue {}
   for member in 0..4 {
     for i in 0..3 {
@@ -130,8 +151,10 @@ test "a volunteer whose case changes after their search gets the next one, if th
   expect found == case_id(0)
   if change == "filled" {
     for member in 1..4 { expect queue.ask(member) is :seat(0, _) }
-  } else {
+  } else if change == "trade" {
     queue.trade("vase", 0, 30, price)
+  } else {
+    expect queue.negotiate(0, true, :concede) is none
   }
 
   expected: Text? = if has_next { case_id(1) } else { none }

@@ -2,7 +2,7 @@
 // that the store makes, and the deadlines are acted on by the background job.
 import json { Json }
 import server/scenarios { Reply, TestClient, kill, move_clock, start }
-import ./model { Offer, Outcome, Service, member_count, price }
+import ./model { Move, Offer, Outcome, Service, member_count, price }
 import ./scenes {
   Case, answer_json, ask, complain, juror, marketplace, member, open_dispute, report_trade,
   with_server,
@@ -13,7 +13,18 @@ with scenarios
 data Opinion { refund: Int }
 data Award { refund: Int, seller_keeps: Int, opinions: List<Opinion> }
 data Appeal { first_award: Award }
-data Shown { id: Text, status: Text, award: Award?, appeal: Appeal? }
+data Offers { buyer: Int?, seller: Int? }
+data Settlement { refund: Int, seller_keeps: Int, how: Text }
+
+data Shown {
+  id: Text,
+  status: Text,
+  award: Award?,
+  appeal: Appeal?,
+  offers: Offers,
+  settlement: Settlement?,
+}
+
 data Page is Json { disputes: List<Shown> }
 
 fn outcome(shown: Shown) -> Outcome {
@@ -21,11 +32,15 @@ fn outcome(shown: Shown) -> Outcome {
     if award is some(made) { expect made.refund + made.seller_keeps == price }
   }
 
+  if shown.settlement is some(made) { expect made.refund + made.seller_keeps == price }
+
   Outcome {
     status: shown.status,
     award: shown.award?.refund,
     proposals: (shown.award?.opinions else []).map(opinion => opinion.refund),
     first_award: shown.appeal?.first_award.refund,
+    offers: (shown.offers.buyer, shown.offers.seller),
+    settlement: shown.settlement.map(made => (made.refund, made.how)),
   }
 }
 
@@ -71,6 +86,19 @@ Server is Service {
     case = @cases[at]
     party = if at % 2 == 0 { case.buyer } else { case.seller }
     is_accepted(party.post("{case.path()}/appeal", ""), "appeal_closed")
+  }
+
+  fn negotiate(edit self, at: Int, is_buyer: Bool, move: Move) -> Text? {
+    case = @cases[at]
+    party = if is_buyer { case.buyer } else { case.seller }
+    reply = match move {
+      :offer(refund) => case.offer(party, refund)
+      :withdraw => case.withdraw(party)
+      :accept(refund) => case.accept(party, refund)
+      :concede => case.concede(party)
+    }
+
+    if reply.status() == 200 { none } else { reply.text_at("error") }
   }
 
   fn end_key(edit self, member: Int) { expect scenes.end_key("{member}").status() == 204 }
