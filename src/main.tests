@@ -74,6 +74,25 @@ test "whatever fails, a member's key and their seats are ended together" {
   })
 }
 
+test "whatever fails, an acknowledged settlement is kept, and releases its juror with it" {
+  set_time_limit(5m)
+  with_server(() => {
+    lamp = open_dispute("lamp", "ann", "bo")
+    jo = juror("jo", :buyer)
+    expect ask(jo).status() == 200 and lamp.offer(lamp.seller, 700).status() == 200
+
+    ann = lamp.buyer.with_header("idempotency-key", "accept")
+    reply = simulate(() => lamp.accept(ann, 700))
+    if reply.end is :status(200) or lamp.show().text_at("status") == "settled" {
+      expect lamp.show().int_at("settlement.refund") == 700 and jo.get("/seat").status() == 404
+    } else {
+      expect lamp.show().int_at("offers.seller") == 700 and jo.get("/seat").status() == 200
+    }
+
+    expect lamp.accept(ann, 700).int_at("settlement.refund") == 700
+  })
+}
+
 // A customer here is a buyer, a seller and their jurors, with a dispute in each stage that a route
 // acts on. No seat is left free for the next customer's volunteers.
 fn set_up_customer(name: Str) -> Customer {

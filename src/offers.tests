@@ -137,3 +137,13 @@ test "an appeal's award ends both offers, and is never settled" {
     }
   })
 }
+
+test "an offer that's repeated with its idempotency key is neither made nor counted again" {
+  with_server(() => {
+    lamp = open_dispute("lamp", "ann", "bo", 8000)
+    once = lamp.seller.with_header("idempotency-key", "offer")
+    expect lamp.offer(once, 8000).status() == 200 and lamp.withdraw(lamp.seller).status() == 200
+    expect lamp.offer(once, 8000).status() == 200 and lamp.show().json_at("offers") == no_offers
+    for _ in 0..19 { expect lamp.offer(lamp.seller, 100).status() == 200 }
+  })
+}

@@ -143,3 +143,69 @@ test "ending a key tells nobody whether its member was a juror" {
     }
   })
 }
+
+test "a settlement tells nobody whether its panel had any votes" {
+  set_time_limit(120s)
+  round = each(Round.all)
+  two_worlds.run(with_server, worlds => {
+    case = open_dispute("lamp", "ann", "bo")
+    outsiders = [case.buyer, case.seller, marketplace(), anonymous()]
+    if round is :appeal {
+      case.award(2500)
+      expect case.seller.post("{case.path()}/appeal", "").status() == 200
+    }
+
+    voters = jurors("voter", :buyer, 3)
+    _ = worlds.secretly(owner: voters[0], outsiders, () => give_opinions(case, voters))
+    expect case.offer(case.seller, 700).status() == 200
+    expect case.accept(case.buyer, 700).status() == 200
+
+    try_again(case, voters[0])
+    expect report_trade("vase", "ann", voters[1].name).status() == 201
+    expect scenes.end_key(voters[2].name).status() == 204
+    for outsider in outsiders {
+      _ = outsider.post("{case.path()}/appeal", "")
+      _ = outsider.post("{case.path()}/answer", scenes.answer_json)
+      _ = case.try_to_settle(outsider, 700)
+    }
+  })
+}
+
+// Each of these is refused, and a refusal could tell too.
+fn try_as_jurors(case: Case, panel: [TestClient]) {
+  for member in panel {
+    _ = case.try_to_settle(member, 700)
+    _ = member.post("{case.path()}/appeal", "")
+    _ = case.vote(member, 10_001)
+  }
+}
+
+test "a juror can't tell that there's an offer" {
+  set_time_limit(120s)
+  two_worlds.run(with_server, worlds => {
+    case = open_dispute("lamp", "ann", "bo")
+    panel = case.fill("juror", 1)
+    _ = worlds.secretly(owner: case.seller, panel, () => case.offer(case.seller, 700))
+    try_as_jurors(case, panel)
+  })
+}
+
+test "a juror can't tell whether a settlement or an award released them" {
+  set_time_limit(120s)
+  two_worlds.run(with_server, worlds => {
+    case = open_dispute("lamp", "ann", "bo")
+    panel = case.fill("juror", 3)
+    for voter in panel[1..4] { expect case.vote(voter, 2500).status() == 204 }
+    expect case.offer(case.seller, 700).status() == 200
+
+    outsiders = panel[3..5]  // One has voted, and one hasn't.
+    _ = worlds.secretly_either(
+      owner: case.buyer,
+      outsiders,
+      () => case.accept(case.buyer, 700),
+      () => case.vote(panel[0], 2500),
+    )
+
+    try_as_jurors(case, outsiders)
+  })
+}

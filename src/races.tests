@@ -1,13 +1,17 @@
-// Different routes, and the job, acting on one seat at the same time. Either order is right, and
-// each has one exact outcome.
+// Different routes, and the job, acting on one seat or offer at the same time. Either order is
+// right, and each has one exact outcome.
 import tasks
 import server/scenarios { Reply, move_clock, wait }
-import ./scenes { ask, end_key, juror, member, open_dispute, report_trade, with_server }
+import ./scenes { ask, end_key, juror, member, open_dispute, refusal, report_trade, with_server }
 
 with scenarios
 
+fn replies_at_once(one: concurrent fn() -> Reply, other: concurrent fn() -> Reply) -> List<Reply> {
+  simulate(only: [], () => tasks.map_index(2, i => if i == 0 { one() } else { other() }))
+}
+
 fn at_once(one: concurrent fn() -> Reply, other: concurrent fn() -> Reply) -> List<Int> {
-  simulate(only: [], () => tasks.map_index(2, i => (if i == 0 { one() } else { other() }).status()))
+  replies_at_once(one, other).map(reply => reply.status())
 }
 
 test "a volunteer whose trade with a party is reported as they ask doesn't keep the seat" {
@@ -78,5 +82,81 @@ test "a seat that has just run out takes no vote, and goes to one other member" 
 
     wait(5s)
     expect ask(buyers[3]).text_at("dispute") == case.id and ask(buyers[4]).status() == 204
+  })
+}
+
+test "of a deciding vote and an acceptance, just one succeeds" {
+  with_server(() => {
+    lamp = open_dispute("lamp", "ann", "bo", 8000)
+    panel = lamp.fill("juror", 2)
+    for voter in panel[1..] { expect lamp.vote(voter, 2500).status() == 204 }
+    expect lamp.offer(lamp.seller, 5000).status() == 200
+
+    replies = replies_at_once(() => lamp.vote(panel[0], 2500), () => lamp.accept(lamp.buyer, 5000))
+    shown = lamp.show()
+    if replies[0].status() == 204 {
+      expect refusal(replies[1]) == "409 no_such_offer" and shown.text_at("status") == "appealable"
+      expect shown.int_at("award.refund") == 2500 and shown.json_at("settlement") == "null"
+    } else {
+      expect refusal(replies[0]) == "409 not_seated" and replies[1].status() == 200
+      expect shown.text_at("status") == "settled" and shown.json_at("award") == "null"
+      expect shown.int_at("settlement.refund") == 5000
+    }
+  })
+}
+
+test "an offer can only be accepted before it's replaced, withdrawn or ended" {
+  with_server(() => {
+    lamp = open_dispute("lamp", "ann", "bo", 8000)
+    lamp.award(2500)
+    expect lamp.offer(lamp.seller, 5000).status() == 200
+
+    // With each way, this has its status if it comes first, and if it comes second.
+    (way, early, late) =
+      each(("replace", 200, 409), ("withdraw", 200, 409), ("appeal", 200, 409), ("key", 204, 204))
+    statuses = at_once(
+      () => lamp.accept(lamp.buyer, 5000),
+      () => match way {
+        "replace" => lamp.offer(lamp.seller, 100)
+        "withdraw" => lamp.withdraw(lamp.seller)
+        "appeal" => lamp.seller.post("{lamp.path()}/appeal", "")
+        else => end_key("bo")
+      },
+    )
+
+    if statuses == [200, late] {
+      expect lamp.show().int_at("settlement.refund") == 5000
+    } else {
+      expect statuses == [409, early] and lamp.show().json_at("settlement") == "null"
+    }
+  })
+}
+
+test "when both parties concede at the same time, the first one counts" {
+  with_server(() => {
+    lamp = open_dispute("lamp", "ann", "bo", 8000)
+    statuses = at_once(() => lamp.concede(lamp.buyer), () => lamp.concede(lamp.seller))
+    expect (statuses, lamp.show().int_at("settlement.refund")) is ([200, 409], 0)
+      | ([409, 200], 8000)
+  })
+}
+
+test "an offer that's made as its party's key is ended doesn't stand" {
+  with_server(() => {
+    lamp = open_dispute("lamp", "ann", "bo", 8000)
+    statuses = at_once(() => lamp.offer(lamp.seller, 8000), () => end_key("bo"))
+    expect statuses == [200, 204] or statuses == [401, 204]
+    expect lamp.show().json_at("offers") == scenes.no_offers
+  })
+}
+
+test "a volunteer who asks as a dispute is settled owes it no vote" {
+  with_server(() => {
+    lamp = open_dispute("lamp", "ann", "bo")
+    jo = juror("jo", :buyer)
+    statuses = at_once(() => ask(jo), () => lamp.concede(lamp.buyer))
+    expect statuses == [200, 200] or statuses == [204, 200]
+    expect jo.get("/seat").status() == 404
+    expect lamp.vote(jo, 700).status() == if statuses[0] == 200 { 409 } else { 404 }
   })
 }

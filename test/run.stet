@@ -11,13 +11,14 @@ const longest_statement = 4000
 
 data Ballot is Json { refund: Int, reason: Text }
 data Award is Json { refund: Int, seller_keeps: Int, opinions: List<Ballot> }
-data Dispute is Json { id: Text, status: Text, award: Award? }
+data Settlement { refund: Int, seller_keeps: Int }
+data Dispute is Json { id: Text, status: Text, award: Award?, settlement: Settlement? }
 data Profile is Json { sales: Int, sits_as: Text? }
 
 // The proposals count down from the full price, two cents apart, so that every vote is needed.
 fn hear(id: Str, size: Int, reason: Str) {
   for i in 0..size {
-    name = "juror-{size}-{i}"
+    name = "juror-{id}-{size}-{i}"
     for n in 0..3 {
       (buyer, seller) = if i % 2 == 0 { (copy name, "shop-{n}") } else { ("fan-{n}", copy name) }
       report("{name}-{n}", buyer, seller)
@@ -39,6 +40,26 @@ fn appeal_the_largest_dispute() -> Text {
   hear(id, 6, text)
   _ = member(seller).post("/disputes/{id}/appeal", :empty)
   hear(id, 10, text)
+  id
+}
+
+fn amount(refund: Int) -> Text { json.object().put("refund", refund).finish() }
+
+// Each reply has both statements and six opinions, and is kept under its idempotency key.
+fn settle_the_largest_dispute() -> Text {
+  text = "\u{1}".repeat(longest_statement)
+  report("organ", "ann", "bo")
+  (ann, bo) = (member("ann"), member("bo"))
+  id = open_dispute("organ", ann, bo, text)
+  hear(id, 6, text)
+  for i in 0..20 {
+    body = amount(highest_price - i)
+    send_with_key(ann, "offer-{i}", "POST", "/disputes/{id}/offer", :json(body))
+    send_with_key(bo, "offer-{i}", "POST", "/disputes/{id}/offer", :json(body))
+  }
+
+  _ = ann.request("/disputes/{id}/offer", web.Request { method: "DELETE" })
+  _ = ann.post("/disputes/{id}/accept", :json(amount(highest_price - 19)))
   id
 }
 
@@ -86,36 +107,43 @@ fn refuse_a_dealer_with_two_partners() {
   }
 }
 
-fn send_with_key(key: Str, method: Str, path: Url, body: web.Body = :empty) {
+fn send_with_key(sender: web.Client, key: Str, method: Str, path: Url, body: web.Body = :empty) {
   request = web.Request { method, headers: [("idempotency-key", key)], body }
-  _ = client(marketplace_token).request(path, request)
+  _ = sender.request(path, request)
 }
 
 // By default, the store only lets a caller use 100,000 idempotency keys a day.
 fn import_a_history_with_idempotency_keys() {
+  staff = client(marketplace_token)
   _ = tasks.map_index(100_001, max_tasks: 50, i => {
     trade = Trade { buyer: "old-{i}", seller: "old-shop", item: "a lamp", price: 1 }
-    send_with_key("import-{i}", "PUT", "/trades/old-{i}", :json(json.encode(trade)))
+    send_with_key(staff, "import-{i}", "PUT", "/trades/old-{i}", :json(json.encode(trade)))
   })
 
-  send_with_key("issue", "POST", "/members/old-shop/key")
-  send_with_key("revoke", "DELETE", "/members/old-shop/key")
+  send_with_key(staff, "issue", "POST", "/members/old-shop/key")
+  send_with_key(staff, "revoke", "DELETE", "/members/old-shop/key")
 }
 
 fn main() {
   var server = start()
   id = appeal_the_largest_dispute()
+  settled_id = settle_the_largest_dispute()
   search_a_dealers_queue()
   refuse_a_dealer_with_two_partners()
   import_a_history_with_idempotency_keys()
 
-  // The award is really on the disk.
+  // The award and the settlement are really on the disk.
   _ = exec.stop(server, :kill, 0s)
   server = start()
   dispute = client(marketplace_token).get_json<Dispute>("/disputes/{id}")
   award = dispute.award else panic("the award is lost")
   if dispute.status != "final" or award.opinions.size != 10 { panic("the appeal isn't finished") }
   if award.refund != highest_price - 9 or award.seller_keeps != 9 { panic("the award is wrong") }
+
+  settled = client(marketplace_token).get_json<Dispute>("/disputes/{settled_id}")
+  if settled.settlement != (Settlement { refund: highest_price - 19, seller_keeps: 19 }) {
+    panic("the settlement is wrong")
+  }
 
   if exec.stop(server, :term, 10s) is not :exited(0) { panic("the server didn't stop cleanly") }
 }
