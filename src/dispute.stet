@@ -178,6 +178,7 @@ pub spec fn has_struck(was: Dispute, dispute: Dispute, juror: Str) -> Bool {
 
 pub fn Dispute.strike(edit self, juror: Str) {
   claim if old @stage is :settled(_) { self == old self } else { has_struck(old self, self, juror) }
+  claim @offers == old @offers
 
   if @stage is not :settled(_) { @panel.strike(juror) }
 }
@@ -204,6 +205,8 @@ pub fn Dispute.lodge_appeal(edit self, by: Side, now: Moment) {
 
 // Whether the parties may still settle. An award that's too late to appeal is as good as final.
 fn Dispute.is_open(self, now: Moment) -> Bool {
+  claim result == not (@stage is :final | :settled(_) or @stage is :appealable(due) and due <= now)
+
   match @stage {
     :awaiting_answer(_) | :deliberating => true
     :appealable(due) => now < due
@@ -211,7 +214,28 @@ fn Dispute.is_open(self, now: Moment) -> Bool {
   }
 }
 
+// Whether two disputes are the same apart from their offers.
+pub spec fn differ_in_offers(one: Dispute, other: Dispute) -> Bool {
+  (one.trade_id, one.trade, one.complaint, one.answer, one.stage, one.panel, one.appeal)
+    == (
+      other.trade_id,
+      other.trade,
+      other.complaint,
+      other.answer,
+      other.stage,
+      other.panel,
+      other.appeal,
+    )
+}
+
 pub fn Dispute.offer(edit self, by: Side, refund: Cents, now: Moment) {
+  claim succeeds
+    == ((old self).is_open(now) and refund <= @trade.price and (old @offers).of(by).made < 20)
+  claim if fails { identical(self, old self) } else { @offers.of(by).standing == refund }
+
+  // An offer settles nothing, isn't an answer, and moves no deadline.
+  claim differ_in_offers(self, old self)
+
   if not @is_open(now) { fail Refusal.dispute_closed }
   if refund > @trade.price { fail Refusal.over_price }
 
@@ -219,19 +243,46 @@ pub fn Dispute.offer(edit self, by: Side, refund: Cents, now: Moment) {
 }
 
 pub fn Dispute.withdraw(edit self, by: Side, now: Moment) {
+  claim succeeds == ((old self).is_open(now) and (old @offers).of(by).standing is not none)
+  claim if fails { identical(self, old self) } else { @offers.of(by).standing is none }
+  claim differ_in_offers(self, old self)
+
   if not @is_open(now) { fail Refusal.dispute_closed }
   if @offers.of(by).standing is none { fail Refusal.no_such_offer }
 
   @offers.end(by)
 }
 
+pub spec fn Dispute.has_offer_by(self, member: Str) -> Bool {
+  (member == @trade.buyer and @offers.buyer.standing is not none)
+    or (member == @trade.seller and @offers.seller.standing is not none)
+}
+
+// Whether any offer of the member's has ended, and nobody else's has changed.
+pub spec fn has_dropped_offer(was: Dispute, dispute: Dispute, member: Str) -> Bool {
+  (buyer, seller) = (was.offers.buyer, was.offers.seller)
+  dispute.offers.buyer == (if member == was.trade.buyer { buyer.ended() } else { buyer })
+    and dispute.offers.seller == (if member == was.trade.seller { seller.ended() } else { seller })
+}
+
 // Withdraws the member's offer, if they have one. Unlike `withdraw`, this is never too late.
 pub fn Dispute.drop_offer(edit self, member: Str) {
-  if @trade.side_of(member) is some(side) { @offers.end(side) }
+  claim has_dropped_offer(old self, self, member) and differ_in_offers(old self, self)
+
+  if member == @trade.buyer { @offers.end(:buyer) }
+  if member == @trade.seller { @offers.end(:seller) }
 }
 
 // The party names the amount, so that they can't be held to an offer that has just been replaced.
 pub fn Dispute.accept(edit self, by: Side, refund: Cents, now: Moment) {
+  spec theirs = if by is :buyer { old @offers.seller } else { old @offers.buyer }
+  claim succeeds == ((old self).is_open(now) and theirs.standing == refund)
+  claim if fails {
+    identical(self, old self)
+  } else {
+    @stage == :settled(Settlement { refund, how: :agreed })
+  }
+
   if not @is_open(now) { fail Refusal.dispute_closed }
   if @offers.of(by.other()).standing != refund { fail Refusal.no_such_offer }
 
@@ -241,6 +292,13 @@ pub fn Dispute.accept(edit self, by: Side, refund: Cents, now: Moment) {
 
 // Gives the other party everything.
 pub fn Dispute.concede(edit self, by: Side, now: Moment) {
+  claim succeeds == (old self).is_open(now)
+  claim if fails {
+    identical(self, old self)
+  } else {
+    @stage is :settled(Settlement { how: :conceded, .. })
+  }
+
   if not @is_open(now) { fail Refusal.dispute_closed }
 
   refund = if by is :buyer { 0 } else { @trade.price }

@@ -6,7 +6,7 @@ import server/saved_state { Tx }
 import server/verbs { Verbs }
 import ./access
 import ./award { Split }
-import ./dispute { Complaint, Dispute, How, Problem }
+import ./dispute { Complaint, Dispute, How, Problem, Settlement }
 import ./panel { Panel }
 import ./refusals
 import ./state { State, database, marketplace_role, member_prefix }
@@ -92,6 +92,18 @@ fn view(id: Str, dispute: Dispute) -> DisputeView {
       and shown.first_award is some(first)
       and first.refund + first.seller_keeps == result.price
   }
+
+  // The marketplace pays by the status, so a settlement is shown just when that says `settled`.
+  claim (result.status is :final) == (dispute.stage is :final)
+  claim (result.status is :settled) == (result.settlement is not none)
+  claim (result.settlement is not none) == (dispute.stage is :settled(_))
+  claim if result.settlement is some(shown) {
+    dispute.stage == :settled(Settlement { refund: shown.refund, how: shown.how })
+      and shown.refund + shown.seller_keeps == result.price
+  }
+
+  claim result.offers.buyer == dispute.offers.buyer.standing
+  claim result.offers.seller == dispute.offers.seller.standing
 
   (status, deadline): (Status, Moment?) = match dispute.stage {
     :awaiting_answer(due) => (:awaiting_answer, due)
@@ -230,6 +242,8 @@ fn appeal(caller: SignedIn<Text>, request: Request, id: Str) -> Response {
 data Amount is Json { refund: Cents }
 
 fn offer(caller: SignedIn<Text>, request: Request, id: Str, sent: Amount) -> Response {
+  claim before Dispute.offer(_, _, refund, _) { refund == sent.refund }
+
   database.write(request, caller, (state, tx) => {
     negotiate(edit state, tx, id, (dispute, side) => dispute.offer(side, sent.refund, tx.now))
   })
@@ -242,6 +256,8 @@ fn withdraw(caller: SignedIn<Text>, request: Request, id: Str) -> Response {
 }
 
 fn accept(caller: SignedIn<Text>, request: Request, id: Str, sent: Amount) -> Response {
+  claim before Dispute.accept(_, _, refund, _) { refund == sent.refund }
+
   database.write(request, caller, (state, tx) => {
     negotiate(edit state, tx, id, (dispute, side) => dispute.accept(side, sent.refund, tx.now))
   })

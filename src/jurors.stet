@@ -138,6 +138,8 @@ fn save_vote(edit state: State, tx: Tx, id: Str, ballot: Ballot) {
   claim if succeeds and was is some(earlier) and caller is some(juror) {
     state.disputes.row(id) is some(later)
       and panel.has_cast(earlier.panel, later.panel, juror, sent, tx.now)
+      and later.offers
+        == if later.panel.award is none { earlier.offers } else { earlier.offers.ended() }
   }
 
   claim if succeeds { state.disputes.differs_only_at(old state.disputes, id) }

@@ -9,6 +9,7 @@ import server/http
 import server/jobs
 import server/saved_state
 import ./access
+import ./dispute { Dispute }
 import ./disputes
 import ./jurors
 import ./members
@@ -19,6 +20,10 @@ import ./trades
 
 // Seats are only given from the queue, which is what keeps closely linked members out.
 claim never uses Panel.seat except [queue.seat_on_oldest]
+
+// A party only accepts or concedes by asking to.
+claim never uses Dispute.accept except [disputes.accept]
+claim never uses Dispute.concede except [disputes.concede]
 
 fn add_routes(edit router: http.Router<Text>) {
   disputes.add_routes(edit router)

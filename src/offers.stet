@@ -7,6 +7,8 @@ const max_offers = 20
 // One party's standing offer, and how many they have made in all.
 pub data Position { standing: Cents? = none, made: Size = 0 }
 
+pub spec fn Position.ended(self) -> Position { Position { ..self, standing: none } }
+
 pub type Offers {
   pub readonly buyer: Position = Position {},
   pub readonly seller: Position = Position {},
@@ -18,6 +20,10 @@ pub fn Offers.new() -> Offers { Offers {} }
 
 pub fn Offers.of(self, side: Side) -> Position {
   if side is :buyer { @buyer } else { @seller }
+}
+
+pub spec fn Offers.ended(self) -> Offers {
+  Offers { buyer: @buyer.ended(), seller: @seller.ended() }
 }
 
 pub fn Offers.are_ended(self) -> Bool { @buyer.standing is none and @seller.standing is none }

@@ -88,6 +88,8 @@ spec fn has_only_aged(was: Dispute, dispute: Dispute, now: Moment) -> Bool {
     and (was.panel.award is none
       or dispute.stage == was.stage
       or was.stage is :appealable(due) and due <= now and dispute.stage is :final)
+    and (if was.stage is :settled(_) { dispute == was } else { dispute.stage is not :settled(_) })
+    and dispute.offers == (if dispute.stage is :final { was.offers.ended() } else { was.offers })
     and dispute.panel.seats.size >= was.panel.seats.size
     and every at, seat in was.panel.seats {
       dispute.panel.seats[at] == seat
@@ -119,10 +121,25 @@ fn seat_on_oldest(edit state: State, member: Str, start: Str, now: Moment) -> Te
     }
   }
 
+  claim if succeeds and result is some(id) and (old state).disputes.row(id) is some(earlier) {
+    state.disputes.row(id) is some(later) and has_one_more_seat(earlier, later)
+  }
+
+  claim if (old state).is_valid() { state.is_valid() }
+
   side = side_of(state, member)
   id = try oldest_for(state, member, side, start)
   _ = state.disputes.update(id, dispute => dispute.seat(member, side, now))
   id
+}
+
+spec fn has_one_more_seat(was: Dispute, dispute: Dispute) -> Bool {
+  (dispute.trade_id, dispute.trade, dispute.stage, dispute.appeal, dispute.offers)
+      == (was.trade_id, was.trade, was.stage, was.appeal, was.offers)
+    and was.stage is :deliberating
+    and dispute.panel.award is none
+    and dispute.panel.seats.size == was.panel.seats.size + 1
+    and every at, seat in was.panel.seats { dispute.panel.seats[at] == seat }
 }
 
 fn oldest_for(state: State, member: Str, side: Side, start: Str) -> Text? {
@@ -191,6 +208,16 @@ pub fn catch_up(edit state: State, id: Str, now: Moment) {
     state.disputes.row(id) is some(later) and dispute.has_freed_late_seats(earlier, later, now)
   }
 
+  claim state.disputes.differs_only_at(old state.disputes, id)
+  claim match ((old state).disputes.row(id), state.disputes.row(id)) {
+    (some(earlier), some(later)) =>
+      has_only_aged(earlier, later, now) and later.panel.seats.size == earlier.panel.seats.size
+    (none, none) => true
+    else => false
+  }
+
+  claim if (old state).is_valid() { state.is_valid() }
+
   _ = state.disputes.update(id, dispute => dispute.catch_up(now))
 }
 
@@ -232,27 +259,74 @@ pub fn shut_out(edit state: State, member: Str) {
   }
 
   state.keys.remove(member)
+  unseat(edit state, member)
+  drop_offers(edit state, member)
+}
+
+fn unseat(edit state: State, member: Str) {
+  claim every id: Text {
+    is_unseated((old state).disputes.row(id), state.disputes.row(id), member)
+  }
+
   ids = state.disputes.all_with_key(it => it.sitting, member).keys()
   for done, id in ids {
     invariant every other: Text {
-      is_shut_out((old state).disputes.row(other), state.disputes.row(other), member)
+      is_unseated((old state).disputes.row(other), state.disputes.row(other), member)
         or (ids[done..].has(other) and state.disputes.row(other) == (old state).disputes.row(other))
     }
 
     _ = state.disputes.update(id, dispute => dispute.strike(member))
   }
+}
 
-  for id in state.disputes.all_with_key(it => it.offering, member).keys() {
+fn drop_offers(edit state: State, member: Str) {
+  claim every id: Text {
+    is_withdrawn((old state).disputes.row(id), state.disputes.row(id), member)
+  }
+
+  ids = state.disputes.all_with_key(it => it.offering, member).keys()
+  for done, id in ids {
+    invariant every other: Text {
+      is_withdrawn((old state).disputes.row(other), state.disputes.row(other), member)
+        or (ids[done..].has(other) and state.disputes.row(other) == (old state).disputes.row(other))
+    }
+
     _ = state.disputes.update(id, dispute => dispute.drop_offer(member))
   }
 }
 
-// Whether the member has lost any say that they had in the dispute, and nothing else has changed.
+// Whether the member has lost any say or offer that they had in the dispute, and nothing else has
+// changed.
 spec fn is_shut_out(was: Dispute?, now: Dispute?, member: Str) -> Bool {
   match (was, now) {
-    (some(earlier), some(later)) => not later.gives_say(member)
-      and (later == earlier
-        or earlier.panel.award is none and dispute.has_struck(earlier, later, member))
+    (some(earlier), some(later)) =>
+      has_lost_say(earlier, later, member) and dispute.has_dropped_offer(earlier, later, member)
+    (none, none) => true
+    else => false
+  }
+}
+
+spec fn has_lost_say(earlier: Dispute, later: Dispute, member: Str) -> Bool {
+  not later.gives_say(member)
+    and (dispute.differ_in_offers(earlier, later)
+      or (earlier.panel.award is none
+        and earlier.stage is not :settled(_)
+        and dispute.has_struck(earlier, later, member)))
+}
+
+spec fn is_unseated(was: Dispute?, now: Dispute?, member: Str) -> Bool {
+  match (was, now) {
+    (some(earlier), some(later)) =>
+      has_lost_say(earlier, later, member) and later.offers == earlier.offers
+    (none, none) => true
+    else => false
+  }
+}
+
+spec fn is_withdrawn(was: Dispute?, now: Dispute?, member: Str) -> Bool {
+  match (was, now) {
+    (some(earlier), some(later)) =>
+      dispute.has_dropped_offer(earlier, later, member) and dispute.differ_in_offers(earlier, later)
     (none, none) => true
     else => false
   }
@@ -261,7 +335,10 @@ spec fn is_shut_out(was: Dispute?, now: Dispute?, member: Str) -> Bool {
 spec fn is_at_most_struck(was: Dispute?, now: Dispute?, juror: Str, party: Str) -> Bool {
   match (was, now) {
     (some(earlier), some(later)) => later == earlier
-      or (earlier.trade.side_of(party) is not none and dispute.has_struck(earlier, later, juror))
+      or (earlier.trade.side_of(party) is not none
+        and earlier.stage is not :settled(_)
+        and dispute.has_struck(earlier, later, juror)
+        and later.offers == earlier.offers)
     (none, none) => true
     else => false
   }

@@ -38,6 +38,10 @@ pub DisputeIndexes is store.Indexes<Text, Dispute> {
       @sitting.has(key) == ((old @sitting).has(key) or dispute.sitting().has(key))
     }
 
+    claim every key: Text {
+      @offering.has(key) == ((old @offering).has(key) or dispute.has_offer_by(key))
+    }
+
     claim every side: Side {
       if dispute.has_vacancy(side) { @vacancy.has(side.name) }
     }
@@ -248,8 +252,7 @@ pub State is saved_state.Stored {
     protects_offers = disputes.all_changes(before.disputes, (_, was, now) => {
       later = now else return true
       earlier = was else return later.offers.are_ended()
-      offer_changes_fairly(before, after, earlier, later, :buyer, tx)
-        and offer_changes_fairly(before, after, earlier, later, :seller, tx)
+      offers_change_fairly(before, after, earlier, later, tx)
     })
 
     kept_protects_offers =
@@ -261,6 +264,7 @@ pub State is saved_state.Stored {
       proved require seats_nobody_close(before, after)
       proved require seats_nobody_inexperienced(before, after)
       proved require ended_keys_have_no_say(before, after)
+      proved require ended_keys_have_no_offer(before, after)
     }
   }
 }
@@ -299,6 +303,18 @@ spec fn ended_keys_have_no_say(before: State, after: State) -> Bool {
           and after.disputes.row(id) is some(now) {
         not now.gives_say(member)
           and (now.panel.award is none or before.disputes.row(id)?.panel == now.panel)
+      }
+    }
+  }
+}
+
+spec fn ended_keys_have_no_offer(before: State, after: State) -> Bool {
+  every member: Text {
+    every id: Text {
+      if before.keys.has(member)
+          and not after.keys.has(member)
+          and after.disputes.row(id) is some(now) {
+        not now.has_offer_by(member)
       }
     }
   }
@@ -402,30 +418,39 @@ fn has_consent(dispute: Dispute, settlement: Settlement, tx: Tx) -> Bool {
   }
 }
 
-fn offer_changes_fairly(
+fn offers_change_fairly(
   before: State,
   after: State,
   earlier: Dispute,
   later: Dispute,
-  side: Side,
   tx: Tx,
 ) -> Bool {
-  (party, was, now) = if side is :buyer {
-    (earlier.trade.buyer[..], earlier.offers.buyer, later.offers.buyer)
-  } else {
-    (earlier.trade.seller[..], earlier.offers.seller, later.offers.seller)
-  }
-
-  ended = Position { ..was, standing: none }
+  (was, now) = (earlier.offers, later.offers)
   has_new_facts = later.panel.award != earlier.panel.award
-    or later.appeal?.by != earlier.appeal?.by
+    or later.appeal != earlier.appeal
     or later.stage is :final | :settled(_)
-  if has_new_facts { return now == ended }
-
-  if now == was { return true }
-  if now == ended {
-    return is_made_by(tx, party) or ends_key(before, after, party, tx)
+  if has_new_facts {
+    return now.are_ended()
+      and now.buyer.made == was.buyer.made
+      and now.seller.made == was.seller.made
   }
 
-  is_made_by(tx, party) and was.made < 20 and now.made == was.made + 1
+  offer_changes_fairly(before, after, earlier.trade.buyer, was.buyer, now.buyer, tx)
+    and offer_changes_fairly(before, after, earlier.trade.seller, was.seller, now.seller, tx)
+}
+
+fn offer_changes_fairly(
+  before: State,
+  after: State,
+  party: Str,
+  was: Position,
+  now: Position,
+  tx: Tx,
+) -> Bool {
+  if now.made != was.made {
+    return is_made_by(tx, party) and was.made < 20 and now.made == was.made + 1
+  }
+
+  now.standing == was.standing
+    or (now.standing is none and (is_made_by(tx, party) or ends_key(before, after, party, tx)))
 }
