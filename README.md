@@ -7,8 +7,12 @@ the seller has 48 hours to answer. Volunteers then ask for a case, and are seate
 that they may judge: three buyers and three sellers, with no close trading link to either party. Each
 has 24 hours to propose a refund and give a reason, or their seat goes to someone else. The middle
 proposal is the award, which is made as soon as the remaining votes can't change it. For 72 hours
-either party may appeal to ten new jurors, whose award is final. The service moves no money: the
-marketplace pays out once a dispute's `status` is `final`.
+either party may appeal to ten new jurors, whose award is final.
+
+Until an award is final, the parties can settle the dispute themselves: one accepts the other's
+offer, or concedes everything. The service moves no money. The marketplace pays the `settlement` when
+a dispute's `status` is `settled`, and the `award` only when it's `final`. **A settled dispute may
+still show an `award`,** which is only there for the record.
 
 A member is experienced once they have paid trades with three different members, on the side where
 they have more paid trades. **Accounts that pay each other can still qualify,** and four of them can
@@ -24,7 +28,8 @@ finds such an account and ends its key, it loses every seat and vote on an undec
     tmp/main
 
 It listens on `HOST`:`PORT` (127.0.0.1:8080), and keeps its data in the folder `DATA` (data/).
-In another shell, with the same `MARKETPLACE_TOKEN`, this takes a dispute as far as its award:
+In another shell, with the same `MARKETPLACE_TOKEN`, this takes a dispute to an award, and then
+settles it:
 
 ```sh
 call() { curl -s -X "$2" "127.0.0.1:8080$3" -H "Authorization: Bearer $1" ${4:+--json "$4"}; echo; }
@@ -54,6 +59,10 @@ for name in cy di ed flo; do
 done
 
 call "$ann" GET "/disputes/$id"    # "award":{"refund":2500,"seller_keeps":5500,"opinions":[…]}
+
+# Bo would rather pay a little more than risk an appeal.
+call "$bo" POST "/disputes/$id/offer" '{"refund": 3000}'
+call "$ann" POST "/disputes/$id/accept" '{"refund": 3000}'    # "status":"settled"
 ```
 
 ## Routes
@@ -61,24 +70,35 @@ call "$ann" GET "/disputes/$id"    # "award":{"refund":2500,"seller_keeps":5500,
 | Caller | Route | What it does |
 |-|-|-|
 | Marketplace | `PUT /trades/:id` | Records `buyer`, `seller`, `item` and `price`. It can be repeated, but not changed |
-| Marketplace | `POST /members/:member/key` | Returns the member's new `token`, which replaces any old one. Their seats and votes stay |
-| Marketplace | `DELETE /members/:member/key` | Ends the member's token, and takes away their seats and votes on undecided panels |
+| Marketplace | `POST /members/:member/key` | Returns the member's new `token`, which replaces any old one. Their seats, votes and offers stay |
+| Marketplace | `DELETE /members/:member/key` | Ends the member's token, withdraws their offers, and takes away their seats and votes on undecided panels |
 | Member | `GET /me` | Shows their paid purchases and sales, and the side that they'd sit on |
 | Buyer | `POST /disputes` | Takes `trade`, `problem` (`damaged` or `not_as_described`) and `statement` |
 | Seller | `POST /disputes/:id/answer` | Takes `statement` |
-| Party, marketplace | `GET /disputes/:id` | Shows the `status`, its `deadline`, the `award` and any `appeal` |
+| Party, marketplace | `GET /disputes/:id` | Shows the `status`, its `deadline`, the `offers`, and any `award`, `appeal` and `settlement` |
 | Party, marketplace | `GET /disputes` | Lists them, newest first. It takes `limit`, and a page's `next` as `from` |
 | Party | `POST /disputes/:id/appeal` | Sets the award aside, and queues the case for the larger panel |
+| Party | `POST /disputes/:id/offer` | Takes `refund`, which becomes their standing offer. Each party may make 20 |
+| Party | `DELETE /disputes/:id/offer` | Withdraws their standing offer |
+| Party | `POST /disputes/:id/accept` | Takes `refund`, and settles at that if it's the other party's standing offer |
+| Party | `POST /disputes/:id/concede` | Settles at 0 if they're the buyer, and at the whole price if they're the seller |
 | Member | `POST /seat` | Seats them and shows the case, or answers 204 if there's none for them |
 | Juror | `GET /seat` | Shows the case that's waiting for their vote |
 | Juror | `POST /disputes/:id/vote` | Takes `refund` and `reason` |
 | Anyone | `GET /healthz` | Says whether the service is up |
 
-A `status` is `awaiting_answer`, `deliberating`, `appealable` or `final`. Amounts are whole cents, up
-to 10^12. An id is 1 to 64 letters, digits, `-` or `_`, an item's name up to 500 bytes, and a statement
-or a reason up to 4,000. A refusal has a code in `error` and a `message`. A write that's repeated with
-the same `Idempotency-Key` header is done once. Each such key takes more memory than a trade, for a
-day, and reporting a trade is safe to repeat without one.
+A `status` is `awaiting_answer`, `deliberating`, `appealable`, `final` or `settled`. `offers` is such
+as `{"buyer": 5000, "seller": null}`, and a `settlement` such as
+`{"refund": 3000, "seller_keeps": 5000, "how": "agreed"}`, where `how` may also be `conceded`.
+
+Amounts are whole cents, up to 10^12. An id is 1 to 64 letters, digits, `-` or `_`, an item's name up
+to 500 bytes, and a statement or a reason up to 4,000. A refusal has a code in `error` and a
+`message`. A write that's repeated with the same `Idempotency-Key` header is done once. Each such key
+takes more memory than a trade, for a day. It keeps the reply, which for an offer is the whole
+dispute. Reporting a trade is safe to repeat without one.
+
+Data from before there were settlements opens as it is, with no offers. Back it up first if you may
+want to go back, since an earlier build refuses what this one writes.
 
 The data is kept in memory as well as on disk. With three million paid trades, that took 1 GB, and
 starting took 11 s. A request for a seat compares the member's trades with those of each party that
@@ -87,16 +107,19 @@ shops, with two million trades between them, it took a second. Other requests go
 case that's found is then checked again in a write, which gets about a second, and takes 0.1 s if
 the member and a party both have 200,000 trades.
 
-Ending a key rewrites every undecided dispute that the member sits on, in one change that other
-writes wait for. With 10,000 disputes that each held 20 KB of text, that took a second, and needed a
-memory limit of 1 GB. If memory is too short for it, the reply is 503 or 507 and nothing changes.
-Replacing the key by `POST` still locks the member out, until the `DELETE` can be sent again.
+Ending a key rewrites every undecided dispute that the member sits on, and each one where they have
+an offer, in one change that other writes wait for. With seats on 10,000 disputes that each held 20 KB
+of text, that took a second, and needed a memory limit of 1 GB. With offers on 30,000 of 8 KB, it took
+3 s and 0.9 GB. If memory is too short for it, the reply is 503 or 507 and nothing changes. Replacing
+the key by `POST` still locks the member out until the `DELETE` can be sent again, but their offers
+can be accepted meanwhile.
 
 ## What's proved
 
 These hold for every input, given that the store works as its authors say. They say nothing of a
-request that panics or runs out of time. The first three groups cover every route and the background
-job, including ones that are added later.
+request that panics or runs out of time. The first four groups cover every route and the background
+job, including ones that are added later. A panel is undecided until it makes an award, or its dispute
+is settled.
 
 **Seats**
 - Nobody is seated on their own dispute, or on that of someone with whom they have a reported trade
@@ -120,9 +143,18 @@ job, including ones that are added later.
 - A dispute has the parties and the price of the trade that was reported.
 - A panel has an award exactly when every possible set of remaining votes would give the same one.
   That award is halfway between the two middle proposals, rounded down.
-- A first award isn't final for 72 hours, and stays as it is unless a party appeals in that time.
-  After an appeal it's kept unchanged as the first award, and the new panel is larger.
-- A final dispute never changes.
+- A first award isn't final for 72 hours, and stays as it is unless a party appeals or settles in
+  that time. After an appeal it's kept unchanged as the first award, and the new panel is larger.
+- A final dispute never changes, so it's never settled.
+
+**Offers and settlements**
+- A dispute is settled only by one of its parties, through the routes for accepting and conceding.
+  It's settled at the other party's standing offer, or with everything going to the other party.
+- A settlement leaves the seats, the award and any appeal as they were, and a settled dispute never
+  changes.
+- Only a party makes their own offer, for no more than the price, and at most 20 times on a dispute.
+- Both offers end with an award or an appeal, and when the dispute becomes final or settled. The
+  change that ends a party's key leaves them no offer. Otherwise only its party ends an offer.
 
 **The functions behind today's routes**
 - Every valid vote is accepted, and saved as it was sent on the dispute that the path names.
@@ -134,13 +166,18 @@ job, including ones that are added later.
 - Experience and side are worked out from just the paid trades, by the rule in NOTES.md.
 - Acting on a dispute's deadlines frees each late juror's seat, and the queue then offers it.
 - The panels are 3 + 3 and 5 + 5, and the deadlines are set 48, 24 and 72 hours ahead.
+- A dispute takes every valid offer, withdrawal, acceptance and concession, and one that it refuses
+  changes nothing. An offer or an acceptance is for the amount that was sent, and an offer or a
+  withdrawal changes nothing but the offers. That the routes save these is only tested.
 - The two `GET` routes for disputes only show one to its parties and the marketplace.
 - In what they're shown, each award's refund and remainder add up to the price, and neither is
   negative. That includes the first award after an appeal. Its opinions are the counted votes.
+- They're shown the standing offers, and a settlement just when the status is `settled`. Its refund is
+  the one that was settled on, and its two amounts add up to the price.
 - What they're shown of a dispute doesn't depend on who its jurors are, their sides, who cast which
-  vote, lost seats, or any vote before its panel's award.
+  vote, lost seats, or any vote on a panel that has made no award, even after a settlement.
 - What a juror is shown of their case depends only on its id, the item, the price, both statements
-  and their own seat.
+  and their own seat, and so not on any offer.
 
 Those last two are about the record that a successful reply is made from. They leave out refusals,
 the other routes, and how long a reply takes.
@@ -148,26 +185,31 @@ the other routes, and how long a reply takes.
 ## What's checked at run time
 
 A change is refused if it edits or removes a trade, gives a trade a second dispute, or has a member
-owe two votes at once. `State.rules` also checks many rules of the first three groups again.
+owe two votes at once. `State.rules` also checks many rules of the first four groups again.
 
 ## What's only tested
 
 - That the store's ids sort by age, so that the lowest is the oldest, that the route for a seat
   searches the current data and saves the seat, and that the background job acts on each deadline.
 - That a member who owes a vote is shown that same case, and that the routes for a seat, a complaint,
-  an answer and an appeal accept what they should. The real server is compared with a slow model
-  over random histories, which covers these and the line above.
+  an answer, an appeal and settling accept what they should. The real server is compared with a slow
+  model over random histories, which covers these and the line above.
+- That a settlement releases those who owe it a vote, and the order of the refusals for settling.
 - Signing in, that only the buyer complains and only the seller answers, that the replies to writes
   only show a dispute to its parties, and the marketplace's routes. That includes that `DELETE` ends
-  the key, however many votes its member has, and that a 404 changes nothing.
+  the key, however many votes or offers its member has, and that a 404 changes nothing.
 - That `GET /me` shows the experience that was worked out, and as fast for a dealer as for anyone.
-- That data from before the rules on paid trades and ended keys opens with its seats and votes.
+- That data from before the rules on paid trades and ended keys opens with its seats and votes, and
+  with no offers.
 - That no reply or refusal, on any route, tells a party, the marketplace or another juror who has
   voted or lost a seat, or who gave which opinion. That's tried on a first panel and on an appeal,
   each with an expired and a struck seat, and for the ending of a juror's key. NOTES.md says what a
   volunteer or the marketplace can still find out.
+- That no reply or refusal tells a party whether a settled dispute had votes, or tells a juror of an
+  offer, or whether it was a settlement or an award that released them.
 - That a member's request saves nothing unless it changes a dispute, and that a long search holds up
   no other write. slow/search.stet tries that one, and is run by hand.
-- That acknowledged votes survive crashes, power losses and full disks, and that callers who act at
-  the same time can't overfill a panel, vote after its award, appeal twice, or keep a seat by taking
-  it as their trade with a party is reported or their key is ended.
+- That acknowledged votes and settlements survive crashes, power losses and full disks, and that
+  callers who act at the same time can't overfill a panel, vote after its award, appeal or settle
+  twice, accept an offer that has just ended, or keep a seat by taking it as their trade with a party
+  is reported or their key is ended.
