@@ -148,8 +148,8 @@ is settled.
 - A final dispute never changes, so it's never settled.
 
 **Offers and settlements**
-- A dispute is settled only by one of its parties, through the routes for accepting and conceding.
-  It's settled at the other party's standing offer, or with everything going to the other party.
+- A dispute is settled only by one of its parties, and either at the other party's standing offer, or
+  with everything going to the other party.
 - A settlement leaves the seats, the award and any appeal as they were, and a settled dispute never
   changes.
 - Only a party makes their own offer, for no more than the price, and at most 20 times on a dispute.
@@ -168,7 +168,8 @@ is settled.
 - The panels are 3 + 3 and 5 + 5, and the deadlines are set 48, 24 and 72 hours ahead.
 - A dispute takes every valid offer, withdrawal, acceptance and concession, and one that it refuses
   changes nothing. An offer or an acceptance is for the amount that was sent, and an offer or a
-  withdrawal changes nothing but the offers. That the routes save these is only tested.
+  withdrawal changes nothing but the offers. No other route accepts or concedes. That the routes save
+  these is only tested.
 - The two `GET` routes for disputes only show one to its parties and the marketplace.
 - In what they're shown, each award's refund and remainder add up to the price, and neither is
   negative. That includes the first award after an appeal. Its opinions are the counted votes.
