@@ -1,7 +1,18 @@
 # Notes
 
 ## Open questions about the spec
-There are none.
+The ticket on correcting a price doesn't say what happens once a dispute has votes or an outcome, and
+there it clashes with the rules below. They're kept, so these corrections get 409 `price_relied_on`.
+1. **Should a price be corrected after an award or a settlement?** It isn't, since that would change
+   the outcome, or its amounts wouldn't add up (rules 5, 6, 9 and 13). That includes a first award
+   that's under appeal, which is still shown. So an appeal is heard at the wrong price too.
+2. **What should become of a vote that's above the corrected price?** It stays as it was cast (rule
+   8). That does no harm to rule 5 until half of the panel has such votes, when the middle could be
+   above the price, so only then is the correction refused. Discarding those votes would let every
+   such correction through, but needs an exception to rule 8.
+3. **May the marketplace learn something from that refusal?** It's shown no vote (rule 14), but can
+   tell that three are above the price that it sent, and by trying prices, find the third highest.
+   To hide that, every lowering would have to be refused while a dispute is `deliberating`.
 
 ## Rules that must always hold
 1. Nobody judges their own dispute, or a party they have traded with.
@@ -26,8 +37,23 @@ There are none.
 13. A settled dispute never changes.
 14. No juror is shown an offer or a settlement, and nobody is shown a vote from a panel that made no
     award.
+15. Only the marketplace changes a price. A trade's buyer, seller and item never change, and no trade
+    is ever removed.
+16. Nobody is held to an offer that they made before the price changed.
 
 ## Other rules
+**Correcting a price**
+- The corrected price is the trade's and its dispute's from then on, for reports, experience, offers,
+  votes and refunds. Seats and deadlines stay, and jurors and parties aren't told of the change.
+- Votes that were already cast keep their amounts, so an opinion may be above the price. An award
+  never is.
+- If no remaining votes up to the new price could change the award, the correction makes it, as a
+  vote would. That releases the other jurors, and starts the 72 hours.
+- A concession gives the price as it is when the request arrives, even if it has just been corrected.
+- After 401, 403 and 400, the first of these applies: 404 for an unknown trade, 200 with no change for
+  the price that it already has, 409 `nothing_to_refund` for 0 if it has a dispute, and 409
+  `price_relied_on`. A refusal leaves the trade as it was too.
+
 **Who may sit**
 - Only a paid trade, whose price is above 0, counts toward experience and side, and in `GET /me`.
   That includes the trades that were stored before this rule.
@@ -80,9 +106,9 @@ There are none.
 - Offers settle nothing by themselves, even equal ones. An offer isn't the seller's answer, and moves
   no deadline.
 - Each party may make 20 offers on a dispute. Repeating an amount counts, and a refusal doesn't.
-  Nothing gives one back, not even an appeal or the ending of their key.
-- Both offers end when a panel makes an award, an appeal is lodged, or the dispute becomes `final` or
-  `settled`. The seller's answer, or its deadline, ends neither.
+  Nothing gives one back, not even an appeal, a corrected price or the ending of their key.
+- Both offers end when the price changes, a panel makes an award, an appeal is lodged, or the dispute
+  becomes `final` or `settled`. The seller's answer, or its deadline, ends neither.
 - Ending a party's key by `DELETE` withdraws all of their offers, and replacing it by `POST` doesn't.
   Neither undoes a settlement, even one that a thief made.
 - A settlement takes the dispute out of the queue, and releases those who owe it a vote. Its `award`
