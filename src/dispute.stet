@@ -183,6 +183,35 @@ pub fn Dispute.strike(edit self, juror: Str) {
   if @stage is not :settled(_) { @panel.strike(juror) }
 }
 
+// An award or a settlement divides the price, so the price stays once there has been either.
+pub fn Dispute.correct_price(edit self, price: Cents, now: Moment) {
+  claim succeeds
+    == (price > 0
+      and old @stage is not :settled(_)
+      and old @appeal is none
+      and panel.may_cost(old @panel, price))
+  claim if fails { identical(self, old self) } else { has_new_price(old self, self, price, now) }
+
+  if price == 0 { fail Refusal.nothing_to_refund }
+  if @stage is :settled(_) or @appeal is not none { fail Refusal.price_relied_on }
+
+  @panel.correct_price(price)
+  @trade.price = price
+  @offers.end_both()
+  if @panel.award is not none { @stage = :appealable(now + time_to_appeal) }
+}
+
+// Whether the dispute has that price and no offers, and nothing else has changed but for an award
+// that the price has settled.
+pub spec fn has_new_price(was: Dispute, dispute: Dispute, price: Cents, now: Moment) -> Bool {
+  dispute.trade == Trade { ..was.trade, price }
+    and dispute.offers == was.offers.ended()
+    and (dispute.trade_id, dispute.complaint, dispute.answer, dispute.panel.seats, dispute.appeal)
+      == (was.trade_id, was.complaint, was.answer, was.panel.seats, was.appeal)
+    and dispute.stage
+      == if dispute.panel.award is none { was.stage } else { Stage.appealable(now + 72h) }
+}
+
 // Sets the award aside, and puts the case back in the queue for a larger panel.
 pub fn Dispute.lodge_appeal(edit self, by: Side, now: Moment) {
   claim succeeds == (old @stage is :appealable(due) and now < due)

@@ -50,9 +50,8 @@ pub type Panel {
   claim @seats.count(seat => seat.side is :seller and seat.status is not :expired | :struck)
     <= @seats_per_side
 
-  claim every seat in @seats {
-    if seat.status is :voted(vote) { vote.refund <= @price }
-  }
+  // A vote can be above a price that was corrected after it, but too few are to reach the middle.
+  claim @seats.count(seat => seat.status is :voted(vote) and vote.refund > @price) < @seats_per_side
 
   claim if @award is some(refund) { refund <= @price }
 
@@ -62,9 +61,7 @@ pub type Panel {
     if award_is_current(old self) { award_is_current(self) }
   }
 
-  claim every method {
-    @price == old @price and @seats_per_side == old @seats_per_side
-  }
+  claim every method { @seats_per_side == old @seats_per_side }
 
   // Once a panel has made its award, nothing about it changes.
   claim every method {
@@ -159,6 +156,29 @@ pub fn Panel.vote(edit self, juror: Str, take vote: Vote, now: Moment) {
 
   @seats[at].status = :voted(vote)
   @award = settled(proposals(@seats), 2 * @seats_per_side, @price)
+}
+
+// Whether there's no award yet, and the middle can't come out above that price.
+pub spec fn may_cost(panel: Panel, price: Cents) -> Bool {
+  panel.award is none
+    and panel.seats.count(seat => seat.status is :voted(vote) and vote.refund > price)
+      < panel.seats_per_side
+}
+
+// The votes stay as they were cast. A lower price leaves the remaining ones less room, so it may
+// settle the award.
+pub fn Panel.correct_price(edit self, price: Cents) {
+  require price > 0
+  claim succeeds == may_cost(old self, price)
+  claim if fails { identical(self, old self) } else { @price == price and @seats == old @seats }
+
+  cast = proposals(@seats)
+  if @award is not none or cast.count(refund => refund > price) >= @seats_per_side {
+    fail Refusal.price_relied_on
+  }
+
+  @price = price
+  @award = settled(cast, 2 * @seats_per_side, price)
 }
 
 // Frees the seats of those who didn't vote in time.

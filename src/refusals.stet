@@ -16,5 +16,9 @@ pub fn to_error(refusal: Refusal) -> error.Error {
     :dispute_closed => error.conflict("That dispute is over.", code: "dispute_closed")
     :too_many_offers => error.conflict("You have used all of your offers.", code: "too_many_offers")
     :no_such_offer => error.conflict("There's no such offer standing.", code: "no_such_offer")
+    :price_relied_on => error.conflict(
+      "That trade's dispute has gone too far for that price.",
+      code: "price_relied_on",
+    )
   }
 }

@@ -34,3 +34,4 @@ pub type Refusal =
   | dispute_closed
   | too_many_offers
   | no_such_offer
+  | price_relied_on
