@@ -106,6 +106,8 @@ fn set_up_customer(name: Str) -> Customer {
     _ = scenes.report_trade("{name}-{item}", buyer_id, seller_id)
   }
 
+  expect scenes.correct_price("{name}-chair", 9000).status() == 200
+
   heard = Case { ..decided, id: scenes.complain(buyer, "{name}-rug").text_at("id") }
   expect seller.post("{heard.path()}/answer", scenes.answer_json).status() == 200
   sitting = heard.fill("{name}-juror", 3)

@@ -3,7 +3,7 @@ import ./dispute { Dispute }
 import ./history { Trade, Trades }
 import ./panel { Seat }
 import ./state { State }
-import ./terms { Refusal, Side }
+import ./terms { Cents, Refusal, Side }
 
 // Returns the id of the dispute that's waiting for this member's vote.
 pub fn awaiting_vote(state: State, member: Str) -> Text? {
@@ -247,6 +247,18 @@ fn strike(edit state: State, juror: Str, party: Str) {
 
     _ = state.disputes.update(id, dispute => dispute.strike(juror))
   }
+}
+
+// Gives a trade that has been reported, and any dispute about it, that price.
+pub fn correct_price(edit state: State, id: Str, price: Cents, now: Moment) {
+  trade = state.trades.get(id) else panic("the trade was found first")
+  if trade.price == price { return }
+
+  if state.disputes.find(it => it.trade, id) is some((dispute_id, _)) {
+    _ = state.disputes.update(dispute_id, dispute => dispute.correct_price(price, now))
+  }
+
+  state.trades.put(id, Trade { ..trade, price })
 }
 
 // Ends the member's key. They lose every seat and vote that they have on an undecided panel, and

@@ -32,6 +32,10 @@ pub fn report_trade(id: Str, buyer: Str, seller: Str, price: Int = 10_000) -> Re
   marketplace().put("/trades/{id}", trade_json(buyer, seller, price))
 }
 
+pub fn correct_price(id: Str, price: Int) -> Reply {
+  marketplace().put("/trades/{id}/price", json.object().put("price", price).finish())
+}
+
 // Gets the member a new key, and returns a client that sends it.
 pub fn member(id: Str) -> TestClient {
   as_user(id).with_login(marketplace().post("/members/{id}/key", ""))

@@ -133,8 +133,15 @@ pub State is saved_state.Stored {
   fn rules(before: State, after: State, edit tx: Tx) {
     State { keys, trades, disputes } = after
 
-    trades_are_kept = trades.all_old_rows(before.trades, _ => false)
-    tx.guard_rule("a trade is never edited or removed", trades_are_kept)
+    trades_are_kept = trades.all_changes(before.trades, (_, was, now) => {
+      earlier = was else return true
+      later = now else return false
+      tx.role == marketplace_role and later == Trade { ..earlier, price: later.price }
+    })
+
+    kept_trades_are_kept =
+      tx.keeps_rule("a trade only changes in its price, by the marketplace", trades_are_kept)
+    proved require kept_trades_are_kept
 
     final_is_fixed = disputes.all_old_rows(before.disputes, dispute => dispute.stage is not :final)
     kept_final_is_fixed = tx.keeps_rule("a final dispute never changes", final_is_fixed)
@@ -148,11 +155,20 @@ pub State is saved_state.Stored {
     follows_trade = disputes.all_changes(before.disputes, (_, was, now) => {
       dispute = now else return true
       earlier = was else return trades.get(dispute.trade_id) == dispute.trade
-      dispute.trade_id == earlier.trade_id and dispute.trade == earlier.trade
+      dispute.trade_id == earlier.trade_id
+        and (dispute.trade == earlier.trade or trades.get(dispute.trade_id) == dispute.trade)
     })
 
     kept_follows_trade = tx.keeps_rule("a dispute has its trade's parties and price", follows_trade)
     proved require kept_follows_trade
+
+    corrects_dispute = trades.all_changes(before.trades, (id, was, now) => {
+      if was is none { return true }
+      (_, dispute) = disputes.find(it => it.trade, id) else return true
+      now == dispute.trade
+    })
+
+    tx.guard_rule("a trade's price is corrected in its dispute too", corrects_dispute)
 
     seats_strangers = disputes.all_changes(before.disputes, (_, was, now) => {
       if now is some(dispute) { new_jurors_are_strangers(trades, was, dispute) } else { true }
@@ -426,7 +442,8 @@ fn offers_change_fairly(
   tx: Tx,
 ) -> Bool {
   (was, now) = (earlier.offers, later.offers)
-  has_new_facts = later.panel.award != earlier.panel.award
+  has_new_facts = later.trade.price != earlier.trade.price
+    or later.panel.award != earlier.panel.award
     or later.appeal != earlier.appeal
     or later.stage is :final | :settled(_)
   if has_new_facts {

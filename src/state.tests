@@ -25,13 +25,23 @@ fn broken_rule(
   "{try tx.broken_rule}"
 }
 
-test "a trade is never edited or removed" {
-  rule = "a trade is never edited or removed"
+test "a trade only changes in its price, by the marketplace" {
+  rule = "a trade only changes in its price, by the marketplace"
   var before = State {}
   before.trades.insert("lamp", trade("ann", "bo"))
   expect broken_rule(before, state => state.trades.insert("vase", trade("ann", "bo"))) is none
-  expect broken_rule(before, state => state.trades.put("lamp", trade("cy", "bo"))) == rule
-  expect broken_rule(before, state => state.trades.remove("lamp")) == rule
+
+  cheaper = Trade { ..trade("ann", "bo"), price: 500 }
+  expect broken_rule(before, role: marketplace_role, state => state.trades.put("lamp", cheaper))
+    is none
+  expect broken_rule(before, by: "bo", state => state.trades.put("lamp", cheaper)) == rule
+
+  role = each(0, marketplace_role)
+  for other in [trade("cy", "bo"), trade("ann", "cy"), Trade { ..cheaper, item: "a vase" }] {
+    expect broken_rule(before, role: role, state => state.trades.put("lamp", other)) == rule
+  }
+
+  expect broken_rule(before, role: role, state => state.trades.remove("lamp")) == rule
 }
 
 // Ann's dispute with Bo, which is waiting for jurors.
@@ -365,4 +375,29 @@ test "a dispute has its trade's parties and price" {
   expect broken_rule(before, state => state.disputes.insert("d", dearer)) == rule
   before.disputes.insert("d", lamp_dispute())
   expect broken_rule(before, state => state.disputes.put("d", dearer)) == rule
+}
+
+fn correct_lamp(edit state: State) { queue.correct_price(edit state, "lamp", 500, now) }
+
+test "a trade's price is corrected in its dispute too" {
+  var before = with_offer(lamp_dispute())
+  before.trades.insert("lamp", trade("ann", "bo"))
+  expect broken_rule(before, role: marketplace_role, state => correct_lamp(edit state)) is none
+  expect broken_rule(before, role: marketplace_role, state => {
+    state.trades.put("lamp", Trade { ..trade("ann", "bo"), price: 500 })
+  }) == "a trade's price is corrected in its dispute too"
+}
+
+test "no offer stands after a correction" {
+  var before = with_offer(lamp_dispute())
+  before.trades.insert("lamp", trade("ann", "bo"))
+
+  // This has the same offer and the same count as before.
+  var kept = lamp_dispute()
+  kept.correct_price(500, now)
+  kept.offer(:seller, 400, now)
+  expect broken_rule(before, role: marketplace_role, state => {
+    correct_lamp(edit state)
+    state.disputes.put("d", kept)
+  }) == offer_rule
 }

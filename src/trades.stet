@@ -1,14 +1,19 @@
-// The route by which the marketplace reports its trades.
+// The routes by which the marketplace reports its trades, and corrects their prices.
 import error
 import json { Json }
 import server/http { Request, Response, Staff }
 import server/verbs { Verbs }
+import ./access
 import ./history { Trade }
 import ./queue
+import ./refusals
 import ./state { database }
 import ./terms { Cents, Id, ItemName }
 
-pub fn add_routes(edit router: http.Router<Text>) { router.write("PUT /trades/:id", report) }
+pub fn add_routes(edit router: http.Router<Text>) {
+  router.write("PUT /trades/:id", report)
+  router.write("PUT /trades/:id/price", correct)
+}
 
 data Report is Json { buyer: Id, seller: Id, item: ItemName, price: Cents }
 
@@ -29,5 +34,18 @@ fn report(caller: Staff<Text>, request: Request, id: Id, sent: Report) -> Respon
 
     queue.record_trade(edit state, id, trade)
     http.json_of(201, sent)
+  })
+}
+
+data Correction is Json { price: Cents }
+
+fn correct(caller: Staff<Text>, request: Request, id: Id, sent: Correction) -> Response {
+  claim before queue.correct_price(_, trade_id, price, _) { trade_id == id and price == sent.price }
+
+  database.write(request, caller, (state, tx) => {
+    access.require_marketplace(tx)
+    Trade { buyer, seller, item, .. } = error.found(state.trades.get(id))
+    queue.correct_price(edit state, id, sent.price, tx.now) catch e { fail refusals.to_error(e) }
+    http.json_of(200, Report { buyer, seller, item, price: sent.price })
   })
 }
