@@ -3,14 +3,19 @@
 import random
 
 pub const member_count = 40
-pub const price = 3  // It's small so that the model can try every remaining vote.
+
+// A dispute starts at this price, and none is corrected to more. It's small so that the model can
+// try every remaining vote.
+pub const price = 3
 
 data ModelSeat { juror: Int, is_buyer: Bool, seated_at: Int, refund: Int? = none }
 
 // Times are in hours.
 data ModelCase {
+  trade: Int,  // its place in the order that they were reported
   buyer: Int,
   seller: Int,
+  price: Int,
   opened_at: Int,
   is_answered: Bool = false,
   per_side: Int = 3,
@@ -24,20 +29,20 @@ data ModelCase {
   settlement: (Int, Text)? = none,
 }
 
-// A trade is its buyer and its seller.
+data ModelTrade { buyer: Int, seller: Int, price: Int }
+
 pub type Model {
   hour: Int = 0,
-  trades: List<(Int, Int)> = [],
-  paid_trades: List<(Int, Int)> = [],
+  trades: List<ModelTrade> = [],
   cases: List<ModelCase> = [],
   refused_count: Int = 0,
 }
 
 fn Model.partners(self, member: Int) -> Set<Int> {
-  Set.of(@trades.filter_map(((a, b)) => if a == member {
-    b
-  } else if b == member {
-    a
+  Set.of(@trades.filter_map(trade => if trade.buyer == member {
+    trade.seller
+  } else if trade.seller == member {
+    trade.buyer
   } else {
     none
   }))
@@ -74,8 +79,9 @@ fn Model.ask(edit self, member: Int) -> Offer {
     if case.awaits(member) { return :seat(at, seat.is_buyer) }
   }
 
-  sellers = @paid_trades.filter(((buyer, _)) => buyer == member).map(((_, seller)) => seller)
-  buyers = @paid_trades.filter(((_, seller)) => seller == member).map(((buyer, _)) => buyer)
+  paid = @trades.filter(trade => trade.price > 0)
+  sellers = paid.filter(trade => trade.buyer == member).map(trade => trade.seller)
+  buyers = paid.filter(trade => trade.seller == member).map(trade => trade.buyer)
   is_buyer = sellers.size >= buyers.size
   if Set.of(if is_buyer { sellers } else { buyers }).size < 3 {
     @refused_count += 1
@@ -96,33 +102,39 @@ fn Model.ask(edit self, member: Int) -> Offer {
   :seat(at, is_buyer)
 }
 
-// Adds each award that `missing` more votes of `least` or more could lead to.
-fn add_outcomes(edit awards: Set<Int>, votes: [Int], missing: Int, least: Int) {
+// Adds each award that `missing` more votes from `least` to `most` could lead to.
+fn add_outcomes(edit awards: Set<Int>, votes: [Int], missing: Int, least: Int, most: Int) {
   if missing == 0 {
     in_order = votes.sorted()
     awards.add((in_order[votes.size / 2 - 1] + in_order[votes.size / 2]) / 2)
     return
   }
 
-  for next in least..=price { add_outcomes(edit awards, votes + [next], missing - 1, next) }
+  for next in least..=most {
+    add_outcomes(edit awards, votes + [next], missing - 1, next, most)
+  }
 }
 
-fn ModelCase.vote(edit self, member: Int, refund: Int, hour: Int) -> Bool {
-  if not @awaits(member) { return false }
+fn ModelCase.vote(edit self, member: Int, refund: Int, hour: Int) -> Text? {
+  if not @awaits(member) { return "not_seated" }
+  if refund > @price { return "over_price" }
   for edit seat in @seats {
     if seat.juror == member { seat.refund = refund }
   }
 
+  @award_if_certain(hour)
+  none
+}
+
+fn ModelCase.award_if_certain(edit self, hour: Int) {
   votes = @seats.filter_map(seat => seat.refund)
   var awards = Set<Int>()
-  add_outcomes(edit awards, votes, 2 * @per_side - votes.size, 0)
+  add_outcomes(edit awards, votes, 2 * @per_side - votes.size, 0, @price)
   if awards.size == 1 {
     @award = awards.keys()[0]
     @awarded_at = hour
     @offers.clear()
   }
-
-  true
 }
 
 fn ModelCase.appeal(edit self, hour: Int) -> Bool {
@@ -139,7 +151,7 @@ fn ModelCase.negotiate(edit self, is_buyer: Bool, move: Move, hour: Int) -> Text
   (own, other) = if is_buyer { (@buyer, @seller) } else { (@seller, @buyer) }
   match move {
     :offer(refund) => {
-      if refund > price { return "over_price" }
+      if refund > @price { return "over_price" }
       if @offered_by.count(member => member == own) == 20 { return "too_many_offers" }
       @offers[own] = refund
       @offered_by.push(own)
@@ -149,15 +161,14 @@ fn ModelCase.negotiate(edit self, is_buyer: Bool, move: Move, hour: Int) -> Text
       if @offers.get(other) != refund { return "no_such_offer" }
       @settlement = (refund, "agreed")
     }
-    :concede => @settlement = (if is_buyer { 0 } else { price }, "conceded")
+    :concede => @settlement = (if is_buyer { 0 } else { @price }, "conceded")
   }
 
   none
 }
 
 fn Model.trade(edit self, buyer: Int, seller: Int, cents: Int) {
-  @trades.push((buyer, seller))
-  if cents > 0 { @paid_trades.push((buyer, seller)) }
+  @trades.push(ModelTrade { buyer, seller, price: cents })
   for edit case in @cases {
     if case.award is not none { continue }
     parties = [case.buyer, case.seller]
@@ -166,6 +177,28 @@ fn Model.trade(edit self, buyer: Int, seller: Int, cents: Int) {
         or seat.juror == seller and parties.has(buyer))
     })
   }
+}
+
+fn Model.correct_price(edit self, trade: Int, cents: Int) -> Text? {
+  if @trades[trade].price == cents { return none }
+
+  hour = @hour
+  for edit case in @cases {
+    if case.trade != trade { continue }
+    if cents == 0 { return "nothing_to_refund" }
+
+    votes_above = case.seats.count(seat => seat.refund is some(refund) and refund > cents)
+    if not case.is_undecided() or case.first_award is not none or votes_above >= 3 {
+      return "price_relied_on"
+    }
+
+    case.price = cents
+    case.offers.clear()
+    case.award_if_certain(hour)
+  }
+
+  @trades[trade].price = cents
+  none
 }
 
 fn Model.end_key(edit self, member: Int) {
@@ -200,6 +233,7 @@ fn ModelCase.outcome(self, hour: Int) -> Outcome {
   is_over = status == "settled" or status == "final"
   Outcome {
     status,
+    price: @price,
     award: @award,
     proposals,
     first_award: @first_award,
@@ -214,6 +248,7 @@ pub type Move = offer(Int) | withdraw | accept(Int) | concede
 
 pub data Outcome {
   status: Text,
+  price: Int,
   award: Int?,
   proposals: List<Int>,
   first_award: Int?,
@@ -221,15 +256,17 @@ pub data Outcome {
   settlement: (Int, Text)?,  // the refund, and how it came about
 }
 
-// What's compared with the model. A Bool says whether the step was accepted.
+// What's compared with the model. A Bool says whether the step was accepted, and a Text is the code
+// of its refusal.
 pub trait Service {
   trade(edit self, id: Str, buyer: Int, seller: Int, cents: Int)
+  correct_price(edit self, id: Str, cents: Int) -> Text?
   open(edit self, trade_id: Str, buyer: Int, seller: Int)
   answer(edit self, at: Int) -> Bool
   ask(edit self, member: Int) -> Offer
-  vote(edit self, at: Int, member: Int, refund: Int) -> Bool
+  vote(edit self, at: Int, member: Int, refund: Int) -> Text?
   appeal(edit self, at: Int) -> Bool
-  negotiate(edit self, at: Int, is_buyer: Bool, move: Move) -> Text?  // the code of any refusal
+  negotiate(edit self, at: Int, is_buyer: Bool, move: Move) -> Text?
   end_key(edit self, member: Int)
   issue_key(edit self, member: Int)
   wait(edit self, hours: Int)
@@ -253,7 +290,14 @@ fn trade(
 
 fn open(edit model: Model, edit service: any Service, buyer: Int, seller: Int) {
   id = trade(edit model, edit service, buyer, seller)
-  model.cases.push(ModelCase { buyer, seller, opened_at: model.hour })
+  model.cases.push(ModelCase {
+    trade: model.trades.size - 1,
+    buyer,
+    seller,
+    price,
+    opened_at: model.hour,
+  })
+
   service.open(id, buyer, seller)
 }
 
@@ -298,6 +342,19 @@ fn take_partys_step(edit model: Model, edit service: any Service, edit rng: rand
     20..=28 => negotiate(edit model, edit service, at, is_buyer, :accept(refund))
     else => negotiate(edit model, edit service, at, is_buyer, :concede)
   }
+}
+
+// Half of these are of a disputed trade, mostly a recent one.
+fn correct_some_price(edit model: Model, edit service: any Service, edit rng: random.Rng) {
+  count = model.cases.size
+  at = if rng.below(2) == 0 {
+    model.cases[max(rng.below(count), rng.below(count))].trade
+  } else {
+    rng.below(model.trades.size)
+  }
+
+  cents = rng.below(price + 1)
+  expect service.correct_price("{at}", cents) == model.correct_price(at, cents)
 }
 
 fn take_random_step(edit model: Model, edit service: any Service, edit rng: random.Rng) {
@@ -348,6 +405,7 @@ pub fn play(edit service: any Service, seed: u64) -> Model {
   for _ in 0..420 {
     take_random_step(edit model, edit service, edit rng)
     if rng.below(8) == 0 { take_partys_step(edit model, edit service, edit rng) }
+    if rng.below(8) == 0 { correct_some_price(edit model, edit service, edit rng) }
     expect service.outcomes() == model.cases.map(case => case.outcome(model.hour))
   }
 
@@ -366,4 +424,10 @@ pub fn Model.has_refused_volunteer(self) -> Bool { @refused_count > 0 }
 
 pub fn Model.has_settled_with_jurors(self, how: Str) -> Bool {
   @cases.any(case => case.settlement?.1 == how and case.award is none and not case.seats.is_empty())
+}
+
+pub fn Model.has_awarded_with_vote_above_price(self) -> Bool {
+  @cases.any(case => {
+    case.award is not none and case.seats.any(seat => (seat.refund else 0) > case.price)
+  })
 }

@@ -24,6 +24,7 @@ fn outcome(dispute: Dispute) -> Outcome {
       :final => "final"
       :settled(_) => "settled"
     },
+    price: dispute.trade.price,
     award: dispute.panel.award,
     proposals: dispute.panel.opinions().map(vote => Int(vote.refund)),
     first_award: dispute.appeal?.first_panel.award,
@@ -35,6 +36,11 @@ fn outcome(dispute: Dispute) -> Outcome {
 BareQueue is Service {
   fn trade(edit self, id: Str, buyer: Int, seller: Int, cents: Int) {
     record_trade(edit @state, id, lamp(buyer, seller, cents))
+  }
+
+  fn correct_price(edit self, id: Str, cents: Int) -> Text? {
+    correct_price(edit @state, id, cents, @now) catch refusal { return refusal.name }
+    none
   }
 
   fn open(edit self, trade_id: Str, buyer: Int, seller: Int) {
@@ -68,9 +74,16 @@ BareQueue is Service {
     :seat(id.to_int() else panic("an id is a number"), is_buyer)
   }
 
-  fn vote(edit self, at: Int, member: Int, refund: Int) -> Bool {
+  fn vote(edit self, at: Int, member: Int, refund: Int) -> Text? {
     vote = Vote { refund, reason: "It's fair." }
-    is_accepted(edit @state, at, dispute => dispute.vote("{member}", vote, @now))
+    _ = @state.disputes.update(
+      case_id(at),
+      dispute => dispute.vote("{member}", vote, @now),
+    ) catch refusal {
+      return refusal.name
+    }
+
+    none
   }
 
   fn appeal(edit self, at: Int) -> Bool {
@@ -131,6 +144,10 @@ test "the model's runs refuse a volunteer who is no longer experienced" {
 test "the model's runs settle disputes that have jurors, in both ways" {
   how = each("agreed", "conceded")
   expect [1, 2, 3, 4, 5].any(seed => play(u64(seed)).has_settled_with_jurors(how))
+}
+
+test "the model's runs make an award with a vote that's above its corrected price" {
+  expect [1, 2, 3, 4, 5].any(seed => play(u64(seed)).has_awarded_with_vote_above_price())
 }
 
 test "a volunteer whose case changes after their search gets the next one, if there is one" {

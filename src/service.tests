@@ -2,7 +2,7 @@
 // that the store makes, and the deadlines are acted on by the background job.
 import json { Json }
 import server/scenarios { Reply, TestClient, kill, move_clock, start }
-import ./model { Move, Offer, Outcome, Service, member_count, price }
+import ./model { Move, Offer, Outcome, Service, member_count }
 import ./scenes {
   Case, answer_json, ask, complain, juror, marketplace, member, open_dispute, report_trade,
   with_server,
@@ -19,6 +19,7 @@ data Settlement { refund: Int, seller_keeps: Int, how: Text }
 data Shown {
   id: Text,
   status: Text,
+  price: Int,
   award: Award?,
   appeal: Appeal?,
   offers: Offers,
@@ -29,13 +30,14 @@ data Page is Json { disputes: List<Shown> }
 
 fn outcome(shown: Shown) -> Outcome {
   for award in [shown.award, shown.appeal?.first_award] {
-    if award is some(made) { expect made.refund + made.seller_keeps == price }
+    if award is some(made) { expect made.refund + made.seller_keeps == shown.price }
   }
 
-  if shown.settlement is some(made) { expect made.refund + made.seller_keeps == price }
+  if shown.settlement is some(made) { expect made.refund + made.seller_keeps == shown.price }
 
   Outcome {
     status: shown.status,
+    price: shown.price,
     award: shown.award?.refund,
     proposals: (shown.award?.opinions else []).map(opinion => opinion.refund),
     first_award: shown.appeal?.first_award.refund,
@@ -55,6 +57,11 @@ type Server { members: List<TestClient>, cases: List<Case> = [] }
 Server is Service {
   fn trade(edit self, id: Str, buyer: Int, seller: Int, cents: Int) {
     expect report_trade(id, "{buyer}", "{seller}", cents).status() == 201
+  }
+
+  fn correct_price(edit self, id: Str, cents: Int) -> Text? {
+    reply = scenes.correct_price(id, cents)
+    if reply.status() == 200 { none } else { reply.text_at("error") }
   }
 
   fn open(edit self, trade_id: Str, buyer: Int, seller: Int) {
@@ -77,9 +84,13 @@ Server is Service {
     :seat(at, reply.text_at("sits_as") == "buyer")
   }
 
-  fn vote(edit self, at: Int, member: Int, refund: Int) -> Bool {
+  fn vote(edit self, at: Int, member: Int, refund: Int) -> Text? {
     reply = @cases[at].vote(@members[member], refund)
-    reply.status() != 404 and is_accepted(reply, "not_seated")
+    match reply.status() {
+      204 => none
+      404 => "not_seated"  // They have never sat on it.
+      else => reply.text_at("error")
+    }
   }
 
   fn appeal(edit self, at: Int) -> Bool {
