@@ -93,6 +93,24 @@ test "whatever fails, an acknowledged settlement is kept, and releases its juror
   })
 }
 
+test "whatever fails, a trade and its dispute are corrected together" {
+  set_time_limit(5m)
+  with_server(() => {
+    lamp = open_dispute("lamp", "ann", "bo", 8000)
+    expect lamp.offer(lamp.seller, 700).status() == 200
+
+    reply = simulate(() => scenes.correct_price("lamp", 6000))
+    shown = lamp.show()
+    if reply.end is :status(200) or shown.int_at("price") == 6000 {
+      expect shown.int_at("price") == 6000 and shown.json_at("offers") == scenes.no_offers
+    } else {
+      expect shown.int_at("price") == 8000 and shown.int_at("offers.seller") == 700
+    }
+
+    expect scenes.report_trade("lamp", "ann", "bo", shown.int_at("price")).status() == 200
+  })
+}
+
 // A customer here is a buyer, a seller and their jurors, with a dispute in each stage that a route
 // acts on. No seat is left free for the next customer's volunteers.
 fn set_up_customer(name: Str) -> Customer {

@@ -171,6 +171,24 @@ test "a settlement tells nobody whether its panel had any votes" {
   })
 }
 
+// With a third vote it could, as NOTES.md says.
+test "correcting a price tells nobody of two votes that are above it" {
+  set_time_limit(120s)
+  two_worlds.run(with_server, worlds => {
+    case = open_dispute("lamp", "ann", "bo")
+    outsiders = [case.buyer, case.seller, marketplace(), anonymous()]
+    voters = jurors("voter", :buyer, 2)
+    _ = worlds.secretly(owner: voters[0], outsiders, () => give_opinions(case, voters))
+    for price in [20_000, 699, 1] { expect scenes.correct_price("lamp", price).status() == 200 }
+
+    try_again(case, voters[0])
+    for outsider in outsiders {
+      _ = outsider.post("{case.path()}/appeal", "")
+      _ = case.accept(outsider, 1)
+    }
+  })
+}
+
 // Each of these is refused, and a refusal could tell too.
 fn try_as_jurors(case: Case, panel: [TestClient]) {
   for member in panel {

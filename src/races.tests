@@ -2,7 +2,9 @@
 // right, and each has one exact outcome.
 import tasks
 import server/scenarios { Reply, move_clock, wait }
-import ./scenes { ask, end_key, juror, member, open_dispute, refusal, report_trade, with_server }
+import ./scenes {
+  ask, correct_price, end_key, juror, member, open_dispute, refusal, report_trade, with_server,
+}
 
 with scenarios
 
@@ -158,5 +160,41 @@ test "a volunteer who asks as a dispute is settled owes it no vote" {
     expect statuses == [200, 200] or statuses == [204, 200]
     expect jo.get("/seat").status() == 404
     expect lamp.vote(jo, 700).status() == if statuses[0] == 200 { 409 } else { 404 }
+  })
+}
+
+test "an offer can only be accepted before its price is corrected" {
+  with_server(() => {
+    lamp = open_dispute("lamp", "ann", "bo", 8000)
+    expect lamp.offer(lamp.seller, 5000).status() == 200
+    statuses = at_once(() => lamp.accept(lamp.buyer, 5000), () => correct_price("lamp", 6000))
+    shown = lamp.show()
+    if statuses == [200, 409] {
+      expect shown.int_at("price") == 8000 and shown.int_at("settlement.seller_keeps") == 3000
+    } else {
+      expect statuses == [409, 200] and shown.json_at("settlement") == "null"
+      expect shown.int_at("price") == 6000 and shown.json_at("offers") == scenes.no_offers
+    }
+  })
+}
+
+test "a deciding vote and a correction go by the same price" {
+  with_server(() => {
+    lamp = open_dispute("lamp", "ann", "bo", 8000)
+    panel = lamp.fill("juror", 2)
+    for voter in panel[1..] { expect lamp.vote(voter, 2500).status() == 204 }
+
+    statuses = at_once(() => lamp.vote(panel[0], 2500), () => correct_price("lamp", 6000))
+    expect (statuses, lamp.show().int_at("award.seller_keeps")) is ([204, 409], 5500)
+      | ([204, 200], 3500)
+  })
+}
+
+test "a trade that's made free as it's disputed ends up as just one of those" {
+  with_server(() => {
+    ann = member("ann")
+    expect report_trade("lamp", "ann", "bo", 8000).status() == 201
+    statuses = at_once(() => scenes.complain(ann, "lamp"), () => correct_price("lamp", 0))
+    expect (statuses, ann.get("/me").int_at("purchases")) is ([201, 409], 1) | ([409, 200], 0)
   })
 }

@@ -53,3 +53,11 @@ test "an old dispute starts with no offers, and can be settled" {
     expect member("jo").get("/seat").status() == 404
   })
 }
+
+test "an old trade and its dispute can be corrected" {
+  with_stopped_server(() => {
+    lamp = start_on_old_data()
+    expect scenes.correct_price(lamp.show().text_at("trade"), 6000).status() == 200
+    expect lamp.show().int_at("price") == 6000 and member("jo").get("/seat").int_at("price") == 6000
+  })
+}

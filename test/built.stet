@@ -42,6 +42,12 @@ pub fn report(id: Str, buyer: Str, seller: Str, item_size: Size = 500) {
   _ = client(marketplace_token).request("/trades/{id}", request)
 }
 
+pub fn correct_price(id: Str, price: Int) {
+  body = json.object().put("price", price).finish()
+  request = web.Request { method: "PUT", body: :json(body) }
+  _ = client(marketplace_token).request("/trades/{id}/price", request)
+}
+
 pub fn open_dispute(trade: Str, buyer: web.Client, seller: web.Client, statement: Str) -> Text {
   id = buyer.post_json<Opened>("/disputes", json.encode(Complaint { trade, statement })).id
   _ = seller.post_json<Opened>("/disputes/{id}/answer", json.encode(Answer { statement }))

@@ -4,7 +4,8 @@ import json { Json }
 import tasks
 import web
 import ./built {
-  Trade, client, highest_price, marketplace_token, member, open_dispute, report, start,
+  Trade, client, correct_price, highest_price, marketplace_token, member, open_dispute, report,
+  start,
 }
 
 const longest_statement = 4000
@@ -40,6 +41,18 @@ fn appeal_the_largest_dispute() -> Text {
   hear(id, 6, text)
   _ = member(seller).post("/disputes/{id}/appeal", :empty)
   hear(id, 10, text)
+  id
+}
+
+// Five jurors have voted, and two of those votes are above the new price.
+fn correct_the_largest_dispute() -> Text {
+  text = "\u{1}".repeat(longest_statement)
+  (trade, buyer, seller) = ("t".repeat(64), "b".repeat(64), "s".repeat(64))
+  report(trade, buyer, seller)
+  id = open_dispute(trade, member(buyer), member(seller), text)
+  hear(id, 5, text)
+  for price in [highest_price - 4, highest_price, highest_price - 3] { correct_price(trade, price) }
+  _ = member(seller).post("/disputes/{id}/concede", :empty)
   id
 }
 
@@ -102,6 +115,8 @@ fn refuse_a_dealer_with_two_partners() {
 
   importer = member("importer")
   if importer.get_json<Profile>("/me").sales != 100_000 { panic("the count is wrong") }
+  correct_price("crate-0", 0)
+  if importer.get_json<Profile>("/me").sales != 99_999 { panic("a free trade is counted") }
   if time_to_refuse(importer) > time_to_refuse(member("newcomer")) + 1ms {
     panic("a long history slowed the answer")
   }
@@ -128,11 +143,12 @@ fn main() {
   var server = start()
   id = appeal_the_largest_dispute()
   settled_id = settle_the_largest_dispute()
+  corrected_id = correct_the_largest_dispute()
   search_a_dealers_queue()
   refuse_a_dealer_with_two_partners()
   import_a_history_with_idempotency_keys()
 
-  // The award and the settlement are really on the disk.
+  // The award, the settlement and the correction are really on the disk.
   _ = exec.stop(server, :kill, 0s)
   server = start()
   dispute = client(marketplace_token).get_json<Dispute>("/disputes/{id}")
@@ -143,6 +159,11 @@ fn main() {
   settled = client(marketplace_token).get_json<Dispute>("/disputes/{settled_id}")
   if settled.settlement != (Settlement { refund: highest_price - 19, seller_keeps: 19 }) {
     panic("the settlement is wrong")
+  }
+
+  corrected = client(marketplace_token).get_json<Dispute>("/disputes/{corrected_id}")
+  if corrected.settlement != (Settlement { refund: highest_price - 3, seller_keeps: 0 }) {
+    panic("the correction is lost")
   }
 
   if exec.stop(server, :term, 10s) is not :exited(0) { panic("the server didn't stop cleanly") }
