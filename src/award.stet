@@ -34,7 +34,7 @@ pub fn middle(proposals: [Cents]) -> Cents {
 pub fn settled(cast: [Cents], size: Int, price: Cents) -> Cents? {
   require size >= 2 and size % 2 == 0 and cast.size <= size
   claim if cast.size == size { result == middle(cast) }
-  claim if result is some(award) and cast.all(each => each <= price) { award <= price }
+  claim if result is some(award) and 2 * cast.count(each => each > price) < size { award <= price }
 
   lowest = middle(cast + List.filled(size - cast.size, Cents(0)))
   highest = middle(cast + List.filled(size - cast.size, price))
@@ -73,7 +73,8 @@ pub proof fn losing_a_vote_settles_nothing(
   size: Int,
   price: Cents,
 ) {
-  require 2 <= size <= 1000 and size % 2 == 0 and lost <= price
+  require 2 <= size <= 1000 and size % 2 == 0
+  require 2 * (earlier + [lost] + later).count(each => each > price) < size
 
   claim if earlier.size + later.size < size
       and settled(earlier + [lost] + later, size, price) is none {
@@ -86,6 +87,13 @@ pub proof fn losing_a_vote_settles_nothing(
     highest = earlier + [lost] + later + List.filled(missing, price)
     raising_never_lowers(earlier + later + List.filled(missing + 1, Cents(0)), lowest)
     raising_never_lowers(lowest, highest)
+
+    // If the lost vote was above the price, it was above both middle ones too.
+    prove 2 * count_up_to(highest, price) > size
+    prove every amount: Cents {
+      if amount >= price { 2 * count_up_to(highest, amount) > size }
+    }
+
     raising_never_lowers(highest, earlier + later + List.filled(missing + 1, price))
   }
 }
@@ -94,19 +102,21 @@ spec fn count_up_to(proposals: [Cents], amount: Int) -> Int {
   proposals.count(each => each <= amount)
 }
 
-// `high` is `low` with some of its proposals raised, in any order.
+// `high` is `low` with some of its proposals raised, in any order. Any that are above both middle
+// ones may also be lowered, so long as they stay there.
 proof fn raising_never_lowers(low: [Cents], high: [Cents]) {
   require 2 <= low.size <= 1000 and low.size % 2 == 0 and high.size == low.size
-  require every amount: Cents { count_up_to(high, amount) <= count_up_to(low, amount) }
+  require every amount: Cents {
+    count_up_to(high, amount) <= count_up_to(low, amount) or 2 * count_up_to(low, amount) > low.size
+  }
 
   claim middle(low) <= middle(high)
 
   half = low.size / 2
 
-  // `low` has at least as many proposals up to each of `high`'s two middle ones, so its own two
-  // are no higher.
-  prove count_up_to(high, ranked(high, half - 1)) <= count_up_to(low, ranked(high, half - 1))
-  prove count_up_to(high, ranked(high, half)) <= count_up_to(low, ranked(high, half))
+  // `low` has enough proposals up to each of `high`'s two middle ones for its own to be no higher.
+  prove count_up_to(low, ranked(high, half - 1)) >= half
+  prove count_up_to(low, ranked(high, half)) > half
   prove ranked(low, half - 1) <= ranked(high, half - 1)
   prove ranked(low, half) <= ranked(high, half)
 }

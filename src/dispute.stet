@@ -184,12 +184,13 @@ pub fn Dispute.strike(edit self, juror: Str) {
 }
 
 // An award or a settlement divides the price, so the price stays once there has been either.
+pub spec fn Dispute.may_cost(self, price: Cents) -> Bool {
+  price > 0 and @stage is not :settled(_) and @appeal is none and panel.may_cost(@panel, price)
+}
+
 pub fn Dispute.correct_price(edit self, price: Cents, now: Moment) {
-  claim succeeds
-    == (price > 0
-      and old @stage is not :settled(_)
-      and old @appeal is none
-      and panel.may_cost(old @panel, price))
+  require price != @trade.price
+  claim succeeds == (old self).may_cost(price)
   claim if fails { identical(self, old self) } else { has_new_price(old self, self, price, now) }
 
   if price == 0 { fail Refusal.nothing_to_refund }

@@ -24,6 +24,11 @@ fn proposals(seats: [Seat]) -> List<Cents> {
       == seats.count(seat => seat.status is :voted(vote) and vote.refund == amount)
   }
 
+  claim every amount: Cents {
+    result.count(each => each > amount)
+      == seats.count(seat => seat.status is :voted(vote) and vote.refund > amount)
+  }
+
   claim result.size
     <= seats.count(seat => seat.fills(:buyer)) + seats.count(seat => seat.fills(:seller))
 

@@ -251,6 +251,33 @@ fn strike(edit state: State, juror: Str, party: Str) {
 
 // Gives a trade that has been reported, and any dispute about it, that price.
 pub fn correct_price(edit state: State, id: Str, price: Cents, now: Moment) {
+  spec was = (old state).trades.row(id)
+
+  claim if fails or was?.price == price { identical(state, old state) }
+  claim if succeeds and was is some(earlier) { state.trades.row(id) == Trade { ..earlier, price } }
+  claim state.trades.differs_only_at(old state.trades, id) and identical(state.keys, old state.keys)
+
+  // Only its own dispute can refuse it.
+  claim if fails {
+    any other: Text {
+      state.disputes.row(other) is some(own) and own.trade_id == id and not own.may_cost(price)
+    }
+  }
+
+  claim if succeeds and was?.price != price {
+    every other: Text {
+      match ((old state).disputes.row(other), state.disputes.row(other)) {
+        (some(earlier), some(later)) => if earlier.trade_id == id {
+          earlier.may_cost(price) and dispute.has_new_price(earlier, later, price, now)
+        } else {
+          later == earlier
+        }
+        (none, none) => true
+        else => false
+      }
+    }
+  }
+
   trade = state.trades.get(id) else panic("the trade was found first")
   if trade.price == price { return }
 

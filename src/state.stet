@@ -50,6 +50,10 @@ pub DisputeIndexes is store.Indexes<Text, Dispute> {
       @party.has(key) == ((old @party).has(key) or dispute.trade.side_of(key) is not none)
     }
 
+    claim every key: Text {
+      @trade.has(key) == ((old @trade).has(key) or key == dispute.trade_id)
+    }
+
     @trade.add_unique(dispute.trade_id)
     @party.add(dispute.trade.buyer)
     @party.add(dispute.trade.seller)
@@ -113,7 +117,14 @@ spec fn has_only_strangers(trades: Trades, dispute: Dispute) -> Bool {
   }
 }
 
-pub proof fn new_state_is_valid() { claim State {}.is_valid() }
+// Each dispute has its trade as that is now, so no correction misses one.
+spec fn State.prices_agree(self) -> Bool {
+  every id: Text {
+    if @disputes.row(id) is some(dispute) { @trades.row(dispute.trade_id) == dispute.trade }
+  }
+}
+
+pub proof fn new_state_is_valid() { claim State {}.is_valid() and State {}.prices_agree() }
 
 pub const database = saved_state.Database<State>.new()
 
@@ -155,8 +166,10 @@ pub State is saved_state.Stored {
     follows_trade = disputes.all_changes(before.disputes, (_, was, now) => {
       dispute = now else return true
       earlier = was else return trades.get(dispute.trade_id) == dispute.trade
+      price = dispute.trade.price
       dispute.trade_id == earlier.trade_id
-        and (dispute.trade == earlier.trade or trades.get(dispute.trade_id) == dispute.trade)
+        and dispute.trade == Trade { ..earlier.trade, price }
+        and (price == earlier.trade.price or trades.get(dispute.trade_id)?.price == price)
     })
 
     kept_follows_trade = tx.keeps_rule("a dispute has its trade's parties and price", follows_trade)
@@ -277,6 +290,7 @@ pub State is saved_state.Stored {
 
     if not tx.skips_proof {
       proved require if before.is_valid() { after.is_valid() }
+      proved require if before.prices_agree() { after.prices_agree() }
       proved require seats_nobody_close(before, after)
       proved require seats_nobody_inexperienced(before, after)
       proved require ended_keys_have_no_say(before, after)
