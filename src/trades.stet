@@ -45,7 +45,11 @@ fn correct(caller: Staff<Text>, request: Request, id: Id, sent: Correction) -> R
   database.write(request, caller, (state, tx) => {
     access.require_marketplace(tx)
     Trade { buyer, seller, item, .. } = error.found(state.trades.get(id))
-    queue.correct_price(edit state, id, sent.price, tx.now) catch e { fail refusals.to_error(e) }
+    queue.correct_price(edit state, id, sent.price, tx.now) catch e {
+      if e is not :nothing_to_refund { fail refusals.to_error(e) }
+      fail error.conflict("A trade that has a dispute can't be free.", code: "nothing_to_refund")
+    }
+
     http.json_of(200, Report { buyer, seller, item, price: sent.price })
   })
 }
