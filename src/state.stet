@@ -413,7 +413,10 @@ fn seat_changes_fairly(
   if now.status == was.status { return true }
 
   match now.status {
-    :voted(_) => was.status is :due_by(due) and tx.now < due and is_made_by(tx, was.juror)
+    :voted(vote) => was.status is :due_by(due)
+      and tx.now < due
+      and is_made_by(tx, was.juror)
+      and vote.refund <= dispute.trade.price
     :expired => was.status is :due_by(due) and due <= tx.now
     :struck => has_traded_with_party(after.trades, was.juror, dispute)
       or ends_key(before, after, was.juror, tx)

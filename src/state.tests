@@ -182,6 +182,14 @@ test "a vote is only saved by its own juror, in time" {
   expect broken_rule(before, by: "ann", state => vote_as_jo(edit state, 400)) == seat_rule
 }
 
+test "a new vote is for no more than the price, though an earlier one may be" {
+  expect broken_rule(with_jo_seated(), state => {
+    edit_dispute(edit state, dispute => dispute.correct_price(2000, now))
+    vote_as_jo(edit state, 1001)
+    edit_dispute(edit state, dispute => dispute.correct_price(1000, now))
+  }) == seat_rule
+}
+
 test "a vote isn't changed or taken back, even by its juror" {
   var before = with_jo_seated(), changed = with_jo_seated()
   vote_as_jo(edit before, 400)
