@@ -14,6 +14,10 @@ offer, or concedes everything. The service moves no money. The marketplace pays 
 a dispute's `status` is `settled`, and the `award` only when it's `final`. **A settled dispute may
 still show an `award`,** which is only there for the record.
 
+The marketplace can correct a trade's price. Any dispute about it then goes by the new one, and both
+offers end. **It has to do that before the dispute's first award or a settlement,** and before three
+jurors have voted for more than the new price. Otherwise it gets 409 `price_relied_on`.
+
 A member is experienced once they have paid trades with three different members, on the side where
 they have more paid trades. **Accounts that pay each other can still qualify,** and four of them can
 then decide a case. Trades alone can't reveal that, so the service doesn't try to. If the marketplace
@@ -69,7 +73,8 @@ call "$ann" POST "/disputes/$id/accept" '{"refund": 3000}'    # "status":"settle
 
 | Caller | Route | What it does |
 |-|-|-|
-| Marketplace | `PUT /trades/:id` | Records `buyer`, `seller`, `item` and `price`. It can be repeated, but not changed |
+| Marketplace | `PUT /trades/:id` | Records `buyer`, `seller`, `item` and `price`. It can be repeated, but only with the trade as it now stands |
+| Marketplace | `PUT /trades/:id/price` | Takes `price`, and returns the corrected trade. A trade that has a dispute can't be made free |
 | Marketplace | `POST /members/:member/key` | Returns the member's new `token`, which replaces any old one. Their seats, votes and offers stay |
 | Marketplace | `DELETE /members/:member/key` | Ends the member's token, withdraws their offers, and takes away their seats and votes on undecided panels |
 | Member | `GET /me` | Shows their paid purchases and sales, and the side that they'd sit on |
@@ -97,8 +102,8 @@ to 500 bytes, and a statement or a reason up to 4,000. A refusal has a code in `
 takes more memory than a trade, for a day. It keeps the reply, which for an offer is the whole
 dispute. Reporting a trade is safe to repeat without one.
 
-Data from before there were settlements opens as it is, with no offers. Back it up first if you may
-want to go back, since an earlier build refuses what this one writes.
+An earlier build's data opens as it is, with no offers if it's from before there were any. Back it up
+first if you may want to go back, since an earlier build refuses what this one writes.
 
 The data is kept in memory as well as on disk. With three million paid trades, that took 1 GB, and
 starting took 11 s. A request for a seat compares the member's trades with those of each party that
@@ -117,9 +122,16 @@ can be accepted meanwhile.
 ## What's proved
 
 These hold for every input, given that the store works as its authors say. They say nothing of a
-request that panics or runs out of time. The first four groups cover every route and the background
+request that panics or runs out of time. The first five groups cover every route and the background
 job, including ones that are added later. A panel is undecided until it makes an award, or its dispute
 is settled.
+
+**Prices**
+- Only the marketplace changes a price. A trade's buyer, seller and item never change, and no trade is
+  removed.
+- A dispute has its trade's parties and its current price, so a correction changes both or neither.
+- The change that gives a dispute a new price leaves it no offer, and gives none of the 20 back.
+- A price never changes once its dispute has had an award or a settlement.
 
 **Seats**
 - Nobody is seated on their own dispute, or on that of someone with whom they have a reported trade
@@ -134,13 +146,13 @@ is settled.
 
 **Votes**
 - A vote is only recorded by its own juror, on their unused seat, in time, and for no more than the
-  price.
+  price at that time.
+- Fewer than half of a panel's seats ever hold a vote that's above the price.
 - Nothing else changes a seat, except that an unused one expires after its deadline, and that one is
   struck if its juror has traded with a party, or as the marketplace ends their key. So a lost seat
   or vote never comes back.
 
 **Awards**
-- A dispute has the parties and the price of the trade that was reported.
 - A panel has an award exactly when every possible set of remaining votes would give the same one.
   That award is halfway between the two middle proposals, rounded down.
 - A first award isn't final for 72 hours, and stays as it is unless a party appeals or settles in
@@ -158,6 +170,11 @@ is settled.
 
 **The functions behind today's routes**
 - Every valid vote is accepted, and saved as it was sent on the dispute that the path names.
+- A correction gives the trade in the path the price that was sent. The same price changes nothing,
+  and nor does a refusal. Another price is refused just when the trade's dispute would be free, has
+  had an award or a settlement, or has half of its panel's votes above that price.
+- A correction changes no other trade or dispute, and no seat or vote. It only moves its dispute's
+  status or deadline by making an award that no remaining votes could change.
 - `POST /seat` gives the oldest case as of its search, taking the lowest id as the oldest. The search
   finds the lowest that the caller may judge, if there is one, and the change starts from just that
   id. They're seated there, or if that's no longer open to them, on the next one that is, and the
@@ -185,8 +202,8 @@ the other routes, and how long a reply takes.
 
 ## What's checked at run time
 
-A change is refused if it edits or removes a trade, gives a trade a second dispute, or has a member
-owe two votes at once. `State.rules` also checks many rules of the first four groups again.
+A change is refused if it gives a trade a second dispute, or has a member owe two votes at once.
+`State.rules` also checks many rules of the first five groups again.
 
 ## What's only tested
 
@@ -198,19 +215,21 @@ owe two votes at once. `State.rules` also checks many rules of the first four gr
 - That a settlement releases those who owe it a vote, and the order of the refusals for settling.
 - Signing in, that only the buyer complains and only the seller answers, that the replies to writes
   only show a dispute to its parties, and the marketplace's routes. That includes that `DELETE` ends
-  the key, however many votes or offers its member has, and that a 404 changes nothing.
+  the key, however many votes or offers its member has, and that a 404 changes nothing. It also
+  includes a correction's reply, and the order of its refusals.
 - That `GET /me` shows the experience that was worked out, and as fast for a dealer as for anyone.
 - That data from before the rules on paid trades and ended keys opens with its seats and votes, and
   with no offers.
 - That no reply or refusal, on any route, tells a party, the marketplace or another juror who has
   voted or lost a seat, or who gave which opinion. That's tried on a first panel and on an appeal,
-  each with an expired and a struck seat, and for the ending of a juror's key. NOTES.md says what a
-  volunteer or the marketplace can still find out.
+  each with an expired and a struck seat, for the ending of a juror's key, and for a correction to
+  below two votes. **A refused correction does tell the marketplace that three votes are above its
+  price.** NOTES.md says what else a volunteer or the marketplace can find out.
 - That no reply or refusal tells a party whether a settled dispute had votes, or tells a juror of an
   offer, or whether it was a settlement or an award that released them.
 - That a member's request saves nothing unless it changes a dispute, and that a long search holds up
   no other write. slow/search.stet tries that one, and is run by hand.
-- That acknowledged votes and settlements survive crashes, power losses and full disks, and that
-  callers who act at the same time can't overfill a panel, vote after its award, appeal or settle
-  twice, accept an offer that has just ended, or keep a seat by taking it as their trade with a party
-  is reported or their key is ended.
+- That acknowledged votes, settlements and corrections survive crashes, power losses and full disks,
+  and that callers who act at the same time can't overfill a panel, vote after its award, appeal or
+  settle twice, accept an offer that has just ended, dispute a trade as it's made free, or keep a seat
+  by taking it as their trade with a party is reported or their key is ended.
