@@ -122,24 +122,24 @@ can be accepted meanwhile.
 ## What's proved
 
 These hold for every input, given that the store works as its authors say. They say nothing of a
-request that panics or runs out of time. The first five groups cover every route and the background
-job, including ones that are added later. A panel is undecided until it makes an award, or its dispute
-is settled.
+request that panics, or runs out of time or memory. The first five groups cover every route and the
+background job, including ones that are added later. A panel is undecided until it makes an award, or
+its dispute is settled.
 
 **Prices**
 - Only the marketplace changes a price. A trade's buyer, seller and item never change, and no trade is
   removed.
 - A dispute has its trade's parties and its current price, so a correction changes both or neither.
-- The change that gives a dispute a new price leaves it no offer, and gives none of the 20 back.
+- A new price ends both offers on its dispute, and they still count toward each party's 20.
 - A price never changes once its dispute has had an award or a settlement.
 
 **Seats**
 - Nobody is seated on their own dispute, or on that of someone with whom they have a reported trade
   or three partners in common at that time.
-- Nobody keeps a seat or a vote on an undecided panel once their trade with a party is reported.
+- Nobody keeps a seat or a vote on an undecided panel once their trade with a party is recorded.
+  That its report succeeds isn't proved, and with very many such votes it doesn't (REVIEWS.md).
 - Nobody is seated without paid trades with three different members on the side where they sit.
-- The change that ends a member's key makes no award, and leaves them no seat or vote on an
-  undecided panel.
+- Ending a member's key takes away their seats and votes on undecided panels, and makes no award.
 - Nobody sits twice on one dispute, counting lost seats and the appeal.
 - Buyers and sellers have the same number of seats, and neither side fills more than its own.
 - Members only take seats for themselves, and on the side that their paid trades give them at the time.
@@ -147,10 +147,9 @@ is settled.
 **Votes**
 - A vote is only recorded by its own juror, on their unused seat, in time, and for no more than the
   price at that time.
-- Fewer than half of a panel's seats ever hold a vote that's above the price.
-- Nothing else changes a seat, except that an unused one expires after its deadline, and that one is
-  struck if its juror has traded with a party, or as the marketplace ends their key. So a lost seat
-  or vote never comes back.
+- A correction can leave earlier votes above the price, but always on fewer than half of the seats.
+- A vote never changes. A juror only loses their seat or vote by not voting in time, by trading with a
+  party, or when the marketplace ends their key. Once lost, it never comes back.
 
 **Awards**
 - A panel has an award exactly when every possible set of remaining votes would give the same one.
@@ -165,31 +164,31 @@ is settled.
 - A settlement leaves the seats, the award and any appeal as they were, and a settled dispute never
   changes.
 - Only a party makes their own offer, for no more than the price, and at most 20 times on a dispute.
-- Both offers end with an award or an appeal, and when the dispute becomes final or settled. The
-  change that ends a party's key leaves them no offer. Otherwise only its party ends an offer.
+- Both offers end with a new price, an award or an appeal, and when the dispute becomes final or
+  settled. Ending a party's key ends all of their offers. Otherwise only its party ends an offer.
 
 **The functions behind today's routes**
-- Every valid vote is accepted, and saved as it was sent on the dispute that the path names.
+
+These are proved of the functions that do the work. It's only tested that a route always calls its
+function, gives it the right time, saves the change and sends back the answer.
+- Every valid vote is accepted, and recorded as it was sent on the dispute that the path names.
 - A correction gives the trade in the path the price that was sent. The same price changes nothing,
-  and nor does a refusal. Another price is refused just when the trade's dispute would be free, has
-  had an award or a settlement, or has half of its panel's votes above that price.
+  and nor does a refusal. A new price is refused just when the trade has a dispute, and the price is
+  0, or there has been an award or a settlement, or three votes are above that price.
 - A correction changes no other trade or dispute, and no seat or vote. It only moves its dispute's
   status or deadline by making an award that no remaining votes could change.
-- `POST /seat` gives the oldest case as of its search, taking the lowest id as the oldest. The search
-  finds the lowest that the caller may judge, if there is one, and the change starts from just that
-  id. They're seated there, or if that's no longer open to them, on the next one that is, and the
-  reply is made from that dispute. A member who owes a vote has no search. If that seat has just
-  gone, their change is only proved to start from the front of the queue, and to miss no case.
+- A volunteer is seated on the oldest case that was open to them when they asked, and is shown that
+  one. If it's no longer open to them, they get the next that is. "Oldest" means the lowest id. If
+  their last seat runs out as they ask, it's only proved that they get a case if there's one for them.
 - Experience and side are worked out from just the paid trades, by the rule in NOTES.md.
 - Acting on a dispute's deadlines frees each late juror's seat, and the queue then offers it.
 - The panels are 3 + 3 and 5 + 5, and the deadlines are set 48, 24 and 72 hours ahead.
 - A dispute takes every valid offer, withdrawal, acceptance and concession, and one that it refuses
   changes nothing. An offer or an acceptance is for the amount that was sent, and an offer or a
-  withdrawal changes nothing but the offers. No other route accepts or concedes. That the routes save
-  these is only tested.
+  withdrawal changes nothing but the offers. No other route accepts or concedes.
 - The two `GET` routes for disputes only show one to its parties and the marketplace.
 - In what they're shown, each award's refund and remainder add up to the price, and neither is
-  negative. That includes the first award after an appeal. Its opinions are the counted votes.
+  negative. Its opinions are the counted votes. That goes for a first award after an appeal too.
 - They're shown the standing offers, and a settlement just when the status is `settled`. Its refund is
   the one that was settled on, and its two amounts add up to the price.
 - What they're shown of a dispute doesn't depend on who its jurors are, their sides, who cast which
@@ -197,8 +196,8 @@ is settled.
 - What a juror is shown of their case depends only on its id, the item, the price, both statements
   and their own seat, and so not on any offer.
 
-Those last two are about the record that a successful reply is made from. They leave out refusals,
-the other routes, and how long a reply takes.
+Those last two only cover how a dispute or a case is shown. They don't cover what a refusal, another
+route or the time that a reply takes may give away.
 
 ## What's checked at run time
 
