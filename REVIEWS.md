@@ -63,3 +63,64 @@ gaps that you settled after the first review aren't repeated.
 mostly stop at the functions that they call. In a copy, all 180 were still proved when one route
 dropped a vote of 4242, another refused a price of 4242, and a third gave the seller one hour to
 answer. README.md is corrected on both points.
+
+## 2027-01-09, a second review, at 7ef1acb
+The code hasn't changed since the review above, so its bugs and gaps are still open.
+
+### Bug
+1. **A dealer whose case is filled as they ask is refused, and holds up every other write.** It takes
+   a large marketplace, and asking again works.
+   - Input: The marketplace of slow/search.stet, where 100 shops with 30,000 sales each have a dispute.
+     Two dealers, also with 30,000 sales each, have three customers in common with every shop. Ann's
+     lamp is older than the shops' disputes, and has one seller's seat left. Her vase is younger.
+     Both dealers send `POST /seat` at the same time.
+   - Right answer: One gets the lamp, and the other gets the vase. NOTES.md gives a volunteer "the next
+     one if it has just been filled". README.md says that other requests go on during a search of
+     this size, and that a long search holds up no other write.
+   - What it did: In four tries out of six, the second dealer got 422 `over_cpu`, "ask for less at
+     once", and the report of an unrelated trade waited for a second. With four dealers, up to three
+     got 422, and that report waited for up to 3 s.
+   - One dealer can do it alone, by sending their vote on the lamp and `POST /seat` together. That
+     was 422 in two tries out of six, with the same wait.
+
+### For the owner to decide
+README.md or NOTES.md names the limit behind each of these.
+1. **A juror can vote on a price that they never saw.** Four jurors were shown 80000, and the price was
+   then corrected to 8000. Each voted 8000, "A tenth back.", and got 204, so the award was the whole
+   price. These votes came after the correction, so discarding earlier ones wouldn't help.
+2. **A thief's concession is for good, even before it's paid.** Bo's key conceded 8000, and the dispute
+   stayed `settled` when that key was ended straight after. Ending a key does withdraw its offers, but
+   a thief who concedes needs none. They can also use up all 20 offers, and Bo's first with a new key
+   was then 409 `too_many_offers`.
+3. **When memory is full, parties can't appeal or answer, and the service still looks well.** With
+   `STET_MEMORY=256M` and some 285,000 trades, an appeal and an answer were 507, while a vote and an
+   acceptance went through. Deadlines go by the clock, as in an outage, but `GET /healthz` said `ok`.
+   It also said so when a replaced data file made every write 503.
+4. **A very large dealer can be refused every time.** A volunteer and the seller in their next case
+   each had two million sales, with no customer in common. `POST /seat` was 422 `over_cpu`, three
+   times out of three. With one million each it worked.
+
+An appeal ignores its body too, like the concession in the first bug above. One that's sent with a
+`statement` gets 200, and the statement is dropped. Issuing and ending a key both accept the body `{`.
+
+### What else I tried, and found right
+- 28 callers at once for 90 s, on a copy whose deadlines were seconds. They took 46,000 seats on 3,600
+  disputes, among expiries, appeals, offers, corrections, new links and ended keys. There was no 5xx,
+  nobody sat twice, and each award followed from its acknowledged votes. The real build then showed
+  that data unchanged.
+- 50,000 deadlines that had passed during an outage, with a kill while they were caught up. It took 2 s.
+- Data from the builds before each of the last three tickets, after a kill and after a clean stop.
+  Each of those builds then refused the newer data, and left it whole.
+- Ending a key with seats or offers on 10,000 large disputes, under nine memory limits. It either
+  worked or was refused with the key still in place, and the server always started again.
+- Members who try to fill 1 GB with 800,000 idempotency keys. They got 507, and others could still
+  appeal.
+- A repeat of the request for a key, one idempotency key from two callers or on two routes, and 800
+  old tokens just after they were replaced or ended.
+- A data file that's replaced in use, missing or has one bit changed, and a folder that's reached by
+  a link. Nothing acknowledged was lost without a warning. But if the folder is moved in use and a copy
+  is put in its place, later writes go to the moved one, and nothing is logged.
+- The largest page of control characters for 32 readers at once, invisible statements, repeated JSON
+  fields, odd marketplace tokens, and 100,000 trades each with one shared partner.
+
+As the issue asked, I didn't check what README.md calls proved.
