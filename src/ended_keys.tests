@@ -129,7 +129,7 @@ test "ending a party's key gives back no offers, and undoes no settlement" {
 
     bo = member("bo")
     expect refusal(lamp.offer(bo, 100)) == "409 too_many_offers"
-    settled = lamp.concede(bo)
+    settled = lamp.concede(bo, 8000)
     expect end_key("bo").status() == 204 and lamp.show().body == settled.body
   })
 }

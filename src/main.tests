@@ -139,7 +139,7 @@ fn set_up_customer(name: Str) -> Customer {
   expect agreed.accept(buyer, 700).status() == 200
 
   dropped = Case { ..decided, id: scenes.complain(buyer, "{name}-stool").text_at("id") }
-  expect dropped.concede(buyer).status() == 200
+  expect dropped.concede(buyer, 0).status() == 200
 
   Customer {
     people: [buyer, seller, sitting[0]][..] + voters,

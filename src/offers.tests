@@ -72,7 +72,7 @@ test "nothing gives a party more than 20 offers, but they can still withdraw and
     kill()
     start([])
     expect refusal(lamp.offer(ann, 0)) == "409 too_many_offers"
-    expect lamp.concede(ann).text_at("status") == "settled"
+    expect lamp.concede(ann, 0).text_at("status") == "settled"
   })
 }
 
@@ -81,7 +81,7 @@ test "only a party may use these routes, whether the dispute is open, settled or
     lamp = open_dispute("lamp", "ann", "bo", 8000)
     (stranger, jo) = (member("cy"), juror("jo", :buyer))
     expect ask(jo).text_at("dispute") == lamp.id and lamp.offer(lamp.seller, 4000).status() == 200
-    if each(false, true) { expect lamp.concede(lamp.buyer).status() == 200 }
+    if each(false, true) { expect lamp.concede(lamp.buyer, 0).status() == 200 }
 
     shown = lamp.show().body
     for case in [lamp, Case { ..lamp, id: "unknown" }] {

@@ -66,7 +66,7 @@ test "a new price ends both offers, which still count, and the same price ends n
     expect refusal(lamp.accept(ann, 2000)) == "409 no_such_offer"
     expect refusal(lamp.offer(ann, 6001)) == "400 over_price"
     expect refusal(lamp.offer(bo, 1000)) == "409 too_many_offers"
-    expect lamp.concede(bo).json_at("settlement")
+    expect lamp.concede(bo, 6000).json_at("settlement")
       == `{"refund":6000,"seller_keeps":0,"how":"conceded"}`
   })
 }
@@ -139,7 +139,7 @@ test "a price that an outcome or half of the votes rest on isn't corrected, and 
     lamp = open_dispute("lamp", "ann", "bo", 8000)
     match way {
       "voted" => for voter in jurors("juror", :buyer, 3) { lamp.sit_and_vote(voter) }
-      "settled" => expect lamp.concede(lamp.buyer).status() == 200
+      "settled" => expect lamp.concede(lamp.buyer, 0).status() == 200
       else => lamp.award(2500)
     }
 

@@ -137,7 +137,7 @@ test "an offer can only be accepted before it's replaced, withdrawn or ended" {
 test "when both parties concede at the same time, the first one counts" {
   with_server(() => {
     lamp = open_dispute("lamp", "ann", "bo", 8000)
-    statuses = at_once(() => lamp.concede(lamp.buyer), () => lamp.concede(lamp.seller))
+    statuses = at_once(() => lamp.concede(lamp.buyer, 0), () => lamp.concede(lamp.seller, 8000))
     expect (statuses, lamp.show().int_at("settlement.refund")) is ([200, 409], 0)
       | ([409, 200], 8000)
   })
@@ -156,7 +156,7 @@ test "a volunteer who asks as a dispute is settled owes it no vote" {
   with_server(() => {
     lamp = open_dispute("lamp", "ann", "bo")
     jo = juror("jo", :buyer)
-    statuses = at_once(() => ask(jo), () => lamp.concede(lamp.buyer))
+    statuses = at_once(() => ask(jo), () => lamp.concede(lamp.buyer, 0))
     expect statuses == [200, 200] or statuses == [204, 200]
     expect jo.get("/seat").status() == 404
     expect lamp.vote(jo, 700).status() == if statuses[0] == 200 { 409 } else { 404 }

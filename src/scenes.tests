@@ -128,11 +128,13 @@ pub fn Case.accept(self, by: TestClient, refund: Int) -> Reply {
   by.post("{@path()}/accept", json.object().put("refund", refund).finish())
 }
 
-pub fn Case.concede(self, by: TestClient) -> Reply { by.post("{@path()}/concede", "") }
+pub fn Case.concede(self, by: TestClient, refund: Int) -> Reply {
+  by.post("{@path()}/concede", json.object().put("refund", refund).finish())
+}
 
 // Calls each of the four routes for settling.
 pub fn Case.try_to_settle(self, by: TestClient, refund: Int) -> List<Reply> {
-  [@offer(by, refund), @withdraw(by), @accept(by, refund), @concede(by)]
+  [@offer(by, refund), @withdraw(by), @accept(by, refund), @concede(by, refund)]
 }
 
 pub const no_offers = `{"buyer":null,"seller":null}`

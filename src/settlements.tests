@@ -1,8 +1,8 @@
 // What a settlement does to a dispute and its jurors.
 import server/scenarios { kill, move_clock, start, stored_rows, wait }
 import ./scenes {
-  answer_json, ask, complain, end_key, juror, jurors, marketplace, open_dispute, open_unanswered,
-  no_offers, refusal, report_trade, with_server,
+  answer_json, ask, complain, correct_price, end_key, juror, jurors, marketplace, member,
+  open_dispute, open_unanswered, no_offers, refusal, report_trade, with_server,
 }
 
 with scenarios
@@ -11,14 +11,14 @@ test "a buyer drops an unanswered complaint, and nothing reopens it" {
   with_server(() => {
     lamp = open_unanswered("lamp", "ann", "bo", 8000)
     expect lamp.show().json_at("settlement") == "null"
-    settled = lamp.concede(lamp.buyer)
+    settled = lamp.concede(lamp.buyer, 0)
     expect settled.status() == 200 and settled.text_at("status") == "settled"
     expect settled.json_at("settlement") == `{"refund":0,"seller_keeps":8000,"how":"conceded"}`
     expect settled.json_at("deadline") == "null" and settled.json_at("award") == "null"
 
     expect refusal(lamp.seller.post("{lamp.path()}/answer", answer_json)) == "409 answer_closed"
     expect refusal(lamp.buyer.post("{lamp.path()}/appeal", "")) == "409 appeal_closed"
-    expect refusal(lamp.concede(lamp.seller)) == "409 dispute_closed"
+    expect refusal(lamp.concede(lamp.seller, 8000)) == "409 dispute_closed"
     expect refusal(complain(lamp.buyer, "lamp")) == "409 already_disputed"
 
     kill()
@@ -26,6 +26,36 @@ test "a buyer drops an unanswered complaint, and nothing reopens it" {
     wait(49h)
     expect lamp.show().body == settled.body and ask(juror("jo", :buyer)).status() == 204
     expect marketplace().get("/disputes").json_at("disputes.0") == settled.body
+  })
+}
+
+test "a concession has to name what it gives, which is nothing or the whole price as it is now" {
+  with_server(() => {
+    lamp = open_dispute("lamp", "ann", "bo", 8000)
+    (ann, bo) = (lamp.buyer, lamp.seller)
+    shown = lamp.offer(ann, 7000).body
+    for refund in [3000, 0, 8001] {
+      expect refusal(lamp.concede(bo, refund)) == "409 not_a_concession"
+    }
+
+    for body in ["", `{`, `{}`, `{"refund": -1}`, `{"refund": 1000000000001}`] {
+      expect bo.post("{lamp.path()}/concede", body).status() == 400
+    }
+
+    expect refusal(lamp.concede(ann, 8000)) == "409 not_a_concession"
+    expect lamp.concede(member("cy"), 3000).status() == 404
+    expect lamp.concede(marketplace(), 3000).status() == 403
+    expect lamp.show().body == shown
+
+    expect correct_price("lamp", 80_000).status() == 200
+    expect refusal(lamp.concede(bo, 8000)) == "409 not_a_concession"
+    expect correct_price("lamp", 8000).status() == 200
+    expect lamp.concede(bo, 8000).json_at("settlement")
+      == `{"refund":8000,"seller_keeps":0,"how":"conceded"}`
+    expect refusal(lamp.concede(bo, 3000)) == "409 dispute_closed"
+
+    vase = open_dispute("vase", "al", "bea", 8000)
+    expect vase.concede(vase.buyer, 0).int_at("settlement.seller_keeps") == 8000
   })
 }
 
@@ -44,7 +74,7 @@ test "a settlement releases the jurors, and their trades and keys no longer touc
     expect lamp.offer(lamp.seller, 6000).status() == 200 and flo.get("/seat").body == seat
 
     settled = if each(false, true) {
-      lamp.concede(lamp.seller)
+      lamp.concede(lamp.seller, 8000)
     } else {
       lamp.accept(lamp.buyer, 6000)
     }
@@ -94,7 +124,7 @@ test "a seller who concedes on appeal leaves the first award on the record" {
     }
 
     expect lamp.show().text_at("status") == "deliberating"
-    settled = lamp.concede(lamp.seller)
+    settled = lamp.concede(lamp.seller, 8000)
     expect settled.json_at("settlement") == `{"refund":8000,"seller_keeps":0,"how":"conceded"}`
     expect settled.json_at("award") == "null" and not settled.contains("Says")
     expect settled.json_at("appeal") == appealed.json_at("appeal")
