@@ -1,4 +1,5 @@
 // Tests of the whole server, which find each route by themselves or inject faults.
+import json
 import tasks
 import server/access_test { Customer }
 import server/request_search
@@ -203,5 +204,39 @@ test "a member's request that changes no dispute saves nothing, on any route" {
     }
 
     expect ask(members[2]).status() == 204 and case.show().text_at("status") == "settled"
+  })
+}
+
+// Returns whether the request settled the dispute, which it may only do at the refund that it
+// names.
+fn settles(case: Case, party: TestClient, method: Str, path: Str, refund: Int?) -> Bool {
+  body = if refund is some(named) { json.object().put("refund", named).finish() } else { "" }
+  _ = party.call(method, path, body)
+  shown = case.show()
+  if shown.text_at("status") != "settled" { return false }
+
+  expect refund == shown.int_at("settlement.refund")
+  true
+}
+
+test "no route settles a dispute at a refund that its caller didn't name" {
+  set_time_limit(120s)
+  (price, is_buyer) = (each(800, 8000, 80_000), each(false, true))
+  refund: Int? = each(none, some(0), some(700), some(800), some(8000), some(80_000))
+  with_server(() => {
+    var settled_count = 0
+    for i, (method, pattern) in served_routes() {
+      case = open_dispute("lamp-{i}", "ann-{i}", "bo-{i}", 8000)
+      expect scenes.correct_price("lamp-{i}", price).status() == 200
+      for party in [case.buyer, case.seller] { expect case.offer(party, 700).status() == 200 }
+
+      caller = if is_buyer { case.buyer } else { case.seller }
+      for path in fill_in_path(pattern, [case.id]) {
+        if settles(case, caller, method, path, refund) { settled_count += 1 }
+      }
+    }
+
+    everything = if is_buyer { 0 } else { price }
+    expect settled_count == if refund == 700 or refund == everything { 1 } else { 0 }
   })
 }

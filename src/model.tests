@@ -161,7 +161,10 @@ fn ModelCase.negotiate(edit self, is_buyer: Bool, move: Move, hour: Int) -> Text
       if @offers.get(other) != refund { return "no_such_offer" }
       @settlement = (refund, "agreed")
     }
-    :concede => @settlement = (if is_buyer { 0 } else { @price }, "conceded")
+    :concede(refund) => {
+      if refund != (if is_buyer { 0 } else { @price }) { return "not_a_concession" }
+      @settlement = (refund, "conceded")
+    }
   }
 
   none
@@ -244,7 +247,7 @@ fn ModelCase.outcome(self, hour: Int) -> Outcome {
 
 // Members are numbers, and `at` is a dispute's place in the order that they were opened.
 pub type Offer = seat(at: Int, is_buyer: Bool) | no_case | inexperienced
-pub type Move = offer(Int) | withdraw | accept(Int) | concede
+pub type Move = offer(Int) | withdraw | accept(Int) | concede(Int)
 
 pub data Outcome {
   status: Text,
@@ -329,7 +332,7 @@ fn end_key(edit model: Model, edit service: any Service, member: Int) {
 fn take_partys_step(edit model: Model, edit service: any Service, edit rng: random.Rng) {
   (at, is_buyer) = (rng.below(model.cases.size), rng.below(2) == 0)
   refund = rng.below(price + 2)  // This may be over the price.
-  match rng.below(30) {
+  match rng.below(34) {
     0..=12 => negotiate(edit model, edit service, at, is_buyer, :offer(refund))
     13 => for _ in 0..19 {
       negotiate(edit model, edit service, at, is_buyer, :offer(refund))
@@ -340,7 +343,7 @@ fn take_partys_step(edit model: Model, edit service: any Service, edit rng: rand
       end_key(edit model, edit service, party)
     }
     20..=28 => negotiate(edit model, edit service, at, is_buyer, :accept(refund))
-    else => negotiate(edit model, edit service, at, is_buyer, :concede)
+    else => negotiate(edit model, edit service, at, is_buyer, :concede(refund))
   }
 }
 

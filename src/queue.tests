@@ -96,7 +96,7 @@ BareQueue is Service {
       :offer(refund) => dispute.offer(side, refund, @now)
       :withdraw => dispute.withdraw(side, @now)
       :accept(refund) => dispute.accept(side, refund, @now)
-      :concede => dispute.concede(side, @now)
+      :concede(_) => dispute.concede(side, @now)
     }) catch refusal {
       return refusal.name
     }
@@ -171,7 +171,7 @@ test "a volunteer whose case changes after their search gets the next one, if th
   } else if change == "trade" {
     queue.trade("vase", 0, 30, price)
   } else {
-    expect queue.negotiate(0, true, :concede) is none
+    expect queue.negotiate(0, true, :concede(0)) is none
   }
 
   expected: Text? = if has_next { case_id(1) } else { none }

@@ -106,7 +106,7 @@ Server is Service {
       :offer(refund) => case.offer(party, refund)
       :withdraw => case.withdraw(party)
       :accept(refund) => case.accept(party, refund)
-      :concede => case.concede(party, if is_buyer { 0 } else { case.show().int_at("price") })
+      :concede(refund) => case.concede(party, refund)
     }
 
     if reply.status() == 200 { none } else { reply.text_at("error") }
