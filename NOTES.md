@@ -33,7 +33,7 @@ there it clashes with the rules below. They're kept, so these corrections get 40
 11. Once the marketplace ends a member's key, no seat that they then held counts toward an award
     that's still to be made.
 12. A dispute is settled only by a party who accepts the other's standing offer, or who concedes
-    everything.
+    everything. Either way, they have named the refund.
 13. A settled dispute never changes.
 14. No juror is shown an offer or a settlement, and nobody is shown a vote from a panel that made no
     award.
@@ -49,7 +49,6 @@ there it clashes with the rules below. They're kept, so these corrections get 40
   never is.
 - If no remaining votes up to the new price could change the award, the correction makes it, as a
   vote would. That releases the other jurors, and starts the 72 hours.
-- A concession gives the price as it is when the request arrives, even if it has just been corrected.
 - After 401, 403 and 400, the first of these applies: 404 for an unknown trade, 200 with no change for
   the price that it already has, 409 `nothing_to_refund` for 0 if it has a dispute, and 409
   `price_relied_on`. A refusal leaves the trade as it was too.
@@ -115,8 +114,9 @@ there it clashes with the rules below. They're kept, so these corrections get 40
   and `appeal` stay as they were, for the record.
 - On these four routes, a malformed body is 400, and so is an amount below 0 or above 10^12. Then
   the first of these applies: 403 `not_a_member` for the marketplace, 404 for anyone but a party, 409
-  `dispute_closed`, 400 `over_price`, 409 `too_many_offers` and 409 `no_such_offer`. Accepting more
-  than the price is `no_such_offer`.
+  `dispute_closed`, 400 `over_price`, 409 `too_many_offers`, 409 `no_such_offer` and 409
+  `not_a_concession`. Accepting more than the price is `no_such_offer`, and conceding more is
+  `not_a_concession`.
 
 **Who learns what**
 - Jurors see the item, the price and both statements. They don't see the parties' ids, other votes,

@@ -86,7 +86,7 @@ call "$ann" POST "/disputes/$id/accept" '{"refund": 3000}'    # "status":"settle
 | Party | `POST /disputes/:id/offer` | Takes `refund`, which becomes their standing offer. Each party may make 20 |
 | Party | `DELETE /disputes/:id/offer` | Withdraws their standing offer |
 | Party | `POST /disputes/:id/accept` | Takes `refund`, and settles at that if it's the other party's standing offer |
-| Party | `POST /disputes/:id/concede` | Settles at 0 if they're the buyer, and at the whole price if they're the seller |
+| Party | `POST /disputes/:id/concede` | Takes `refund`, and settles at that if it's 0 from the buyer, or the current price from the seller |
 | Member | `POST /seat` | Seats them and shows the case, or answers 204 if there's none for them |
 | Juror | `GET /seat` | Shows the case that's waiting for their vote |
 | Juror | `POST /disputes/:id/vote` | Takes `refund` and `reason` |
@@ -184,8 +184,8 @@ function, gives it the right time, saves the change and sends back the answer.
 - Acting on a dispute's deadlines frees each late juror's seat, and the queue then offers it.
 - The panels are 3 + 3 and 5 + 5, and the deadlines are set 48, 24 and 72 hours ahead.
 - A dispute takes every valid offer, withdrawal, acceptance and concession, and one that it refuses
-  changes nothing. An offer or an acceptance is for the amount that was sent, and an offer or a
-  withdrawal changes nothing but the offers. No other route accepts or concedes.
+  changes nothing. An offer, an acceptance or a concession is for the amount that was sent, and an
+  offer or a withdrawal changes nothing but the offers. No other route accepts or concedes.
 - The two `GET` routes for disputes only show one to its parties and the marketplace.
 - In what they're shown, each award's refund and remainder add up to the price, and neither is
   negative. Its opinions are the counted votes. That goes for a first award after an appeal too.

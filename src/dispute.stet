@@ -320,18 +320,20 @@ pub fn Dispute.accept(edit self, by: Side, refund: Cents, now: Moment) {
   @stage = :settled(Settlement { refund, how: :agreed })
 }
 
-// Gives the other party everything.
-pub fn Dispute.concede(edit self, by: Side, now: Moment) {
-  claim succeeds == (old self).is_open(now)
+// Gives the other party everything. The party names what that is, since the price may have changed.
+pub fn Dispute.concede(edit self, by: Side, refund: Cents, now: Moment) {
+  claim succeeds
+    == ((old self).is_open(now)
+      and (by is :buyer and refund == 0 or by is :seller and refund == @trade.price))
   claim if fails {
     identical(self, old self)
   } else {
-    @stage is :settled(Settlement { how: :conceded, .. })
+    @stage == :settled(Settlement { refund, how: :conceded })
   }
 
   if not @is_open(now) { fail Refusal.dispute_closed }
+  if refund != (if by is :buyer { 0 } else { @trade.price }) { fail Refusal.not_a_concession }
 
-  refund = if by is :buyer { 0 } else { @trade.price }
   @offers.end_both()
   @stage = :settled(Settlement { refund, how: :conceded })
 }

@@ -55,7 +55,7 @@ test "a price isn't corrected after an award or a settlement, either up or down"
   match way {
     "appealed" => dispute.lodge_appeal(:buyer, noon)
     "final" => dispute.catch_up(noon + 72h)
-    "settled" => dispute.concede(:buyer, noon)
+    "settled" => dispute.concede(:buyer, 0, noon)
     else => {}
   }
 

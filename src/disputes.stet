@@ -263,9 +263,11 @@ fn accept(caller: SignedIn<Text>, request: Request, id: Str, sent: Amount) -> Re
   })
 }
 
-fn concede(caller: SignedIn<Text>, request: Request, id: Str) -> Response {
+fn concede(caller: SignedIn<Text>, request: Request, id: Str, sent: Amount) -> Response {
+  claim before Dispute.concede(_, _, refund, _) { refund == sent.refund }
+
   database.write(request, caller, (state, tx) => {
-    negotiate(edit state, tx, id, (dispute, side) => dispute.concede(side, tx.now))
+    negotiate(edit state, tx, id, (dispute, side) => dispute.concede(side, sent.refund, tx.now))
   })
 }
 

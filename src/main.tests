@@ -183,6 +183,7 @@ test "a member's request that changes no dispute saves nothing, on any route" {
       `{"trade":"lamp","problem":"damaged","statement":"Bent."}`,
       `{"refund":700,"reason":"It's fair."}`,
       `{"refund":700}`,
+      `{"refund":0}`,
     ]
 
     scenarios.wait(2m)  // The store writes once by itself, a minute after it starts.

@@ -332,7 +332,7 @@ fn end_key(edit model: Model, edit service: any Service, member: Int) {
 fn take_partys_step(edit model: Model, edit service: any Service, edit rng: random.Rng) {
   (at, is_buyer) = (rng.below(model.cases.size), rng.below(2) == 0)
   refund = rng.below(price + 2)  // This may be over the price.
-  match rng.below(34) {
+  match rng.below(30) {
     0..=12 => negotiate(edit model, edit service, at, is_buyer, :offer(refund))
     13 => for _ in 0..19 {
       negotiate(edit model, edit service, at, is_buyer, :offer(refund))
@@ -343,7 +343,9 @@ fn take_partys_step(edit model: Model, edit service: any Service, edit rng: rand
       end_key(edit model, edit service, party)
     }
     20..=28 => negotiate(edit model, edit service, at, is_buyer, :accept(refund))
-    else => negotiate(edit model, edit service, at, is_buyer, :concede(refund))
+    else => for named in [refund, if is_buyer { 0 } else { model.cases[at].price }] {
+      negotiate(edit model, edit service, at, is_buyer, :concede(named))
+    }
   }
 }
 

@@ -97,6 +97,7 @@ test "only a party may use these routes, whether the dispute is open, settled or
 
       for caller in [stranger, marketplace()] {
         expect case.offer(caller, -1).status() == 400 and case.accept(caller, -1).status() == 400
+        expect case.concede(caller, -1).status() == 400
       }
     }
 

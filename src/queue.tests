@@ -96,7 +96,7 @@ BareQueue is Service {
       :offer(refund) => dispute.offer(side, refund, @now)
       :withdraw => dispute.withdraw(side, @now)
       :accept(refund) => dispute.accept(side, refund, @now)
-      :concede(_) => dispute.concede(side, @now)
+      :concede(refund) => dispute.concede(side, refund, @now)
     }) catch refusal {
       return refusal.name
     }

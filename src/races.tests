@@ -198,3 +198,18 @@ test "a trade that's made free as it's disputed ends up as just one of those" {
     expect (statuses, ann.get("/me").int_at("purchases")) is ([201, 409], 1) | ([409, 200], 0)
   })
 }
+
+test "a seller's concession only counts before its price is corrected" {
+  with_server(() => {
+    lamp = open_dispute("lamp", "ann", "bo", 8000)
+    replies =
+      replies_at_once(() => lamp.concede(lamp.seller, 8000), () => correct_price("lamp", 80_000))
+    if replies[0].status() == 200 {
+      expect refusal(replies[1]) == "409 price_relied_on"
+      expect lamp.show().int_at("settlement.refund") == 8000
+    } else {
+      expect refusal(replies[0]) == "409 not_a_concession" and replies[1].status() == 200
+      expect lamp.show().json_at("settlement") == "null"
+    }
+  })
+}

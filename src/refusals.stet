@@ -16,6 +16,10 @@ pub fn to_error(refusal: Refusal) -> error.Error {
     :dispute_closed => error.conflict("That dispute is over.", code: "dispute_closed")
     :too_many_offers => error.conflict("You have used all of your offers.", code: "too_many_offers")
     :no_such_offer => error.conflict("There's no such offer standing.", code: "no_such_offer")
+    :not_a_concession => error.conflict(
+      "A buyer concedes with a refund of 0, and a seller with the whole price.",
+      code: "not_a_concession",
+    )
     :price_relied_on => error.conflict(
       "That trade's dispute has gone too far for that price.",
       code: "price_relied_on",

@@ -123,7 +123,7 @@ test "a final dispute never changes" {
 }
 
 fn conceded(take dispute: Dispute, by: Side) -> Dispute {
-  dispute.concede(by, now)
+  dispute.concede(by, if by is :buyer { 0 } else { 1000 }, now)
   dispute
 }
 
@@ -266,9 +266,9 @@ test "only a party who accepts or concedes settles a dispute" {
     })
 
     expect accepted == if caller == "ann" { none } else { some(rule) }
-    for (party, side) in [("ann", Side.buyer), ("bo", Side.seller)] {
+    for (party, side, refund) in [("ann", Side.buyer, 0), ("bo", Side.seller, 1000)] {
       given_up = broken_rule(before, caller, now, state => {
-        edit_dispute(edit state, dispute => dispute.concede(side, now))
+        edit_dispute(edit state, dispute => dispute.concede(side, refund, now))
       })
 
       expect given_up == if caller == party { none } else { some(rule) }

@@ -34,4 +34,5 @@ pub type Refusal =
   | dispute_closed
   | too_many_offers
   | no_such_offer
+  | not_a_concession
   | price_relied_on

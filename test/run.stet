@@ -52,7 +52,7 @@ fn correct_the_largest_dispute() -> Text {
   id = open_dispute(trade, member(buyer), member(seller), text)
   hear(id, 5, text)
   for price in [highest_price - 4, highest_price, highest_price - 3] { correct_price(trade, price) }
-  _ = member(seller).post("/disputes/{id}/concede", :empty)
+  _ = member(seller).post("/disputes/{id}/concede", :json(amount(highest_price - 3)))
   id
 }
 
