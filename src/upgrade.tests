@@ -1,16 +1,31 @@
 // old_data/ was written on 2027-01-09 at 13:23 UTC, by the build that counted free trades and left
 // a vote alone when its juror's key was ended. It has Ann's dispute with Bo over a lamp at 8,000.
 // Jo was seated on it with only three free purchases. Di voted, and then had their key ended.
+//
+// old_corrections/ was written that day at 17:51, by the build that let votes outlast a correction.
+// Al's vase had votes of 8,000, 8,000, 6,000 and 6,000, and correcting it to 6,000 made its award.
+// Ann's lamp had a buyer's and a seller's vote of 20,000, and was corrected from 80,000 to 8,000.
 import server/scenarios { move_clock, start, write_file }
 import ./scenes { Case, ask, end_key, juror, member, no_offers, with_stopped_server }
 
 with scenarios
 
 const old_data = embed "old_data/"
+const old_corrections = embed "old_corrections/"
 
 fn start_on_old_data() -> Case {
   for (name, contents) in old_data { write_file("data/{name}", contents) }
-  move_clock(-50 * 24h - 19h)  // from the scene's own date to 14:00 on that day
+  start_at(14h)
+}
+
+fn start_on_old_corrections() -> Case {
+  for (name, contents) in old_corrections { write_file("data/{name}", contents) }
+  start_at(18h)
+}
+
+// Starts the server at that time on the day of the old data, and returns Ann's dispute.
+fn start_at(time: Duration) -> Case {
+  move_clock(-51 * 24h - 9h + time)
   start([])
   (buyer, seller) = (member("ann"), member("bo"))
   Case { id: buyer.get("/disputes").text_at("disputes.0.id"), buyer, seller }
@@ -59,5 +74,34 @@ test "an old trade and its dispute can be corrected" {
     lamp = start_on_old_data()
     expect scenes.correct_price(lamp.show().text_at("trade"), 6000).status() == 200
     expect lamp.show().int_at("price") == 6000 and member("jo").get("/seat").int_at("price") == 6000
+  })
+}
+
+// This is how the build that wrote them showed the two disputes.
+const old_vase = `{"id":"0664a6b7c06cf0cb51b697f0e8031c94","trade":"vase","buyer":"al",`
+  + `"seller":"bea","item":"a lamp","price":6000,"problem":"damaged",`
+  + `"complaint":"It came in pieces.","answer":"I packed it well.","status":"appealable",`
+  + `"deadline":"2027-01-12T17:51:10.464Z","award":{"refund":6000,"seller_keeps":0,"opinions":[`
+  + `{"refund":6000,"reason":"It's fair."},{"refund":6000,"reason":"It's fair."},`
+  + `{"refund":8000,"reason":"It's fair."},{"refund":8000,"reason":"It's fair."}]},`
+  + `"appeal":null,"offers":{"buyer":null,"seller":null},"settlement":null}`
+
+const old_lamp = `{"id":"0664a6b7c097e8210c89e3d3da12e7ce","trade":"lamp","buyer":"ann",`
+  + `"seller":"bo","item":"a lamp","price":8000,"problem":"damaged",`
+  + `"complaint":"It came in pieces.","answer":"I packed it well.","status":"deliberating",`
+  + `"deadline":null,"award":null,"appeal":null,"offers":{"buyer":null,"seller":null},`
+  + `"settlement":null}`
+
+test "votes that an earlier correction left above the price stay, and so does its award" {
+  with_stopped_server(() => {
+    lamp = start_on_old_corrections()
+    expect lamp.show().body == old_lamp
+    expect member("al").get("/disputes").json_at("disputes.0") == old_vase
+    expect scenes.correct_price("lamp", 8000).status() == 200  // This changes nothing.
+
+    panel = lamp.fill("juror", 2)
+    for i, refund in [2000, 2000, 1000, 4000] { expect lamp.vote(panel[i], refund).status() == 204 }
+    shown = lamp.show()
+    expect shown.int_at("award.refund") == 3000 and shown.int_at("award.opinions.size") == 6
   })
 }
