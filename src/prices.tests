@@ -178,3 +178,79 @@ test "votes above a corrected price survive a restart, and can help it to make t
     expect shown.int_at("award.refund") == 8000 and shown.int_at("award.seller_keeps") == 0
   })
 }
+
+test "votes on an old price don't count toward the award, even after a restart" {
+  with_server(() => {
+    lamp = open_dispute("lamp", "ann", "bo", 800)
+    earlier = [juror("cy", :buyer), juror("di", :buyer), juror("ed", :seller)]
+    for voter in earlier {
+      expect ask(voter).status() == 200 and lamp.vote(voter, 800).status() == 204
+    }
+
+    expect correct_price("lamp", 8000).status() == 200
+    kill()
+    start([])
+    expect ask(earlier[0]).status() == 204
+
+    panel = lamp.fill("new", 3)
+    for voter in panel[..4] {
+      expect lamp.show().text_at("status") == "deliberating"
+      expect lamp.vote(voter, 8000, "Says {voter.name}.").status() == 204
+    }
+
+    lamp.expect_award_by(["new-buyer-0", "new-buyer-1", "new-buyer-2", "new-seller-0"])
+  })
+}
+
+test "no votes stand in the way of a correction, until they have made an award" {
+  with_server(() => {
+    lamp = open_dispute("lamp", "ann", "bo", 80_000)
+    for voter in jurors("early", :buyer, 3) {
+      expect ask(voter).status() == 200 and lamp.vote(voter, 20_000).status() == 204
+    }
+
+    vase = open_dispute("vase", "al", "bea", 80_000)
+    for (trade, case) in [("lamp", lamp), ("vase", vase)] {
+      for price in [19_999, 20_000, 1, 8000] {
+        expect correct_price(trade, price).status() == 200
+        expect case.show().text_at("status") == "deliberating"
+          and case.show().json_at("award") == "null"
+      }
+    }
+
+    lamp.award(2000)
+    shown = lamp.show()
+    expect shown.int_at("award.refund") == 2000 and shown.int_at("award.seller_keeps") == 6000
+    expect shown.int_at("award.opinions.size") == 4
+
+    expect refusal(correct_price("lamp", 7000)) == "409 price_relied_on"
+    expect lamp.seller.post("{lamp.path()}/appeal", "").status() == 200
+    expect refusal(correct_price("lamp", 7000)) == "409 price_relied_on"
+    expect lamp.concede(lamp.seller, 8000).status() == 200
+    expect refusal(correct_price("lamp", 7000)) == "409 price_relied_on"
+  })
+}
+
+test "jurors who were shown an old price lose their seats, and never sit on that dispute again" {
+  with_server(() => {
+    lamp = open_dispute("lamp", "ann", "bo", 80_000)
+    earlier = lamp.fill("early", 2)
+    seats = earlier.map(each => each.get("/seat").body)
+    expect correct_price("lamp", 80_000).status() == 200
+    expect refusal(correct_price("lamp", 0)) == "409 nothing_to_refund"
+    expect earlier.map(each => each.get("/seat").body) == seats
+
+    expect correct_price("lamp", 8000).status() == 200
+    for voter in earlier {
+      expect voter.get("/seat").status() == 404
+      expect refusal(lamp.vote(voter, 8000)) == "409 not_seated" and ask(voter).status() == 204
+    }
+
+    for voter in lamp.fill("new", 2) {
+      expect voter.get("/seat").int_at("price") == 8000 and lamp.vote(voter, 800).status() == 204
+    }
+
+    expect lamp.buyer.post("{lamp.path()}/appeal", "").int_at("appeal.first_award.refund") == 800
+    for voter in earlier { expect ask(voter).status() == 204 }
+  })
+}
