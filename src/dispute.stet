@@ -213,6 +213,38 @@ pub spec fn has_new_price(was: Dispute, dispute: Dispute, price: Cents, now: Mom
       == if dispute.panel.award is none { was.stage } else { Stage.appealable(now + 72h) }
 }
 
+// Whether two disputes are the same apart from the secrets of their panels.
+pub spec fn differ_in_secrets(one: Dispute, other: Dispute) -> Bool {
+  (one.trade_id, one.trade, one.complaint, one.answer, one.stage, one.offers, one.appeal?.by)
+      == (
+        other.trade_id,
+        other.trade,
+        other.complaint,
+        other.answer,
+        other.stage,
+        other.offers,
+        other.appeal?.by,
+      )
+    and panel.differ_in_secrets(one.panel, other.panel)
+    and if one.appeal is some(first) and other.appeal is some(second) {
+      panel.differ_in_secrets(first.first_panel, second.first_panel)
+    }
+}
+
+// Secrets have no bearing on whether a correction is refused, and they're still secret after it.
+pub proof fn correction_keeps_secrets(one: Dispute, other: Dispute, price: Cents, now: Moment) {
+  require differ_in_secrets(one, other)
+
+  claim one.may_cost(price) == other.may_cost(price)
+  claim every new_one: Dispute {
+    every new_other: Dispute {
+      if has_new_price(one, new_one, price, now) and has_new_price(other, new_other, price, now) {
+        differ_in_secrets(new_one, new_other)
+      }
+    }
+  }
+}
+
 // Sets the award aside, and puts the case back in the queue for a larger panel.
 pub fn Dispute.lodge_appeal(edit self, by: Side, now: Moment) {
   claim succeeds == (old @stage is :appealable(due) and now < due)

@@ -140,16 +140,7 @@ fn view(id: Str, dispute: Dispute) -> DisputeView {
 
 // What a party is told doesn't depend on the secrets of either panel.
 pub proof fn view_keeps_secrets(id: Str, one: Dispute, other: Dispute) {
-  require one.trade_id == other.trade_id and one.trade == other.trade
-  require one.complaint == other.complaint and one.answer == other.answer
-  require one.stage == other.stage
-    and one.offers == other.offers
-    and one.appeal?.by == other.appeal?.by
-  require panel.differ_in_secrets(one.panel, other.panel)
-  require if one.appeal is some(first) and other.appeal is some(second) {
-    panel.differ_in_secrets(first.first_panel, second.first_panel)
-  }
-
+  require dispute.differ_in_secrets(one, other)
   claim view(id, one) == view(id, other)
 
   // Sorting each panel's opinions is what hides the order of its seats.

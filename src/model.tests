@@ -27,6 +27,7 @@ data ModelCase {
   offers: Map<Int, Int> = Map(),  // by member
   offered_by: List<Int> = [],     // the member who made each offer, standing or not
   settlement: (Int, Text)? = none,
+  has_lost_vote_to_price: Bool = false,
 }
 
 data ModelTrade { buyer: Int, seller: Int, price: Int }
@@ -122,11 +123,6 @@ fn ModelCase.vote(edit self, member: Int, refund: Int, hour: Int) -> Text? {
     if seat.juror == member { seat.refund = refund }
   }
 
-  @award_if_certain(hour)
-  none
-}
-
-fn ModelCase.award_if_certain(edit self, hour: Int) {
   votes = @seats.filter_map(seat => seat.refund)
   var awards = Set<Int>()
   add_outcomes(edit awards, votes, 2 * @per_side - votes.size, 0, @price)
@@ -135,6 +131,8 @@ fn ModelCase.award_if_certain(edit self, hour: Int) {
     @awarded_at = hour
     @offers.clear()
   }
+
+  none
 }
 
 fn ModelCase.appeal(edit self, hour: Int) -> Bool {
@@ -185,19 +183,16 @@ fn Model.trade(edit self, buyer: Int, seller: Int, cents: Int) {
 fn Model.correct_price(edit self, trade: Int, cents: Int) -> Text? {
   if @trades[trade].price == cents { return none }
 
-  hour = @hour
   for edit case in @cases {
     if case.trade != trade { continue }
     if cents == 0 { return "nothing_to_refund" }
+    if not case.is_undecided() or case.first_award is not none { return "price_relied_on" }
 
-    votes_above = case.seats.count(seat => seat.refund is some(refund) and refund > cents)
-    if not case.is_undecided() or case.first_award is not none or votes_above >= 3 {
-      return "price_relied_on"
-    }
-
+    case.has_lost_vote_to_price =
+      case.has_lost_vote_to_price or case.seats.any(seat => seat.refund is not none)
     case.price = cents
     case.offers.clear()
-    case.award_if_certain(hour)
+    case.seats.clear()
   }
 
   @trades[trade].price = cents
@@ -431,8 +426,6 @@ pub fn Model.has_settled_with_jurors(self, how: Str) -> Bool {
   @cases.any(case => case.settlement?.1 == how and case.award is none and not case.seats.is_empty())
 }
 
-pub fn Model.has_awarded_with_vote_above_price(self) -> Bool {
-  @cases.any(case => {
-    case.award is not none and case.seats.any(seat => (seat.refund else 0) > case.price)
-  })
+pub fn Model.has_awarded_after_losing_vote_to_price(self) -> Bool {
+  @cases.any(case => case.has_lost_vote_to_price and case.award is not none)
 }

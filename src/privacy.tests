@@ -171,14 +171,23 @@ test "a settlement tells nobody whether its panel had any votes" {
   })
 }
 
-// With a third vote it could, as NOTES.md says.
-test "correcting a price tells nobody of two votes that are above it" {
+// At one of these prices, the first votes would be a minority above it, the second a half, and the
+// third would settle the award.
+test "correcting a price tells nobody of the votes" {
   set_time_limit(120s)
+  refunds: List<Int> = each([700, 700], [700, 700, 700], [699, 699, 7000, 8000])
   two_worlds.run(with_server, worlds => {
     case = open_dispute("lamp", "ann", "bo")
     outsiders = [case.buyer, case.seller, marketplace(), anonymous()]
-    voters = jurors("voter", :buyer, 2)
-    _ = worlds.secretly(owner: voters[0], outsiders, () => give_opinions(case, voters))
+    voters = jurors("buyer", :buyer, 3) + jurors("seller", :seller, 1)
+    _ = worlds.secretly(owner: voters[0], outsiders, () => {
+      for i, refund in refunds {
+        expect ask(voters[i]).status() == 200 and case.vote(voters[i], refund).status() == 204
+      }
+
+      ask(voters[0])
+    })
+
     for price in [20_000, 699, 1] { expect scenes.correct_price("lamp", price).status() == 200 }
 
     try_again(case, voters[0])

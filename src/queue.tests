@@ -146,8 +146,8 @@ test "the model's runs settle disputes that have jurors, in both ways" {
   expect [1, 2, 3, 4, 5].any(seed => play(u64(seed)).has_settled_with_jurors(how))
 }
 
-test "the model's runs make an award with a vote that's above its corrected price" {
-  expect [1, 2, 3, 4, 5].any(seed => play(u64(seed)).has_awarded_with_vote_above_price())
+test "the model's runs make an award after a correction has taken a vote away" {
+  expect [1, 2, 3, 4, 5].any(seed => play(u64(seed)).has_awarded_after_losing_vote_to_price())
 }
 
 test "a volunteer whose case changes after their search gets the next one, if there is one" {

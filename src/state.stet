@@ -243,6 +243,17 @@ pub State is saved_state.Stored {
     )
     proved require kept_protects_votes
 
+    // A juror is shown the price when they're seated, and may never look again.
+    ends_seats = disputes.all_changes(before.disputes, (_, was, now) => {
+      (some(earlier), some(later)) = (was, now) else return true
+      later.trade.price == earlier.trade.price
+        or (later.panel.award is none
+          and later.panel.seats.all(seat => seat.status is :expired | :struck))
+    })
+
+    kept_ends_seats = tx.keeps_rule("a new price leaves no seat, vote or award", ends_seats)
+    proved require kept_ends_seats
+
     awards_stand = disputes.all_changes(before.disputes, (_, was, now) => {
       if (was, now) is (some(earlier), some(later)) {
         award_stands(earlier, later, tx)
@@ -293,6 +304,7 @@ pub State is saved_state.Stored {
       proved require if before.prices_agree() { after.prices_agree() }
       proved require seats_nobody_close(before, after)
       proved require seats_nobody_inexperienced(before, after)
+      proved require puts_no_vote_above_price(before, after)
       proved require ended_keys_have_no_say(before, after)
       proved require ended_keys_have_no_offer(before, after)
     }
@@ -319,6 +331,21 @@ spec fn seats_nobody_inexperienced(before: State, after: State) -> Bool {
       every seat in now.panel.seats {
         (before.disputes.row(id) is some(earlier) and earlier.has_seated(seat.juror))
           or history.has_three_paid_partners(after.trades, seat.juror, seat.side)
+      }
+    }
+  }
+}
+
+// A vote is only above the price if it was already, as an earlier build could leave it.
+spec fn puts_no_vote_above_price(before: State, after: State) -> Bool {
+  every id: Text {
+    if after.disputes.row(id) is some(now) {
+      every seat in now.panel.seats {
+        if seat.status is :voted(vote) and vote.refund > now.trade.price {
+          before.disputes.row(id) is some(earlier)
+            and earlier.trade.price == now.trade.price
+            and earlier.panel.seats.has(seat)
+        }
       }
     }
   }
