@@ -1,18 +1,11 @@
 # Notes
 
 ## Open questions about the spec
-The ticket on correcting a price doesn't say what happens once a dispute has votes or an outcome, and
-there it clashes with the rules below. They're kept, so these corrections get 409 `price_relied_on`.
-1. **Should a price be corrected after an award or a settlement?** It isn't, since that would change
-   the outcome, or its amounts wouldn't add up (rules 5, 6, 9 and 13). That includes a first award
-   that's under appeal, which is still shown. So an appeal is heard at the wrong price too.
-2. **What should become of a vote that's above the corrected price?** It stays as it was cast (rule
-   8). That does no harm to rule 5 until half of the panel has such votes, when the middle could be
-   above the price, so only then is the correction refused. Discarding those votes would let every
-   such correction through, but needs an exception to rule 8.
-3. **May the marketplace learn something from that refusal?** It's shown no vote (rule 14), but can
-   tell that three are above the price that it sent, and by trying prices, find the third highest.
-   To hide that, every lowering would have to be refused while a dispute is `deliberating`.
+1. **Should the seats that are waiting for a vote be taken away on upgrading?** An earlier build left
+   a juror seated when their price was corrected, and saved nothing that tells such a seat from any
+   other. They all stay, since rule 8 gives no way to lose one. So for up to 24 hours, a juror who
+   was seated and shown an old price by that build can still vote, against rule 17. Correcting such a
+   trade to another price and back clears its panel.
 
 ## Rules that must always hold
 1. Nobody judges their own dispute, or a party they have traded with.
@@ -25,7 +18,7 @@ there it clashes with the rules below. They're kept, so these corrections get 40
 6. A final award never changes, and a final dispute is never settled.
 7. Only the parties and the marketplace see an award, and nobody is told who the jurors were.
 8. A vote is only cast by its own juror, in time. It's lost only by its juror's trade with a party,
-   or by the marketplace ending that juror's key.
+   by the marketplace ending that juror's key, or by a new price.
 9. An award stays as it is unless a party appeals in time, and the appeal has a larger panel. A
    settlement may take the place of a first award, but only within its 72 hours.
 10. Nobody is given a seat without paid trades with three different members on the side where they
@@ -35,23 +28,27 @@ there it clashes with the rules below. They're kept, so these corrections get 40
 12. A dispute is settled only by a party who accepts the other's standing offer, or who concedes
     everything. Either way, they have named the refund.
 13. A settled dispute never changes.
-14. No juror is shown an offer or a settlement, and nobody is shown a vote from a panel that made no
-    award.
+14. No juror is shown an offer or a settlement, and no reply gives away a vote from a panel that made
+    no award.
 15. Only the marketplace changes a price. A trade's buyer, seller and item never change, and no trade
     is ever removed.
 16. Nobody is held to an offer that they made before the price changed.
+17. A vote only counts at the price that its juror was shown, and is never above it. Votes that an
+    earlier build stored are the exception.
 
 ## Other rules
 **Correcting a price**
 - The corrected price is the trade's and its dispute's from then on, for reports, experience, offers,
-  votes and refunds. Seats and deadlines stay, and jurors and parties aren't told of the change.
-- Votes that were already cast keep their amounts, so an opinion may be above the price. An award
-  never is.
-- If no remaining votes up to the new price could change the award, the correction makes it, as a
-  vote would. That releases the other jurors, and starts the 72 hours.
+  votes and refunds. The status and its deadline stay, and nobody is told of the change.
+- A new price takes away every seat and vote on the dispute, so it never makes an award. The seats
+  are offered again at once, and those jurors never sit on that dispute again, even if the price is
+  put back.
+- A vote that an earlier build kept through a correction still counts, and an award that it made
+  stands. So an opinion may be above the price, though an award never is.
 - After 401, 403 and 400, the first of these applies: 404 for an unknown trade, 200 with no change for
   the price that it already has, 409 `nothing_to_refund` for 0 if it has a dispute, and 409
-  `price_relied_on`. A refusal leaves the trade as it was too.
+  `price_relied_on` if that has had an award, even one under appeal, or a settlement. A refusal
+  leaves the trade, the seats and the votes as they were.
 
 **Who may sit**
 - Only a paid trade, whose price is above 0, counts toward experience and side, and in `GET /me`.

@@ -14,9 +14,10 @@ offer, or concedes everything. The service moves no money. The marketplace pays 
 a dispute's `status` is `settled`, and the `award` only when it's `final`. **A settled dispute may
 still show an `award`,** which is only there for the record.
 
-The marketplace can correct a trade's price. Any dispute about it then goes by the new one, and both
-offers end. **It has to do that before the dispute's first award or a settlement,** and before three
-jurors have voted for more than the new price. Otherwise it gets 409 `price_relied_on`.
+The marketplace can correct a trade's price. Any dispute about it then goes by the new one, both
+offers end, and its jurors lose their seats and votes to new ones. **It has to do that before the
+dispute's first award or a settlement.** Otherwise it gets 409 `price_relied_on`, even during an
+appeal, and must put things right outside this service.
 
 A member is experienced once they have paid trades with three different members, on the side where
 they have more paid trades. **Accounts that pay each other can still qualify,** and four of them can
@@ -131,6 +132,9 @@ its dispute is settled.
   removed.
 - A dispute has its trade's parties and its current price, so a correction changes both or neither.
 - A new price ends both offers on its dispute, and they still count toward each party's 20.
+- A new price leaves its dispute with no seat, no vote and no award, so a juror only ever votes at the
+  price that it had when they were seated. A seat that an earlier build kept through a correction is
+  the exception (NOTES.md).
 - A price never changes once its dispute has had an award or a settlement.
 
 **Seats**
@@ -147,9 +151,10 @@ its dispute is settled.
 **Votes**
 - A vote is only recorded by its own juror, on their unused seat, in time, and for no more than the
   price at that time.
-- A correction can leave earlier votes above the price, but always on fewer than half of the seats.
+- No vote ever comes to be above the price. Those that an earlier build left there are on fewer than
+  half of their panel's seats.
 - A vote never changes. A juror only loses their seat or vote by not voting in time, by trading with a
-  party, or when the marketplace ends their key. Once lost, it never comes back.
+  party, when the marketplace ends their key, or by a new price. Once lost, it never comes back.
 
 **Awards**
 - A panel has an award exactly when every possible set of remaining votes would give the same one.
@@ -174,9 +179,10 @@ function, gives it the right time, saves the change and sends back the answer.
 - Every valid vote is accepted, and recorded as it was sent on the dispute that the path names.
 - A correction gives the trade in the path the price that was sent. The same price changes nothing,
   and nor does a refusal. A new price is refused just when the trade has a dispute, and the price is
-  0, or there has been an award or a settlement, or three votes are above that price.
-- A correction changes no other trade or dispute, and no seat or vote. It only moves its dispute's
-  status or deadline by making an award that no remaining votes could change.
+  0, or there has been an award or a settlement.
+- A correction changes no other trade or dispute, and moves no status or deadline. Neither whether
+  it's refused, nor what the parties and the marketplace are shown afterwards, depends on an undecided
+  panel's seats or votes.
 - A volunteer is seated on the oldest case that was open to them when they asked, and is shown that
   one. If it's no longer open to them, they get the next that is. "Oldest" means the lowest id. If
   their last seat runs out as they ask, it's only proved that they get a case if there's one for them.
@@ -218,12 +224,12 @@ A change is refused if it gives a trade a second dispute, or has a member owe tw
   includes a correction's reply, and the order of its refusals.
 - That `GET /me` shows the experience that was worked out, and as fast for a dealer as for anyone.
 - That data from before the rules on paid trades and ended keys opens with its seats and votes, and
-  with no offers.
+  with no offers, and that votes and awards from an earlier build's corrections are as they were.
 - That no reply or refusal, on any route, tells a party, the marketplace or another juror who has
   voted or lost a seat, or who gave which opinion. That's tried on a first panel and on an appeal,
-  each with an expired and a struck seat, for the ending of a juror's key, and for a correction to
-  below two votes. **A refused correction does tell the marketplace that three votes are above its
-  price.** NOTES.md says what else a volunteer or the marketplace can find out.
+  each with an expired and a struck seat, for the ending of a juror's key, and for corrections to
+  above, among and below the votes. NOTES.md says what else a volunteer or the marketplace can find
+  out.
 - That no reply or refusal tells a party whether a settled dispute had votes, or tells a juror of an
   offer, or whether it was a settlement or an award that released them.
 - That a member's request saves nothing unless it changes a dispute, and that a long search holds up

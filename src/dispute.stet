@@ -69,7 +69,7 @@ pub type Dispute {
   claim if @appeal is none { @panel.seats_per_side < appeal_seats_per_side }
 
   // Nobody who sat on the first panel sits on the appeal.
-  // allow(slow-guard): each list grows by at most a panel's worth of expired seats a day.
+  // allow(slow-guard): each list only grows by lost seats, a panel's worth a day or a correction.
   claim if @appeal is some(appeal) {
     every seat in @panel.seats {
       every first in appeal.first_panel.seats { seat.juror != first.juror }
@@ -185,13 +185,13 @@ pub fn Dispute.strike(edit self, juror: Str) {
 
 // An award or a settlement divides the price, so the price stays once there has been either.
 pub spec fn Dispute.may_cost(self, price: Cents) -> Bool {
-  price > 0 and @stage is not :settled(_) and @appeal is none and panel.may_cost(@panel, price)
+  price > 0 and @stage is not :settled(_) and @appeal is none and @panel.award is none
 }
 
-pub fn Dispute.correct_price(edit self, price: Cents, now: Moment) {
+pub fn Dispute.correct_price(edit self, price: Cents) {
   require price != @trade.price
   claim succeeds == (old self).may_cost(price)
-  claim if fails { identical(self, old self) } else { has_new_price(old self, self, price, now) }
+  claim if fails { identical(self, old self) } else { has_new_price(old self, self, price) }
 
   if price == 0 { fail Refusal.nothing_to_refund }
   if @stage is :settled(_) or @appeal is not none { fail Refusal.price_relied_on }
@@ -199,18 +199,15 @@ pub fn Dispute.correct_price(edit self, price: Cents, now: Moment) {
   @panel.correct_price(price)
   @trade.price = price
   @offers.end_both()
-  if @panel.award is not none { @stage = :appealable(now + time_to_appeal) }
 }
 
-// Whether the dispute has that price and no offers, and nothing else has changed but for an award
-// that the price has settled.
-pub spec fn has_new_price(was: Dispute, dispute: Dispute, price: Cents, now: Moment) -> Bool {
+// Whether the dispute has that price, no offers and no jurors, and nothing else has changed.
+pub spec fn has_new_price(was: Dispute, dispute: Dispute, price: Cents) -> Bool {
   dispute.trade == Trade { ..was.trade, price }
     and dispute.offers == was.offers.ended()
-    and (dispute.trade_id, dispute.complaint, dispute.answer, dispute.panel.seats, dispute.appeal)
-      == (was.trade_id, was.complaint, was.answer, was.panel.seats, was.appeal)
-    and dispute.stage
-      == if dispute.panel.award is none { was.stage } else { Stage.appealable(now + 72h) }
+    and panel.has_struck_all(was.panel, dispute.panel)
+    and (dispute.trade_id, dispute.complaint, dispute.answer, dispute.stage, dispute.appeal)
+      == (was.trade_id, was.complaint, was.answer, was.stage, was.appeal)
 }
 
 // Whether two disputes are the same apart from the secrets of their panels.
@@ -232,13 +229,13 @@ pub spec fn differ_in_secrets(one: Dispute, other: Dispute) -> Bool {
 }
 
 // Secrets have no bearing on whether a correction is refused, and they're still secret after it.
-pub proof fn correction_keeps_secrets(one: Dispute, other: Dispute, price: Cents, now: Moment) {
+pub proof fn correction_keeps_secrets(one: Dispute, other: Dispute, price: Cents) {
   require differ_in_secrets(one, other)
 
   claim one.may_cost(price) == other.may_cost(price)
   claim every new_one: Dispute {
     every new_other: Dispute {
-      if has_new_price(one, new_one, price, now) and has_new_price(other, new_other, price, now) {
+      if has_new_price(one, new_one, price) and has_new_price(other, new_other, price) {
         differ_in_secrets(new_one, new_other)
       }
     }

@@ -18,35 +18,20 @@ fn cast(edit dispute: Dispute, juror: Int, refund: Cents) {
   dispute.vote("{juror}", Vote { refund, reason: "It's fair." }, noon)
 }
 
-test "two votes above a corrected price stay as they were cast, and the award isn't above it" {
-  var dispute = with_votes([7000, 8000, 100])
-  dispute.correct_price(800, noon)
-  expect cast(edit dispute, 3, 801) fails :over_price
-  for juror in 3..5 { cast(edit dispute, juror, 800) }
-
-  expect dispute.panel.award == 800
-  expect dispute.panel.opinions().map(vote => vote.refund) == [100, 800, 800, 7000, 8000]
-}
-
-test "a price isn't corrected to below half of the panel's votes, unless one has been discarded" {
-  var dispute = with_votes([7000, 5000, 6000])
-  expect dispute.correct_price(4999, noon) fails :price_relied_on
-  dispute.correct_price(5000, noon)
-
-  dispute.strike("0")
-  dispute.correct_price(1, noon)
-  expect dispute.trade.price == 1 and dispute.panel.award is none
-}
-
-test "a correction makes the award if it leaves the remaining votes no way to change it" {
-  (votes, price, award): (List<Cents>, Cents, Cents) =
-    each(([500, 500, 7000, 8000], 500, 500), ([0, 0, 0], 1, 0))
+test "a new price frees every seat and makes no award, wherever the votes lie" {
+  votes: List<Cents> =
+    each([], [7000, 8000, 100], [7000, 5000, 6000], [500, 500, 7000, 8000], [0, 0, 0])
   var dispute = with_votes(votes)
-  dispute.correct_price(price + 2, noon)
-  expect dispute.stage is :deliberating
+  dispute.correct_price(each(1, 500, 800, 4999, 9000))
+  expect dispute.stage is :deliberating and dispute.panel.award is none
+  expect dispute.sitting().is_empty()
+    and dispute.has_vacancy(:buyer)
+    and dispute.has_vacancy(:seller)
 
-  dispute.correct_price(price, noon + 1h)
-  expect dispute.panel.award == award and dispute.stage == :appealable(noon + 73h)
+  for juror in 0..6 {
+    expect cast(edit dispute, juror, 1) fails :not_seated
+    expect not dispute.can_seat("{juror}", :buyer) and not dispute.can_seat("{juror}", :seller)
+  }
 }
 
 test "a price isn't corrected after an award or a settlement, either up or down" {
@@ -59,6 +44,6 @@ test "a price isn't corrected after an award or a settlement, either up or down"
     else => {}
   }
 
-  expect dispute.correct_price(each(7999, 8001), noon) fails :price_relied_on
-  expect dispute.correct_price(0, noon) fails :nothing_to_refund
+  expect dispute.correct_price(each(7999, 8001)) fails :price_relied_on
+  expect dispute.correct_price(0) fails :nothing_to_refund
 }

@@ -94,18 +94,21 @@ test "whatever fails, an acknowledged settlement is kept, and releases its juror
   })
 }
 
-test "whatever fails, a trade and its dispute are corrected together" {
+test "whatever fails, a trade, its dispute and its seats are corrected together" {
   set_time_limit(5m)
   with_server(() => {
     lamp = open_dispute("lamp", "ann", "bo", 8000)
-    expect lamp.offer(lamp.seller, 700).status() == 200
+    jo = juror("jo", :buyer)
+    expect ask(jo).status() == 200 and lamp.offer(lamp.seller, 700).status() == 200
 
     reply = simulate(() => scenes.correct_price("lamp", 6000))
     shown = lamp.show()
     if reply.end is :status(200) or shown.int_at("price") == 6000 {
       expect shown.int_at("price") == 6000 and shown.json_at("offers") == scenes.no_offers
+      expect jo.get("/seat").status() == 404
     } else {
       expect shown.int_at("price") == 8000 and shown.int_at("offers.seller") == 700
+      expect jo.get("/seat").int_at("price") == 8000
     }
 
     expect scenes.report_trade("lamp", "ann", "bo", shown.int_at("price")).status() == 200

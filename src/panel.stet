@@ -44,7 +44,7 @@ pub type Panel {
   pub readonly award: Cents? = none,
 }
   // Nobody has two seats.
-  // allow(slow-guard): the list grows by at most a panel's worth of expired seats a day.
+  // allow(slow-guard): the list only grows by lost seats, a panel's worth a day or a correction.
   claim every i in 0..@seats.size {
     every j in 0..i { @seats[i].juror != @seats[j].juror }
   }
@@ -55,7 +55,8 @@ pub type Panel {
   claim @seats.count(seat => seat.side is :seller and seat.status is not :expired | :struck)
     <= @seats_per_side
 
-  // A vote can be above a price that was corrected after it, but too few are to reach the middle.
+  // An earlier build could correct a price to below a vote, but never enough of them to reach the
+  // middle. `State.rules` proves that there are no new ones.
   claim @seats.count(seat => seat.status is :voted(vote) and vote.refund > @price) < @seats_per_side
 
   claim if @award is some(refund) { refund <= @price }
@@ -163,27 +164,27 @@ pub fn Panel.vote(edit self, juror: Str, take vote: Vote, now: Moment) {
   @award = settled(proposals(@seats), 2 * @seats_per_side, @price)
 }
 
-// Whether there's no award yet, and the middle can't come out above that price.
-pub spec fn may_cost(panel: Panel, price: Cents) -> Bool {
-  panel.award is none
-    and panel.seats.count(seat => seat.status is :voted(vote) and vote.refund > price)
-      < panel.seats_per_side
+// Whether everyone has lost their seat, and no award has been made.
+pub spec fn has_struck_all(was: Panel, panel: Panel) -> Bool {
+  panel.seats.size == was.seats.size
+    and panel.award is none
+    and every at, seat in was.seats { panel.seats[at] == Seat { ..seat, status: :struck } }
 }
 
-// The votes stay as they were cast. A lower price leaves the remaining ones less room, so it may
-// settle the award.
+// The jurors were shown the old price, so the panel starts again without them.
 pub fn Panel.correct_price(edit self, price: Cents) {
   require price > 0
-  claim succeeds == may_cost(old self, price)
-  claim if fails { identical(self, old self) } else { @price == price and @seats == old @seats }
-
-  cast = proposals(@seats)
-  if @award is not none or cast.count(refund => refund > price) >= @seats_per_side {
-    fail Refusal.price_relied_on
+  claim succeeds == (old @award is none)
+  claim if fails {
+    identical(self, old self)
+  } else {
+    @price == price and has_struck_all(old self, self)
   }
 
+  if @award is not none { fail Refusal.price_relied_on }
+
+  for edit seat in @seats { seat.status = :struck }
   @price = price
-  @award = settled(cast, 2 * @seats_per_side, price)
 }
 
 // Frees the seats of those who didn't vote in time.

@@ -71,14 +71,11 @@ test "a new price ends both offers, which still count, and the same price ends n
   })
 }
 
-test "a juror keeps their seat and deadline, and votes by the corrected price" {
+test "a juror who is seated after a correction votes by the new price" {
   with_server(() => {
     lamp = open_dispute("lamp", "ann", "bo", 8000)
     cy = juror("cy", :buyer)
-    vote_by = ask(cy).text_at("vote_by")
-    wait(1h)
-    expect correct_price("lamp", 9000).status() == 200
-    expect cy.get("/seat").int_at("price") == 9000 and cy.get("/seat").text_at("vote_by") == vote_by
+    expect correct_price("lamp", 9000).status() == 200 and ask(cy).int_at("price") == 9000
     expect refusal(lamp.vote(cy, 9001)) == "400 over_price" and lamp.vote(cy, 8500).status() == 204
 
     for voter in jurors("buyer", :buyer, 1) + jurors("seller", :seller, 2) {
@@ -133,14 +130,14 @@ test "a trade with a party is still a link after it's corrected to 0" {
   })
 }
 
-test "a price that an outcome or half of the votes rest on isn't corrected, and nothing changes" {
-  way = each("voted", "awarded", "appealed", "final", "settled")
+test "a price that an outcome rests on isn't corrected, and nothing changes" {
+  way = each("awarded", "appealed", "final", "settled")
   with_server(() => {
     lamp = open_dispute("lamp", "ann", "bo", 8000)
-    match way {
-      "voted" => for voter in jurors("juror", :buyer, 3) { lamp.sit_and_vote(voter) }
-      "settled" => expect lamp.concede(lamp.buyer, 0).status() == 200
-      else => lamp.award(2500)
+    if way == "settled" {
+      expect lamp.concede(lamp.buyer, 0).status() == 200
+    } else {
+      lamp.award(2500)
     }
 
     if way == "appealed" {
@@ -154,28 +151,30 @@ test "a price that an outcome or half of the votes rest on isn't corrected, and 
     expect refusal(correct_price("lamp", 7999)) == "409 price_relied_on"
     expect refusal(correct_price("lamp", 0)) == "409 nothing_to_refund"
     expect correct_price("lamp", 8000).status() == 200 and stored_rows() == stored
-    expect correct_price("lamp", 8001).status() == if way == "voted" { 200 } else { 409 }
+    expect refusal(correct_price("lamp", 8001)) == "409 price_relied_on"
   })
 }
 
-test "votes above a corrected price survive a restart, and can help it to make the award" {
+test "the same price, or a refusal, leaves the votes as they are" {
   with_server(() => {
-    lamp = open_dispute("lamp", "ann", "bo", 80_000)
-    panel = lamp.fill("juror", 3)
-    for i, refund in [40_000, 30_000, 8000, 8000] {
-      expect lamp.vote(panel[i], refund).status() == 204
-    }
+    lamp = open_dispute("lamp", "ann", "bo", 8000)
+    for name in ["al", "cy", "di"] { lamp.sit_and_vote(juror(name, :buyer)) }
+    stored = stored_rows()
+    expect refusal(correct_price("lamp", 0)) == "409 nothing_to_refund"
+    expect correct_price("lamp", 8000).status() == 200 and stored_rows() == stored
 
-    expect correct_price("lamp", 9000).status() == 200
-    kill()
-    start([])
-    expect lamp.show().text_at("status") == "deliberating"
+    lamp.sit_and_vote(juror("ed", :seller))
+    lamp.expect_award_by(["al", "cy", "di", "ed"])
+  })
+}
 
-    expect correct_price("lamp", 8000).status() == 200 and panel[5].get("/seat").status() == 404
-    shown = lamp.show()
-    expect shown.text_at("status") == "appealable"
-      and shown.int_at("award.opinions.3.refund") == 40_000
-    expect shown.int_at("award.refund") == 8000 and shown.int_at("award.seller_keeps") == 0
+test "putting a price back gives no seat back, and frees its jurors for other cases" {
+  with_server(() => {
+    (lamp, vase) = (open_dispute("lamp", "ann", "bo", 8000), open_dispute("vase", "al", "bea"))
+    cy = juror("cy", :buyer)
+    expect ask(cy).text_at("dispute") == lamp.id
+    for price in [800, 8000] { expect correct_price("lamp", price).status() == 200 }
+    expect refusal(lamp.vote(cy, 700)) == "409 not_seated" and ask(cy).text_at("dispute") == vase.id
   })
 }
 

@@ -250,7 +250,7 @@ fn strike(edit state: State, juror: Str, party: Str) {
 }
 
 // Gives a trade that has been reported, and any dispute about it, that price.
-pub fn correct_price(edit state: State, id: Str, price: Cents, now: Moment) {
+pub fn correct_price(edit state: State, id: Str, price: Cents) {
   spec was = (old state).trades.row(id)
 
   claim if fails or was?.price == price { identical(state, old state) }
@@ -268,7 +268,7 @@ pub fn correct_price(edit state: State, id: Str, price: Cents, now: Moment) {
     every other: Text {
       match ((old state).disputes.row(other), state.disputes.row(other)) {
         (some(earlier), some(later)) => if earlier.trade_id == id {
-          earlier.may_cost(price) and dispute.has_new_price(earlier, later, price, now)
+          earlier.may_cost(price) and dispute.has_new_price(earlier, later, price)
         } else {
           later == earlier
         }
@@ -282,7 +282,7 @@ pub fn correct_price(edit state: State, id: Str, price: Cents, now: Moment) {
   if trade.price == price { return }
 
   if state.disputes.find(it => it.trade, id) is some((dispute_id, _)) {
-    _ = state.disputes.update(dispute_id, dispute => dispute.correct_price(price, now))
+    _ = state.disputes.update(dispute_id, dispute => dispute.correct_price(price))
   }
 
   state.trades.put(id, Trade { ..trade, price })

@@ -39,7 +39,7 @@ BareQueue is Service {
   }
 
   fn correct_price(edit self, id: Str, cents: Int) -> Text? {
-    correct_price(edit @state, id, cents, @now) catch refusal { return refusal.name }
+    correct_price(edit @state, id, cents) catch refusal { return refusal.name }
     none
   }
 

@@ -178,15 +178,18 @@ test "an offer can only be accepted before its price is corrected" {
   })
 }
 
-test "a deciding vote and a correction go by the same price" {
+test "of a deciding vote and a correction, just one succeeds" {
   with_server(() => {
     lamp = open_dispute("lamp", "ann", "bo", 8000)
     panel = lamp.fill("juror", 2)
     for voter in panel[1..] { expect lamp.vote(voter, 2500).status() == 204 }
 
     statuses = at_once(() => lamp.vote(panel[0], 2500), () => correct_price("lamp", 6000))
-    expect (statuses, lamp.show().int_at("award.seller_keeps")) is ([204, 409], 5500)
-      | ([204, 200], 3500)
+    if statuses == [204, 409] {
+      expect lamp.show().int_at("award.seller_keeps") == 5500
+    } else {
+      expect statuses == [409, 200] and lamp.show().json_at("award") == "null"
+    }
   })
 }
 
@@ -211,5 +214,15 @@ test "a seller's concession only counts before its price is corrected" {
       expect refusal(replies[0]) == "409 not_a_concession" and replies[1].status() == 200
       expect lamp.show().json_at("settlement") == "null"
     }
+  })
+}
+
+test "a volunteer who asks as the price is corrected only votes if they were shown the new one" {
+  with_server(() => {
+    lamp = open_dispute("lamp", "ann", "bo", 80_000)
+    jo = juror("jo", :buyer)
+    replies = replies_at_once(() => ask(jo), () => correct_price("lamp", 8000))
+    expect replies[1].status() == 200
+    expect (replies[0].int_at("price"), lamp.vote(jo, 8000).status()) is (80_000, 409) | (8000, 204)
   })
 }

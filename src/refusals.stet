@@ -21,7 +21,7 @@ pub fn to_error(refusal: Refusal) -> error.Error {
       code: "not_a_concession",
     )
     :price_relied_on => error.conflict(
-      "That trade's dispute has gone too far for that price.",
+      "That trade's dispute has had an award or a settlement.",
       code: "price_relied_on",
     )
   }

@@ -238,7 +238,7 @@ pub State is saved_state.Stored {
     })
 
     kept_protects_votes = tx.keeps_rule(
-      "only its juror's vote, its deadline, a trade or an ended key changes a seat",
+      "only its juror's vote, its deadline, a trade, an ended key or a new price changes a seat",
       protects_votes,
     )
     proved require kept_protects_votes
@@ -423,8 +423,10 @@ fn seats_change_fairly(
     later.panel.seats
   }
 
+  has_new_price = later.trade.price != earlier.trade.price
   seats.size >= earlier.panel.seats.size and every at, was in earlier.panel.seats {
     seat_changes_fairly(before, after, earlier, was, seats[at], tx)
+      or (has_new_price and seats[at] == Seat { ..was, status: :struck })
   }
 }
 

@@ -173,7 +173,8 @@ fn vote_as_jo(edit state: State, refund: Int) {
   expect state.disputes.update("d", dispute => dispute.vote("jo", vote, now))
 }
 
-const seat_rule = "only its juror's vote, its deadline, a trade or an ended key changes a seat"
+const seat_rule =
+  "only its juror's vote, its deadline, a trade, an ended key or a new price changes a seat"
 
 test "a vote is only saved by its own juror, in time" {
   before = with_jo_seated()
@@ -182,12 +183,31 @@ test "a vote is only saved by its own juror, in time" {
   expect broken_rule(before, by: "ann", state => vote_as_jo(edit state, 400)) == seat_rule
 }
 
-test "a new vote is for no more than the price, though an earlier one may be" {
-  expect broken_rule(with_jo_seated(), state => {
-    edit_dispute(edit state, dispute => dispute.correct_price(2000, now))
-    vote_as_jo(edit state, 1001)
-    edit_dispute(edit state, dispute => dispute.correct_price(1000, now))
-  }) == seat_rule
+// Jo's seat, and any vote, as they would be if the lamp had always cost 2,000.
+fn raise_price_under_jo(edit state: State, refund: terms.Cents?) {
+  dearer = Trade { ..trade("ann", "bo"), price: 2000 }
+  var dispute = Dispute("lamp", dearer, complaint, now)
+  dispute.give_answer("It didn't.", now)
+  dispute.seat("jo", :buyer, now)
+  state.trades.put("lamp", dearer)
+  state.disputes.put("d", dispute)
+  if refund is some(cents) { vote_as_jo(edit state, cents) }
+}
+
+test "a new vote is for no more than the price" {
+  expect broken_rule(with_jo_seated(), state => raise_price_under_jo(edit state, 1001)) == seat_rule
+}
+
+test "a new price leaves no seat, vote or award" {
+  var before = with_jo_seated()
+  before.trades.insert("lamp", trade("ann", "bo"))
+  refund: terms.Cents? = each(none, some(400))
+  if refund is some(cents) { vote_as_jo(edit before, cents) }
+
+  role = marketplace_role
+  expect broken_rule(before, role: role, state => correct_lamp(edit state)) is none
+  expect broken_rule(before, role: role, state => raise_price_under_jo(edit state, refund))
+    == "a new price leaves no seat, vote or award"
 }
 
 test "a vote isn't changed or taken back, even by its juror" {
@@ -385,7 +405,7 @@ test "a dispute has its trade's parties and price" {
   expect broken_rule(before, state => state.disputes.put("d", dearer)) == rule
 }
 
-fn correct_lamp(edit state: State) { queue.correct_price(edit state, "lamp", 500, now) }
+fn correct_lamp(edit state: State) { queue.correct_price(edit state, "lamp", 500) }
 
 test "a trade's price is corrected in its dispute too" {
   var before = with_offer(lamp_dispute())
@@ -402,7 +422,7 @@ test "no offer stands after a correction" {
 
   // This has the same offer and the same count as before.
   var kept = lamp_dispute()
-  kept.correct_price(500, now)
+  kept.correct_price(500)
   kept.offer(:seller, 400, now)
   expect broken_rule(before, role: marketplace_role, state => {
     correct_lamp(edit state)

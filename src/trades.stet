@@ -40,12 +40,12 @@ fn report(caller: Staff<Text>, request: Request, id: Id, sent: Report) -> Respon
 data Correction is Json { price: Cents }
 
 fn correct(caller: Staff<Text>, request: Request, id: Id, sent: Correction) -> Response {
-  claim before queue.correct_price(_, trade_id, price, _) { trade_id == id and price == sent.price }
+  claim before queue.correct_price(_, trade_id, price) { trade_id == id and price == sent.price }
 
   database.write(request, caller, (state, tx) => {
     access.require_marketplace(tx)
     Trade { buyer, seller, item, .. } = error.found(state.trades.get(id))
-    queue.correct_price(edit state, id, sent.price, tx.now) catch e {
+    queue.correct_price(edit state, id, sent.price) catch e {
       if e is not :nothing_to_refund { fail refusals.to_error(e) }
       fail error.conflict("A trade that has a dispute can't be free.", code: "nothing_to_refund")
     }

@@ -73,7 +73,8 @@ test "an old trade and its dispute can be corrected" {
   with_stopped_server(() => {
     lamp = start_on_old_data()
     expect scenes.correct_price(lamp.show().text_at("trade"), 6000).status() == 200
-    expect lamp.show().int_at("price") == 6000 and member("jo").get("/seat").int_at("price") == 6000
+    expect lamp.show().int_at("price") == 6000 and member("jo").get("/seat").status() == 404
+    expect ask(juror("al", :buyer)).int_at("price") == 6000
   })
 }
 
@@ -103,5 +104,15 @@ test "votes that an earlier correction left above the price stay, and so does it
     for i, refund in [2000, 2000, 1000, 4000] { expect lamp.vote(panel[i], refund).status() == 204 }
     shown = lamp.show()
     expect shown.int_at("award.refund") == 3000 and shown.int_at("award.opinions.size") == 6
+  })
+}
+
+test "a new price takes away the votes that an earlier correction left" {
+  with_stopped_server(() => {
+    lamp = start_on_old_corrections()
+    expect scenes.correct_price("lamp", 9000).status() == 200
+    for name in ["al", "bea"] { lamp.sit_and_vote(juror("new-{name}", :buyer)) }
+    for name in ["cy", "di"] { lamp.sit_and_vote(juror("new-{name}", :seller)) }
+    lamp.expect_award_by(["new-al", "new-bea", "new-cy", "new-di"])
   })
 }

@@ -44,7 +44,7 @@ fn appeal_the_largest_dispute() -> Text {
   id
 }
 
-// Five jurors have voted, and two of those votes are above the new price.
+// Five jurors have voted, and lose their seats.
 fn correct_the_largest_dispute() -> Text {
   text = "\u{1}".repeat(longest_statement)
   (trade, buyer, seller) = ("t".repeat(64), "b".repeat(64), "s".repeat(64))
