@@ -13,6 +13,8 @@ data Key is Json { token: Text }
 data Complaint is Json { trade: Text, problem: Text = "damaged", statement: Text }
 data Answer is Json { statement: Text }
 data Opened is Json { id: Text }
+data Seat is Json { dispute: Text }
+data Ballot is Json { refund: Int = 2500, reason: Text }
 
 pub fn start() -> exec.Child {
   program = settings.program("PROGRAM") else panic("PROGRAM isn't set")
@@ -52,4 +54,30 @@ pub fn open_dispute(trade: Str, buyer: web.Client, seller: web.Client, statement
   id = buyer.post_json<Opened>("/disputes", json.encode(Complaint { trade, statement })).id
   _ = seller.post_json<Opened>("/disputes/{id}/answer", json.encode(Answer { statement }))
   id
+}
+
+pub fn experienced_buyer(name: Str) -> web.Client {
+  for i in 0..3 { report("{name}-{i}", name, "shop-{i}") }
+  member(name)
+}
+
+// Returns the id of the case that they're given.
+pub fn ask(volunteer: web.Client) -> Text? {
+  reply = volunteer.post("/seat", :empty)
+  if reply.status == 204 { none } else { json.decode<Seat>(reply.full_body()).dispute }
+}
+
+pub fn vote(juror: web.Client, id: Str, reason: Str) {
+  _ = juror.post("/disputes/{id}/vote", :json(json.encode(Ballot { reason })))
+}
+
+// Returns the number of cases that they were given.
+pub fn vote_down_the_queue(juror: web.Client, reason: Str) -> Int {
+  var count = 0
+  while ask(juror) is some(id) {
+    vote(juror, id, reason)
+    count += 1
+  }
+
+  count
 }

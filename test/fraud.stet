@@ -5,32 +5,15 @@ import exec
 import json { Json }
 import tasks
 import web
-import ./built { client, marketplace_token, member, open_dispute, report, start }
+import ./built {
+  client, experienced_buyer, marketplace_token, member, open_dispute, report, start,
+  vote_down_the_queue,
+}
 
 const dispute_count = 6000
 
-data Seat is Json { dispute: Text }
-data Ballot is Json { refund: Int = 0, reason: Text }
 data Offers { buyer: Int?, seller: Int? }
 data Dispute is Json { offers: Offers }
-
-fn experienced_buyer(name: Str) -> web.Client {
-  for i in 0..3 { report("{name}-{i}", name, "shop-{i}") }
-  member(name)
-}
-
-// Returns the number of cases that they were given.
-fn vote_down_the_queue(juror: web.Client, reason: Str) -> Int {
-  var count = 0
-  loop {
-    reply = juror.post("/seat", :empty)
-    if reply.status == 204 { return count }
-
-    id = json.decode<Seat>(reply.full_body()).dispute
-    _ = juror.post("/disputes/{id}/vote", :json(json.encode(Ballot { reason })))
-    count += 1
-  }
-}
 
 fn main() {
   var server = start()
