@@ -15,12 +15,10 @@ import ./terms { Id, Side }
 pub fn add_routes(edit router: http.Router<Text>) {
   router.write("POST /members/:member/key", issue_key)
   router.read("GET /me", show_self)
+}
 
-  // This rewrites each open dispute where the member has a seat or an offer, and that may be all of
-  // them. A fraud mustn't be able to keep their key by voting or offering a lot.
-  router.with(http.Options { cpu: 60s, memory: system.no_limit }, group => {
-    group.write("DELETE /members/:member/key", revoke_key)
-  })
+pub fn add_sweeping_routes(edit router: http.Router<Text>) {
+  router.write("DELETE /members/:member/key", revoke_key)
 }
 
 data Issued is Json { member: Text }
