@@ -114,11 +114,12 @@ case that's found is then checked again in a write, which gets about a second, a
 the member and a party both have 200,000 trades.
 
 Ending a key rewrites every undecided dispute that the member sits on, and each one where they have
-an offer, in one change that other writes wait for. With seats on 10,000 disputes that each held 20 KB
-of text, that took a second, and needed a memory limit of 1 GB. With offers on 30,000 of 8 KB, it took
-3 s and 0.9 GB. If memory is too short for it, the reply is 503 or 507 and nothing changes. Replacing
-the key by `POST` still locks the member out until the `DELETE` can be sent again, but their offers
-can be accepted meanwhile.
+an offer, in one change that other writes wait for. Reporting a juror's trade with a party does the
+same for that party's disputes. With votes on 20,000 disputes that each held 20 KB of text, either
+took 3 s, and needed a memory limit of 1.8 GB. With offers on 30,000 of 8 KB, ending a key took 3 s
+and 0.9 GB. If memory is too short for it, the reply is 503 or 507 and nothing changes. Replacing the
+key by `POST` still locks the member out until the request can be sent again, but their votes count
+and their offers can be accepted meanwhile.
 
 ## What's proved
 
@@ -141,7 +142,7 @@ its dispute is settled.
 - Nobody is seated on their own dispute, or on that of someone with whom they have a reported trade
   or three partners in common at that time.
 - Nobody keeps a seat or a vote on an undecided panel once their trade with a party is recorded.
-  That its report succeeds isn't proved, and with very many such votes it doesn't (REVIEWS.md).
+  That its report succeeds is only tested.
 - Nobody is seated without paid trades with three different members on the side where they sit.
 - Ending a member's key takes away their seats and votes on undecided panels, and makes no award.
 - Nobody sits twice on one dispute, counting lost seats and the appeal.
@@ -222,6 +223,9 @@ A change is refused if it gives a trade a second dispute, or has a member owe tw
   only show a dispute to its parties, and the marketplace's routes. That includes that `DELETE` ends
   the key, however many votes or offers its member has, and that a 404 changes nothing. It also
   includes a correction's reply, and the order of its refusals.
+- That a juror's trade with a party can be reported, however many of their disputes the juror has
+  voted on. The compiler checks that the report has the same limits as ending a key, and
+  slow/busy_juror.stet, which is run by hand, tries it with 20,000.
 - That `GET /me` shows the experience that was worked out, and as fast for a dealer as for anyone.
 - That data from before the rules on paid trades and ended keys opens with its seats and votes, and
   with no offers, and that votes and awards from an earlier build's corrections are as they were.

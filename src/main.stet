@@ -34,6 +34,7 @@ claim never uses Dispute.drop_offer except [add_sweeping_routes]
 fn add_sweeping_routes(edit router: http.Router<Text>) {
   router.with(http.Options { cpu: 60s, memory: system.no_limit }, group => {
     members.add_sweeping_routes(edit group)
+    trades.add_sweeping_routes(edit group)
   })
 }
 

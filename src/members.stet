@@ -2,7 +2,6 @@
 import codec
 import error
 import json { Json }
-import system
 import server/auth
 import server/http { Request, Response, SignedIn, Staff }
 import server/verbs { Verbs }

@@ -10,9 +10,10 @@ import ./refusals
 import ./state { database }
 import ./terms { Cents, Id, ItemName }
 
-pub fn add_routes(edit router: http.Router<Text>) {
+pub fn add_routes(edit router: http.Router<Text>) { router.write("PUT /trades/:id/price", correct) }
+
+pub fn add_sweeping_routes(edit router: http.Router<Text>) {
   router.write("PUT /trades/:id", report)
-  router.write("PUT /trades/:id/price", correct)
 }
 
 data Report is Json { buyer: Id, seller: Id, item: ItemName, price: Cents }
