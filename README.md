@@ -119,7 +119,8 @@ same for that party's disputes. With votes on 20,000 disputes that each held 20 
 took 3 s, and needed a memory limit of 1.8 GB. With offers on 30,000 of 8 KB, ending a key took 3 s
 and 0.9 GB. If memory is too short for it, the reply is 503 or 507 and nothing changes. Replacing the
 key by `POST` still locks the member out until the request can be sent again, but their votes count
-and their offers can be accepted meanwhile.
+and their offers can be accepted meanwhile. Once the stored data itself has filled the memory, every
+new trade gets 507, even a juror's. Ending their key then still works, if they have only a few seats.
 
 ## What's proved
 
