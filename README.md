@@ -98,7 +98,8 @@ as `{"buyer": 5000, "seller": null}`, and a `settlement` such as
 `{"refund": 3000, "seller_keeps": 5000, "how": "agreed"}`, where `how` may also be `conceded`.
 
 Amounts are whole cents, up to 10^12. An id is 1 to 64 letters, digits, `-` or `_`, an item's name up
-to 500 bytes, and a statement or a reason up to 4,000. A refusal has a code in `error` and a
+to 500 bytes, and a statement or a reason up to 4,000. A write that's listed with no fields takes
+no body, or `{}`. A malformed body, or an unknown field, is 400. A refusal has a code in `error` and a
 `message`. A write that's repeated with the same `Idempotency-Key` header is done once. Each such key
 takes more memory than a trade, for a day. It keeps the reply, which for an offer is the whole
 dispute. Reporting a trade is safe to repeat without one.
@@ -227,6 +228,7 @@ A change is refused if it gives a trade a second dispute, or has a member owe tw
 - That a juror's trade with a party can be reported, however many of their disputes the juror has
   voted on. The compiler checks that the report has the same limits as ending a key, and
   slow/busy_juror.stet, which is run by hand, tries it with 20,000.
+- That every write refuses a malformed body or an unknown field, and then saves nothing.
 - That `GET /me` shows the experience that was worked out, and as fast for a dealer as for anyone.
 - That data from before the rules on paid trades and ended keys opens with its seats and votes, and
   with no offers, and that votes and awards from an earlier build's corrections are as they were.

@@ -1,11 +1,12 @@
 // The routes for a dispute's two parties. The marketplace may use those that read.
 import error
 import json { Json }
-import server/http { Request, Response, SignedIn }
+import server/http { Body, Later, Request, Response, SignedIn }
 import server/saved_state { Tx }
 import server/verbs { Verbs }
 import ./access
 import ./award { Split }
+import ./bodies { NoFields }
 import ./dispute { Complaint, Dispute, How, Problem, Settlement }
 import ./panel { Panel }
 import ./refusals
@@ -220,7 +221,14 @@ fn answer(caller: SignedIn<Text>, request: Request, id: Str, sent: Answer) -> Re
   })
 }
 
-fn appeal(caller: SignedIn<Text>, request: Request, id: Str) -> Response {
+fn appeal(
+  caller: SignedIn<Text>,
+  request: Request,
+  id: Str,
+  body: Body,
+  fields: Later<NoFields>,
+) -> Response {
+  bodies.require_empty(body, fields)
   database.write(request, caller, (state, tx) => {
     var dispute = error.found(state.disputes.get(id))
     side = access.party(access.acting_member(tx), dispute.trade)
@@ -240,7 +248,14 @@ fn offer(caller: SignedIn<Text>, request: Request, id: Str, sent: Amount) -> Res
   })
 }
 
-fn withdraw(caller: SignedIn<Text>, request: Request, id: Str) -> Response {
+fn withdraw(
+  caller: SignedIn<Text>,
+  request: Request,
+  id: Str,
+  body: Body,
+  fields: Later<NoFields>,
+) -> Response {
+  bodies.require_empty(body, fields)
   database.write(request, caller, (state, tx) => {
     negotiate(edit state, tx, id, (dispute, side) => dispute.withdraw(side, tx.now))
   })

@@ -1,10 +1,11 @@
 // The routes for volunteers.
 import error
 import json { Json }
-import server/http { Request, Response, SignedIn }
+import server/http { Body, Later, Request, Response, SignedIn }
 import server/saved_state { Tx }
 import server/verbs { Verbs }
 import ./access
+import ./bodies { NoFields }
 import ./dispute { Dispute, Problem }
 import ./panel { Seat, Vote }
 import ./queue
@@ -63,7 +64,12 @@ pub proof fn view_keeps_secrets(id: Str, one: Dispute, other: Dispute, own: Seat
   claim view(id, one, own.juror) == view(id, other, own.juror)
 }
 
-fn volunteer(caller: SignedIn<Text>, request: Request) -> Response {
+fn volunteer(
+  caller: SignedIn<Text>,
+  request: Request,
+  body: Body,
+  fields: Later<NoFields>,
+) -> Response {
   // The change starts from what the search found. From any later case it would pass over the
   // oldest, and from an earlier one it would search again while every other write waits.
   claim before queue.volunteer(_, _, first, _) {
@@ -77,6 +83,7 @@ fn volunteer(caller: SignedIn<Text>, request: Request) -> Response {
     any queue.volunteer(_, _, _, _) returned found { found == shown }
   }
 
+  bodies.require_empty(body, fields)
   start = database.read(request, state => where_to_start(state, access.member(caller)))
 
   database.write(request, caller, (state, tx) => {

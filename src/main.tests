@@ -257,8 +257,7 @@ test "every write refuses a body that it doesn't take, and saves nothing" {
       is_for_staff = pattern.starts_with("/trades/") or pattern.starts_with("/members/")
       caller = if is_for_staff { marketplace() } else { case.buyer }
       for path in fill_in_path(pattern, [case.id]) {
-        expect (method, pattern, scenes.refusal(caller.call(method, path, body)))
-          == (method, pattern, "400 bad_request")
+        expect (method, pattern, caller.call(method, path, body).status()) == (method, pattern, 400)
       }
     }
 

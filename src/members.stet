@@ -3,9 +3,10 @@ import codec
 import error
 import json { Json }
 import server/auth
-import server/http { Request, Response, SignedIn, Staff }
+import server/http { Body, Later, Request, Response, SignedIn, Staff }
 import server/verbs { Verbs }
 import ./access
+import ./bodies { NoFields }
 import ./history
 import ./queue
 import ./state { Key, database }
@@ -23,7 +24,14 @@ pub fn add_sweeping_routes(edit router: http.Router<Text>) {
 data Issued is Json { member: Text }
 
 // The member's earlier key stops working.
-fn issue_key(caller: Staff<Text>, request: Request, member: Id) -> Response {
+fn issue_key(
+  caller: Staff<Text>,
+  request: Request,
+  member: Id,
+  body: Body,
+  fields: Later<NoFields>,
+) -> Response {
+  bodies.require_empty(body, fields)
   token = auth.new_token()
   response = database.write(request, caller, (state, _) => {
     state.keys.put(member, Key { hash: codec.hex(token.hash) })
@@ -33,7 +41,14 @@ fn issue_key(caller: Staff<Text>, request: Request, member: Id) -> Response {
   response.with_token("token", token)
 }
 
-fn revoke_key(caller: Staff<Text>, request: Request, member: Id) -> Response {
+fn revoke_key(
+  caller: Staff<Text>,
+  request: Request,
+  member: Id,
+  body: Body,
+  fields: Later<NoFields>,
+) -> Response {
+  bodies.require_empty(body, fields)
   database.write(request, caller, (state, tx) => {
     access.require_marketplace(tx)
     _ = error.found(state.keys.get(member))
