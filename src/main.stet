@@ -11,6 +11,7 @@ import server/saved_state
 import ./access
 import ./dispute { Dispute }
 import ./disputes
+import ./history
 import ./jurors
 import ./members
 import ./panel { Panel }
@@ -20,6 +21,11 @@ import ./trades
 
 // Seats are only given from the queue, which is what keeps closely linked members out.
 claim never uses Panel.seat except [queue.seat_on_oldest]
+
+// Comparing two histories can be slow, and every other write waits for a change. So a change only
+// does it to check one case, and a search is never part of one.
+claim never uses history.are_closely_linked except [queue.search, queue.volunteer]
+claim before queue.search(_, _) inside saved_state.Database.read { true }
 
 // A party only accepts or concedes by asking to.
 claim never uses Dispute.accept except [disputes.accept]

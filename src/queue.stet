@@ -57,6 +57,9 @@ pub fn volunteer(edit state: State, member: Str, start: Text?, now: Moment) -> T
 
   claim before seat_on_oldest(_, _, first, _) { start == first }
 
+  // However long the queue is, they're only compared with the two parties of one dispute.
+  claim history.are_closely_linked.calls.size <= 2
+
   claim if (old state).is_valid() { state.is_valid() }
 
   // This is all that it changes, which the proofs of `State.rules` rely on.
