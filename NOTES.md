@@ -68,7 +68,7 @@
 - Deadlines go by the clock, even during an outage. So a long one can use up a party's time to
   answer or appeal, and the award is then final.
 - A volunteer gets the oldest case that was open to them as of their search, or the next one if it
-  has just been filled. An older seat that's freed during their request is left for the next
+  has just been filled, however often that happens. An older seat that's freed during their request is left for the next
   volunteer.
 - A request for a seat only uses up its `Idempotency-Key` if it gives a new seat. Otherwise nothing
   is saved, and a repeat asks afresh.

@@ -112,7 +112,8 @@ starting took 11 s. A request for a seat compares the member's trades with those
 it passes in the queue. That's quick for most members, but for a dealer who was passed over 100
 shops, with two million trades between them, it took a second. Other requests go on meanwhile. The
 case that's found is then checked again in a write, which gets about a second, and takes 0.1 s if
-the member and a party both have 200,000 trades.
+the member and a party both have 200,000 trades. If that case has just been filled, the search goes on
+from there, and still holds up no other write.
 
 Ending a key rewrites every undecided dispute that the member sits on, and each one where they have
 an offer, in one change that other writes wait for. Reporting a juror's trade with a party does the
@@ -186,9 +187,12 @@ function, gives it the right time, saves the change and sends back the answer.
 - A correction changes no other trade or dispute, and moves no status or deadline. Neither whether
   it's refused, nor what the parties and the marketplace are shown afterwards, depends on an undecided
   panel's seats or votes.
-- A volunteer is seated on the oldest case that was open to them when they asked, and is shown that
-  one. If it's no longer open to them, they get the next that is. "Oldest" means the lowest id. If
-  their last seat runs out as they ask, it's only proved that they get a case if there's one for them.
+- A search finds the oldest case that's open to a volunteer, from where it starts. "Oldest" means the
+  lowest id. They're seated on that case if it's still open to them, and are shown it. Otherwise they
+  get the next that is, or the change asks for another search. If their last seat runs out as they
+  ask, it's only proved that they aren't told that there's no case while there is one.
+- A search is never part of a change. The one that seats a volunteer compares their trades with those
+  of two parties at most.
 - Experience and side are worked out from just the paid trades, by the rule in NOTES.md.
 - Acting on a dispute's deadlines frees each late juror's seat, and the queue then offers it.
 - The panels are 3 + 3 and 5 + 5, and the deadlines are set 48, 24 and 72 hours ahead.
@@ -216,7 +220,7 @@ A change is refused if it gives a trade a second dispute, or has a member owe tw
 ## What's only tested
 
 - That the store's ids sort by age, so that the lowest is the oldest, that the route for a seat
-  searches the current data and saves the seat, and that the background job acts on each deadline.
+  searches the current data, searches again when it has to and saves the seat, and that the background job acts on each deadline.
 - That a member who owes a vote is shown that same case, and that the routes for a seat, a complaint,
   an answer, an appeal and settling accept what they should. The real server is compared with a slow
   model over random histories, which covers these and the line above.

@@ -5,6 +5,9 @@ import ./terms { Cents, Id, ItemName, Side }
 // How many trading partners two members need in common to be closely linked.
 const close_partner_count = 3
 
+// Walking a history of this many trades takes well under a millisecond.
+const short_history = 1000
+
 pub data Trade { buyer: Id, seller: Id, item: ItemName, price: Cents }
 
 pub fn Trade.side_of(self, member: Str) -> Side? {
@@ -205,6 +208,11 @@ pub fn are_closely_linked(trades: Trades, member: Str, party: Str) -> Bool {
   claim result == is_close(trades, member, party)
 
   member == party or have_traded(trades, member, party) or share_partners(trades, member, party)
+}
+
+// Whether `are_closely_linked` is sure to be quick, since it only walks the shorter history.
+pub fn are_quick_to_compare(trades: Trades, member: Str, party: Str) -> Bool {
+  min(trade_count(trades, member), trade_count(trades, party)) <= short_history
 }
 
 // This includes free trades, since they're links too.

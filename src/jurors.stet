@@ -70,12 +70,16 @@ fn volunteer(
   body: Body,
   fields: Later<NoFields>,
 ) -> Response {
-  // The change starts from what the search found. From any later case it would pass over the
-  // oldest, and from an earlier one it would search again while every other write waits.
+  // Each change starts from what the search before it found, or it could pass over the oldest case.
   claim before queue.volunteer(_, _, first, _) {
-    any where_to_start(_, searcher) returned found {
+    any where_to_start(_, searcher, _) returned found {
       found == first and caller.id.strip_prefix(member_prefix) == searcher
     }
+  }
+
+  // So does each search after the first.
+  claim before where_to_start(_, _, lost) {
+    lost is none or any where_to_start(_, _, _) returned found { found == lost }
   }
 
   // The reply shows the case that they were given.
@@ -84,12 +88,43 @@ fn volunteer(
   }
 
   bodies.require_empty(body, fields)
-  start = database.read(request, state => where_to_start(state, access.member(caller)))
 
+  // This only goes round again if another request took their case, or their seat has gone.
+  var lost: Text? = none
+  loop {
+    start = database.read(request, state => where_to_start(state, access.member(caller), lost))
+    return take_seat(caller, request, start) catch e {
+      if e.client_code() != "needs_search" { fail e }
+      lost = start
+      continue
+    }
+  }
+}
+
+// A member who owes a vote is spared the first search, and starts from the front of the queue if
+// that seat has gone. A later search goes on from the case that was `lost`, so that a slow one
+// isn't beaten to every case in turn.
+fn where_to_start(state: State, member: Str, lost: Text?) -> Text? {
+  claim if succeeds {
+    if lost is none and queue.awaiting_vote(state, member) is not none {
+      result == ""
+    } else {
+      queue.is_oldest_case(state, member, lost else "", result)
+    }
+  }
+
+  if lost is none and queue.awaiting_vote(state, member) is not none { return "" }
+  queue.search(state, member, lost else "") catch e { fail refusals.to_error(e) }
+}
+
+fn take_seat(caller: SignedIn<Text>, request: Request, start: Text?) -> Response {
   database.write(request, caller, (state, tx) => {
     member = copy access.acting_member(tx)
     held = queue.awaiting_vote(state, member)
-    found = queue.volunteer(edit state, member, start, tx.now) catch e { fail refusals.to_error(e) }
+    found = queue.volunteer(edit state, member, start, tx.now) catch e {
+      tx.rollback()  // This lets the request write again.
+      fail refusals.to_error(e)
+    }
 
     // A member can ask without end, so only a new seat is saved, with its idempotency key.
     if found is none or found == held { tx.rollback() }
@@ -97,21 +132,6 @@ fn volunteer(
     id = found else return http.empty(204)
     http.json_of(200, seat_on(state, id, member))
   })
-}
-
-// A member who owes a vote is spared the search. In the rare case that their seat has gone before
-// the change runs, that starts from the front of the queue.
-fn where_to_start(state: State, member: Str) -> Text? {
-  claim if succeeds {
-    if queue.awaiting_vote(state, member) is none {
-      queue.is_oldest_case(state, member, result)
-    } else {
-      result == ""
-    }
-  }
-
-  if queue.awaiting_vote(state, member) is not none { return "" }
-  queue.search(state, member) catch e { fail refusals.to_error(e) }
 }
 
 fn show_seat(caller: SignedIn<Text>) -> SeatView {

@@ -25,7 +25,7 @@ claim never uses Panel.seat except [queue.seat_on_oldest]
 // Comparing two histories can be slow, and every other write waits for a change. So a change only
 // does it to check one case, and a search is never part of one.
 claim never uses history.are_closely_linked except [queue.search, queue.volunteer]
-claim before queue.search(_, _) inside saved_state.Database.read { true }
+claim before queue.search(_, _, _) inside saved_state.Database.read { true }
 
 // A party only accepts or concedes by asking to.
 claim never uses Dispute.accept except [disputes.accept]

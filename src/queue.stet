@@ -11,24 +11,24 @@ pub fn awaiting_vote(state: State, member: Str) -> Text? {
   id
 }
 
-// Returns the id of the oldest dispute that the member may judge. That can mean comparing many long
-// histories, which is too slow for a change, so it's done first and passed to `volunteer`.
-pub fn search(state: State, member: Str) -> Text? {
+// Returns the id of the oldest dispute from `start` on that the member may judge. That can mean
+// comparing many long histories, which is too slow for a change, so it's done first and passed to
+// `volunteer`.
+pub fn search(state: State, member: Str, start: Str) -> Text? {
   spec own_side = history.experience(state.trades, member).side
 
   claim succeeds == (own_side is not none)
-  claim if succeeds { is_oldest_case(state, member, result) }
+  claim if succeeds { is_oldest_case(state, member, start, result) }
 
-  oldest_for(state, member, side_of(state, member), start: "")
+  oldest_for(state, member, side_of(state, member), start)
 }
 
-// Whether `found` is the oldest dispute that the member may judge, or none if there's no such one.
-pub spec fn is_oldest_case(state: State, member: Str, found: Text?) -> Bool {
+// Whether `found` is the oldest dispute from `start` on that the member may judge, or none if
+// there's no such one.
+pub spec fn is_oldest_case(state: State, member: Str, start: Str, found: Text?) -> Bool {
   history.experience(state.trades, member).side is some(own) and match found {
-    some(id) => is_open_to(state, id, member, own) and every other: Text {
-      if is_open_to(state, other, member, own) { id <= other }
-    }
-    none => every id: Text { not is_open_to(state, id, member, own) }
+    some(id) => is_oldest_for(state, id, member, own, start)
+    none => has_none_for(state, member, own, start)
   }
 }
 
@@ -37,13 +37,23 @@ fn side_of(state: State, member: Str) -> Side {
 }
 
 // Seats the member on the first dispute from `start` on that they may judge, and returns its id.
-// That's usually the one that `search` found. One who owes a vote gets that same case again.
+// That's usually the one that `search` found. If finding it would take another search, this fails
+// with `needs_search` instead. One who owes a vote gets that same case again.
 pub fn volunteer(edit state: State, member: Str, start: Text?, now: Moment) -> Text? {
   spec side = history.experience((old state).trades, member).side
 
   // No experienced member is turned away while they may judge a dispute from there on.
   claim if side is some(own) {
-    succeeds and if result is none and start is some(id) { has_none_for(state, member, own, id) }
+    if fails {
+      fails Refusal.needs_search
+    } else if result is none and start is some(id) {
+      has_none_for(state, member, own, id)
+    }
+  }
+
+  // They only have to search again if what they found is no longer open to them.
+  claim if side is some(own) and fails {
+    start is some(id) and not is_open_to(state, id, member, own)
   }
 
   // Unless they owe a vote, they're seated on the first such dispute, and on none before `start`.
@@ -113,7 +123,12 @@ spec fn is_fair_seat(trades: Trades, dispute: Dispute, seat: Seat, member: Str) 
 fn seat_on_oldest(edit state: State, member: Str, start: Str, now: Moment) -> Text? {
   spec own_side = history.experience((old state).trades, member).side
 
-  claim succeeds == (own_side is not none)
+  claim if own_side is none { fails }
+  claim if fails { identical(state, old state) }
+  claim if fails and own_side is some(own) {
+    fails Refusal.needs_search and not is_open_to(state, start, member, own)
+  }
+
   claim if succeeds and own_side is some(own) {
     match result {
       some(id) => is_oldest_for(old state, id, member, own, start)
@@ -131,9 +146,47 @@ fn seat_on_oldest(edit state: State, member: Str, start: Str, now: Moment) -> Te
   claim if (old state).is_valid() { state.is_valid() }
 
   side = side_of(state, member)
-  id = try oldest_for(state, member, side, start)
+  id = try next_vacancy(state, side, start)
+  next = state.disputes.get(id) else panic("it's in the queue")
+  (buyer, seller) = (next.trade.buyer, next.trade.seller)
+
+  // In a rush, most volunteers find their case filled, and sending each back to search would be
+  // slow. So the next case is tried too, unless that would hold up other writes.
+  is_worth_trying = id == start
+    or (history.are_quick_to_compare(state.trades, member, buyer)
+      and history.are_quick_to_compare(state.trades, member, seller))
+
+  if not is_worth_trying
+      or not next.can_seat(member, side)
+      or history.are_closely_linked(state.trades, member, buyer)
+      or history.are_closely_linked(state.trades, member, seller) {
+    fail Refusal.needs_search
+  }
+
   _ = state.disputes.update(id, dispute => dispute.seat(member, side, now))
   id
+}
+
+// Returns the id of the oldest dispute from `start` on that has a free seat on that side.
+fn next_vacancy(state: State, side: Side, start: Str) -> Text? {
+  claim if result is some(id) { start <= id }
+  claim every other: Text {
+    if start <= other and state.disputes.row(other) is some(dispute) and dispute.has_vacancy(side) {
+      result is some(id) and id <= other
+    }
+  }
+
+  for row in state.disputes.all_with_key(it => it.vacancy, side.name).from(start) {
+    invariant every id: Text {
+      if start <= id and state.disputes.row(id) is some(dispute) and dispute.has_vacancy(side) {
+        _rest.rows_left().has(id)
+      }
+    }
+
+    return row.key()
+  }
+
+  none
 }
 
 spec fn has_one_more_seat(was: Dispute, dispute: Dispute) -> Bool {

@@ -61,7 +61,7 @@ BareQueue is Service {
     // As in the route, a member who owes a vote is spared the search.
     owes_vote = awaiting_vote(@state, "{member}") is not none
     found = {
-      start: Text? = if owes_vote { "" } else { search(@state, "{member}") }
+      start: Text? = if owes_vote { "" } else { search(@state, "{member}", "") }
       volunteer(edit @state, "{member}", start, @now)
     } catch refusal {
       expect refusal == :inexperienced
@@ -164,7 +164,7 @@ test "a volunteer whose case changes after their search gets the next one, if th
     expect queue.answer(at)
   }
 
-  found = search(queue.state, "0")
+  var found = search(queue.state, "0", "")
   expect found == case_id(0)
   if change == "filled" {
     for member in 1..4 { expect queue.ask(member) is :seat(0, _) }
@@ -175,5 +175,30 @@ test "a volunteer whose case changes after their search gets the next one, if th
   }
 
   expected: Text? = if has_next { case_id(1) } else { none }
+  if change == "trade" {
+    // That case still has a free seat, so only a search can pass it.
+    expect volunteer(edit queue.state, "0", found, queue.now) fails :needs_search
+    found = search(queue.state, "0", case_id(0))
+  }
+
   expect volunteer(edit queue.state, "0", found, queue.now) == expected
+}
+
+test "a change only compares two long histories for the case that was found" {
+  var queue = BareQueue {}
+  for i in 0..1001 {
+    for dealer in [0, 31] {
+      queue.trade("{dealer}-{i}", dealer, 10_000 * (dealer + 1) + i, price)
+    }
+  }
+
+  for at in 0..2 {
+    queue.open("lamp-{at}", 20 + at, 30 + at)
+    expect queue.answer(at)
+  }
+
+  expect queue.negotiate(0, true, :concede(0)) is none
+  expect volunteer(edit queue.state, "0", case_id(0), queue.now) fails :needs_search
+  found = search(queue.state, "0", case_id(0))
+  expect volunteer(edit queue.state, "0", found, queue.now) == case_id(1)
 }

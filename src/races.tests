@@ -226,3 +226,54 @@ test "a volunteer who asks as the price is corrected only votes if they were sho
     expect (replies[0].int_at("price"), lamp.vote(jo, 8000).status()) is (80_000, 409) | (8000, 204)
   })
 }
+
+// Opens a dispute against the shop, which each of these members has bought from.
+fn open_against_shop(trade: Str, customers: [Str]) {
+  _ = open_dispute(trade, "buyer-{trade}", "shop")
+  for name in customers {
+    expect report_trade("{trade}-{name}", name, "shop").status() == 201
+  }
+}
+
+test "whoever loses the last seat passes the cases that they can't judge, and gets any next one" {
+  (has_next, is_slow) = (each(false, true), each(false, true))
+  with_server(() => {
+    lamp = open_dispute("lamp", "ann", "bo")
+    for other in scenes.jurors("other", :buyer, 2) { expect ask(other).status() == 200 }
+    rivals = [juror("cy", :buyer), juror("di", :buyer)].map(
+      each => each.with_header("idempotency-key", "ask")
+    )
+    open_against_shop("rug", ["cy", "di"])
+    next: Text? = if has_next { open_dispute("vase", "al", "bea").id } else { none }
+
+    // Until the winner's seat is on the disk, a search still finds it free.
+    if is_slow { scenarios.set_disk_fault(:slow(1s)) }
+    replies = replies_at_once(() => ask(rivals[0]), () => ask(rivals[1]))
+    given = replies.map(reply => if reply.status() == 204 {
+      none
+    } else {
+      some(reply.text_at("dispute"))
+    })
+
+    expect given == [some(lamp.id), next] or given == [next, some(lamp.id)]
+    for i, rival in rivals { expect ask(rival).body == replies[i].body }
+  })
+}
+
+test "a juror who asks as they vote is shown that case or the next that they can judge" {
+  with_server(() => {
+    lamp = open_dispute("lamp", "ann", "bo")
+    jo = juror("jo", :buyer)
+    open_against_shop("rug", ["jo"])
+    vase = open_dispute("vase", "al", "bea")
+    expect ask(jo).text_at("dispute") == lamp.id
+
+    replies = replies_at_once(() => lamp.vote(jo, 700), () => ask(jo))
+    expect replies[0].status() == 204
+    if replies[1].text_at("dispute") == lamp.id {
+      expect jo.get("/seat").status() == 404
+    } else {
+      expect replies[1].text_at("dispute") == vase.id and jo.get("/seat").body == replies[1].body
+    }
+  })
+}
