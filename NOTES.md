@@ -1,11 +1,11 @@
 # Notes
 
 ## Open questions about the spec
-1. **Should the seats that are waiting for a vote be taken away on upgrading?** An earlier build left
+1. **Should an upgrade take away the seats that are still waiting for a vote?** An earlier build left
    a juror seated when their price was corrected, and saved nothing that tells such a seat from any
-   other. They all stay, since rule 8 gives no way to lose one. So for up to 24 hours, a juror who
-   was seated and shown an old price by that build can still vote, against rule 17. Correcting such a
-   trade to another price and back clears its panel.
+   other. They all stay, since the ticket doesn't ask for every juror to be dismissed. So for up to
+   24 hours, a juror whom that build showed an old price can still vote. Correcting such a trade to
+   another price and back clears its panel.
 
 ## Rules that must always hold
 1. Nobody judges their own dispute, or a party they have traded with.
@@ -33,8 +33,8 @@
 15. Only the marketplace changes a price. A trade's buyer, seller and item never change, and no trade
     is ever removed.
 16. Nobody is held to an offer that they made before the price changed.
-17. A vote only counts at the price that its juror was shown, and is never above it. Votes that an
-    earlier build stored are the exception.
+17. A vote only counts at the price that its juror was shown, and is never above it. The seats and
+    votes that an earlier build stored are the exception.
 
 ## Other rules
 **Correcting a price**
@@ -68,7 +68,7 @@
 - Deadlines go by the clock, even during an outage. So a long one can use up a party's time to
   answer or appeal, and the award is then final.
 - A volunteer gets the oldest case that was open to them as of their search, or the next one if it
-  has just been filled, however often that happens. An older seat that's freed during their request is left for the next
+  has just been filled. An older seat that's freed during their request is left for the next
   volunteer.
 - A request for a seat only uses up its `Idempotency-Key` if it gives a new seat. Otherwise nothing
   is saved, and a repeat asks afresh.

@@ -97,11 +97,11 @@ A `status` is `awaiting_answer`, `deliberating`, `appealable`, `final` or `settl
 as `{"buyer": 5000, "seller": null}`, and a `settlement` such as
 `{"refund": 3000, "seller_keeps": 5000, "how": "agreed"}`, where `how` may also be `conceded`.
 
-Amounts are whole cents, up to 10^12. An id is 1 to 64 letters, digits, `-` or `_`, an item's name up
-to 500 bytes, and a statement or a reason up to 4,000. A write that's listed with no fields takes
-no body, or `{}`. A malformed body, or an unknown field, is 400. A refusal has a code in `error` and a
-`message`. A write that's repeated with the same `Idempotency-Key` header is done once. Each such key
-takes more memory than a trade, for a day. It keeps the reply, which for an offer is the whole
+Amounts are whole cents, up to 10^12. An id is 1 to 64 letters, digits, `-` or `_`, an item's name
+up to 500 bytes, and a statement or a reason up to 4,000. A write that's listed with no fields takes
+no body, or `{}`. A malformed body, or an unknown field, is 400. A refusal has a code in `error` and
+a `message`. A write that's repeated with the same `Idempotency-Key` header is done once. Each such
+key takes more memory than a trade, for a day. It keeps the reply, which for an offer is the whole
 dispute. Reporting a trade is safe to repeat without one.
 
 An earlier build's data opens as it is, with no offers if it's from before there were any. Back it up
@@ -112,8 +112,8 @@ starting took 11 s. A request for a seat compares the member's trades with those
 it passes in the queue. That's quick for most members, but for a dealer who was passed over 100
 shops, with two million trades between them, it took a second. Other requests go on meanwhile. The
 case that's found is then checked again in a write, which gets about a second, and takes 0.1 s if
-the member and a party both have 200,000 trades. If that case has just been filled, the search goes on
-from there, and still holds up no other write.
+the member and a party both have 200,000 trades. If that case has just been filled, the search goes
+on from there, and still holds up no other write.
 
 Ending a key rewrites every undecided dispute that the member sits on, and each one where they have
 an offer, in one change that other writes wait for. Reporting a juror's trade with a party does the
@@ -136,9 +136,9 @@ its dispute is settled.
   removed.
 - A dispute has its trade's parties and its current price, so a correction changes both or neither.
 - A new price ends both offers on its dispute, and they still count toward each party's 20.
-- A new price leaves its dispute with no seat, no vote and no award, so a juror only ever votes at the
-  price that it had when they were seated. A seat that an earlier build kept through a correction is
-  the exception (NOTES.md).
+- A new price leaves its dispute with no seat, no vote and no award, so a juror only ever votes at
+  the price that it had when they were seated. A seat that an earlier build kept through a
+  correction is the exception (NOTES.md).
 - A price never changes once its dispute has had an award or a settlement.
 
 **Seats**
@@ -185,8 +185,8 @@ function, gives it the right time, saves the change and sends back the answer.
   and nor does a refusal. A new price is refused just when the trade has a dispute, and the price is
   0, or there has been an award or a settlement.
 - A correction changes no other trade or dispute, and moves no status or deadline. Neither whether
-  it's refused, nor what the parties and the marketplace are shown afterwards, depends on an undecided
-  panel's seats or votes.
+  it's refused, nor what the parties and the marketplace are shown afterwards, depends on an
+  undecided panel's seats or votes.
 - A search finds the oldest case that's open to a volunteer, from where it starts. "Oldest" means the
   lowest id. They're seated on that case if it's still open to them, and are shown it. Otherwise they
   get the next that is, or the change asks for another search. If their last seat runs out as they
@@ -220,7 +220,8 @@ A change is refused if it gives a trade a second dispute, or has a member owe tw
 ## What's only tested
 
 - That the store's ids sort by age, so that the lowest is the oldest, that the route for a seat
-  searches the current data, searches again when it has to and saves the seat, and that the background job acts on each deadline.
+  searches the current data, searches again when it has to and saves the seat, and that the
+  background job acts on each deadline.
 - That a member who owes a vote is shown that same case, and that the routes for a seat, a complaint,
   an answer, an appeal and settling accept what they should. The real server is compared with a slow
   model over random histories, which covers these and the line above.
