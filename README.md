@@ -191,8 +191,8 @@ function, gives it the right time, saves the change and sends back the answer.
   lowest id. They're seated on that case if it's still open to them, and are shown it. Otherwise they
   get the next that is, or the change asks for another search. If their last seat runs out as they
   ask, it's only proved that they aren't told that there's no case while there is one.
-- A search is never part of a change. The one that seats a volunteer compares their trades with those
-  of two parties at most.
+- A search is never part of a change. The change that seats a volunteer compares their trades with
+  those of two parties at most.
 - Experience and side are worked out from just the paid trades, by the rule in NOTES.md.
 - Acting on a dispute's deadlines frees each late juror's seat, and the queue then offers it.
 - The panels are 3 + 3 and 5 + 5, and the deadlines are set 48, 24 and 72 hours ahead.
