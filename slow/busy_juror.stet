@@ -1,5 +1,5 @@
 // Reports a trade between a shop and a juror who has voted on 20,000 of its disputes, each with as
-// much text as it can hold. It takes two minutes, and is run in the same way as search.stet.
+// much text as it can hold. It can take two minutes, and is run in the same way as search.stet.
 import exec
 import json { Json }
 import tasks
