@@ -1,12 +1,5 @@
 # Notes
 
-## Open questions about the spec
-1. **Should an upgrade take away the seats that are still waiting for a vote?** An earlier build left
-   a juror seated when their price was corrected, and saved nothing that tells such a seat from any
-   other. They all stay, since the ticket doesn't ask for every juror to be dismissed. So for up to
-   24 hours, a juror whom that build showed an old price can still vote. Correcting such a trade to
-   another price and back clears its panel.
-
 ## Rules that must always hold
 1. Nobody judges their own dispute, or a party they have traded with.
 2. Nobody sits twice on one dispute, even after their seat expired, or on its appeal.
@@ -34,7 +27,7 @@
     is ever removed.
 16. Nobody is held to an offer that they made before the price changed.
 17. A vote only counts at the price that its juror was shown, and is never above it. The seats and
-    votes that an earlier build stored are the exception.
+    votes that an earlier build stored are the exception (README.md, "Older data").
 
 ## Other rules
 **Correcting a price**
@@ -43,8 +36,6 @@
 - A new price takes away every seat and vote on the dispute, so it never makes an award. The seats
   are offered again at once, and those jurors never sit on that dispute again, even if the price is
   put back.
-- A vote that an earlier build kept through a correction still counts, and an award that it made
-  stands. So an opinion may be above the price, though an award never is.
 - After 401, 403 and 400, the first of these applies: 404 for an unknown trade, 200 with no change for
   the price that it already has, 409 `nothing_to_refund` for 0 if it has a dispute, and 409
   `price_relied_on` if that has had an award, even one under appeal, or a settlement. A refusal
@@ -52,7 +43,6 @@
 
 **Who may sit**
 - Only a paid trade, whose price is above 0, counts toward experience and side, and in `GET /me`.
-  That includes the trades that were stored before this rule.
 - A member sits on the side where they have more paid trades, as a buyer on a tie. They're
   experienced if those are with three different members. The other side's partners don't help, so
   a member who changes side can stop being experienced.
@@ -60,7 +50,7 @@
 - A close link is a trade with the party, or three trading partners in common. One shared partner
   isn't enough, since a large seller would link nearly everyone. A free trade counts for both.
 - Experience and partners in common only count when a seat is given. The seat, its side and its vote
-  stay, whatever becomes of those, and even if it was given under an earlier rule.
+  stay, whatever becomes of those.
 
 **Seats and votes**
 - A panel is 3 + 3, and the one appeal has 5 + 5. A seller has 48 hours to answer, a juror 24 hours
@@ -80,8 +70,6 @@
 - Ending a member's key by `DELETE` does the same on every undecided panel, first or appeal, and
   those seats are offered again at once. With a new key, they still can't sit on those disputes.
   The reply doesn't say whether they were a juror, and a 404 changes nothing.
-- Replacing a key by `POST` takes nothing away, and nor does a key that was ended before that rule.
-  To drop such a member's votes, the marketplace can issue them a key and end it.
 
 **Disputes and awards**
 - Only the buyer opens a dispute, once for each trade, at any time after it. They drop it by

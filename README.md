@@ -104,9 +104,6 @@ a `message`. A write that's repeated with the same `Idempotency-Key` header is d
 key takes more memory than a trade, for a day. It keeps the reply, which for an offer is the whole
 dispute. Reporting a trade is safe to repeat without one.
 
-An earlier build's data opens as it is, with no offers if it's from before there were any. Back it up
-first if you may want to go back, since an earlier build refuses what this one writes.
-
 The data is kept in memory as well as on disk. With three million paid trades, that took 1 GB, and
 starting took 11 s. A request for a seat compares the member's trades with those of each party that
 it passes in the queue. That's quick for most members, but for a dealer who was passed over 100
@@ -124,6 +121,20 @@ key by `POST` still locks the member out until the request can be sent again, bu
 and their offers can be accepted meanwhile. Once the stored data itself has filled the memory, every
 new trade gets 507, even a juror's. Ending their key then still works, if they have only a few seats.
 
+## Older data
+
+An earlier build's data opens as it is. Back it up first if you may want to go back, since a build
+with older rules refuses what this one writes. A dispute from before there were offers has none,
+and old trades count toward experience only if they were paid.
+
+An upgrade takes away no seat, vote or award, even one that today's rules wouldn't allow:
+- **An earlier build kept seats and votes through a new price.** Those votes still count, so an
+  opinion may be above the price, though an award never is. For up to 24 hours, a juror who was
+  shown the old price can still vote. To clear an undecided first panel, correct its trade to
+  another price and back.
+- **An earlier build kept a member's seats and votes when their key was ended,** and seated members
+  whose trades were free. To take either off every undecided panel, issue them a key and end it.
+
 ## What's proved
 
 These hold for every input, given that the store works as its authors say. They say nothing of a
@@ -138,7 +149,7 @@ its dispute is settled.
 - A new price ends both offers on its dispute, and they still count toward each party's 20.
 - A new price leaves its dispute with no seat, no vote and no award, so a juror only ever votes at
   the price that it had when they were seated. A seat that an earlier build kept through a
-  correction is the exception (NOTES.md).
+  correction is the exception ("Older data").
 - A price never changes once its dispute has had an award or a settlement.
 
 **Seats**
