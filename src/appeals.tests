@@ -1,5 +1,5 @@
 import tasks
-import server/scenarios { Reply, TestClient, move_clock, wait }
+import server/scenarios { TestClient, move_clock, wait }
 import ./scenes { Case, ask, juror, open_dispute, with_server }
 
 with scenarios
@@ -14,14 +14,12 @@ fn decide(case: Case) -> List<TestClient> {
   panel
 }
 
-fn appeal(case: Case, by: TestClient) -> Reply { by.post("{case.path()}/appeal", "") }
-
 test "an appeal draws ten new jurors, whose award is final" {
   with_server(() => {
     case = open_dispute("lamp", "ann", "bo")
     first = decide(case)
-    expect appeal(case, first[0]).status() == 404
-    expect appeal(case, case.seller).json_at("award") == "null"
+    expect case.appeal(first[0]).status() == 404
+    expect case.appeal(case.seller).json_at("award") == "null"
     for earlier in first { expect ask(earlier).status() == 204 }
 
     second = case.fill("second", 5)
@@ -37,25 +35,25 @@ test "an appeal draws ten new jurors, whose award is final" {
     expect shown.text_at("status") == "final" and shown.int_at("award.refund") == 9000
     expect shown.text_at("appeal.by") == "seller"
     expect shown.int_at("appeal.first_award.refund") == 2500
-    expect appeal(case, case.buyer).text_at("error") == "appeal_closed"
+    expect case.appeal(case.buyer).text_at("error") == "appeal_closed"
   })
 }
 
 test "an award can be appealed for 72 hours, and is then final" {
   with_server(() => {
     case = open_dispute("lamp", "ann", "bo")
-    expect appeal(case, case.buyer).text_at("error") == "appeal_closed"
+    expect case.appeal(case.buyer).text_at("error") == "appeal_closed"
     _ = decide(case)
     wait(71h)
     expect case.show().text_at("status") == "appealable"
 
     move_clock(1h)
-    expect appeal(case, case.buyer).text_at("error") == "appeal_closed"
+    expect case.appeal(case.buyer).text_at("error") == "appeal_closed"
     wait(5s)
     expect case.show().text_at("status") == "final" and case.show().int_at("award.refund") == 2500
 
     move_clock(-24h)
-    expect appeal(case, case.buyer).text_at("error") == "appeal_closed"
+    expect case.appeal(case.buyer).text_at("error") == "appeal_closed"
   })
 }
 
@@ -64,7 +62,7 @@ test "when both parties appeal at the same time, there's one appeal" {
     case = open_dispute("lamp", "ann", "bo")
     _ = decide(case)
     parties = [case.buyer, case.seller]
-    statuses = simulate(only: [], () => tasks.map_index(2, i => appeal(case, parties[i]).status()))
+    statuses = simulate(only: [], () => tasks.map_index(2, i => case.appeal(parties[i]).status()))
     expect statuses.sorted() == [200, 409]
   })
 }

@@ -1,21 +1,17 @@
 import server/scenarios { kill, move_clock, start, wait }
-import ./scenes {
-  answer_json, ask, complain, juror, member, open_dispute, report_trade, with_server,
-}
+import ./scenes { ask, juror, open_dispute, open_unanswered, with_server }
 
 with scenarios
 
 test "a silent seller's case goes to the jury after 48 hours" {
   with_server(() => {
-    (ann, bo, jo) = (member("ann"), member("bo"), juror("jo", :buyer))
-    _ = report_trade("lamp", "ann", "bo")
-    id = complain(ann, "lamp").text_at("id")
+    (lamp, jo) = (open_unanswered("lamp", "ann", "bo"), juror("jo", :buyer))
     wait(47h)
     expect ask(jo).status() == 204
 
     wait(61m)
     expect ask(jo).json_at("answer") == "null"
-    expect bo.post("/disputes/{id}/answer", answer_json).text_at("error") == "answer_closed"
+    expect lamp.answer(lamp.seller).text_at("error") == "answer_closed"
   })
 }
 

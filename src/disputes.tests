@@ -1,8 +1,6 @@
 import tasks
 import server/scenarios
-import ./scenes {
-  answer_json, complain, marketplace, member, open_dispute, report_trade, with_server,
-}
+import ./scenes { Case, complain, marketplace, member, open_dispute, report_trade, with_server }
 
 with scenarios
 
@@ -16,11 +14,11 @@ test "a buyer complains, and the seller finds the dispute and answers it once" {
     expect found.text_at("disputes.0.complaint") == "It came in pieces."
     expect found.text_at("disputes.0.deadline").starts_with("2027-03-03T09:00")
 
-    path = "/disputes/{found.text_at("disputes.0.id")}"
-    expect ann.post("{path}/answer", answer_json).status() == 403
-    expect bo.post("{path}/answer", answer_json).text_at("status") == "deliberating"
-    expect bo.post("{path}/answer", answer_json).text_at("error") == "answer_closed"
-    expect ann.get(path).text_at("answer") == "I packed it well."
+    lamp = Case { id: found.text_at("disputes.0.id"), buyer: ann, seller: bo }
+    expect lamp.answer(ann).status() == 403
+    expect lamp.answer(bo).text_at("status") == "deliberating"
+    expect lamp.answer(bo).text_at("error") == "answer_closed"
+    expect lamp.show().text_at("answer") == "I packed it well."
   })
 }
 

@@ -2,7 +2,7 @@
 // key.
 import server/scenarios { kill, start }
 import ./scenes {
-  Case, ask, end_key, juror, jurors, member, no_offers, open_dispute, refusal, with_server,
+  ask, end_key, juror, jurors, member, no_offers, open_dispute, refusal, with_server,
 }
 
 with scenarios
@@ -45,7 +45,7 @@ test "ending a key frees a seat on every undecided panel, and leaves an award as
     }
 
     for voter in jurors("rug-seller", :seller, 2) { appealed.sit_and_vote(voter) }
-    expect appealed.seller.post("{appealed.path()}/appeal", "").status() == 200
+    expect appealed.appeal(appealed.seller).status() == 200
     appealed.sit_and_vote(cy)
     for other in jurors("appeal", :buyer, 4) { expect ask(other).text_at("dispute") == appealed.id }
 

@@ -1,6 +1,8 @@
 import tasks
 import server/scenarios
-import ./scenes { ask, complain, juror, jurors, member, open_dispute, report_trade, with_server }
+import ./scenes {
+  Case, ask, complain, juror, jurors, member, open_dispute, report_trade, with_server,
+}
 
 with scenarios
 
@@ -40,7 +42,8 @@ test "a party, and anyone close to one, is passed on to the next case" {
 
     _ = report_trade("lamp", "ann", "bo")
     id = complain(close[0], "lamp").text_at("id")
-    expect member("bo").post("/disputes/{id}/answer", scenes.answer_json).status() == 200
+    lamp = Case { id, buyer: close[0], seller: member("bo") }
+    expect lamp.answer(lamp.seller).status() == 200
     vase = open_dispute("vase", "cy", "di")
     for client in close[..] + [member("neighbor")] {
       expect ask(client).text_at("dispute") == vase.id

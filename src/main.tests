@@ -131,7 +131,7 @@ fn set_up_customer(name: Str) -> Customer {
   expect scenes.correct_price("{name}-chair", 9000).status() == 200
 
   heard = Case { ..decided, id: scenes.complain(buyer, "{name}-rug").text_at("id") }
-  expect seller.post("{heard.path()}/answer", scenes.answer_json).status() == 200
+  expect heard.answer(seller).status() == 200
   sitting = heard.fill("{name}-juror", 3)
 
   _ = scenes.complain(buyer, "{name}-vase")

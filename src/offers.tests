@@ -1,7 +1,7 @@
 import server/scenarios { kill, start, wait }
 import ./scenes {
-  Case, answer_json, ask, complain, juror, marketplace, member, no_offers, open_dispute,
-  open_unanswered, refusal, with_server,
+  Case, ask, complain, juror, marketplace, member, no_offers, open_dispute, open_unanswered,
+  refusal, with_server,
 }
 
 with scenarios
@@ -32,7 +32,7 @@ test "only the other party's latest offer can be accepted" {
     start([])
     wait(48h)
     expect lamp.show().body == settled.body and ask(juror("jo", :buyer)).status() == 204
-    expect refusal(bo.post("{lamp.path()}/answer", answer_json)) == "409 answer_closed"
+    expect refusal(lamp.answer(bo)) == "409 answer_closed"
     expect refusal(lamp.offer(bo, 3000)) == "409 dispute_closed"
     expect refusal(lamp.offer(bo, 8001)) == "409 dispute_closed"
     expect refusal(complain(ann, "lamp")) == "409 already_disputed"
@@ -68,7 +68,7 @@ test "nothing gives a party more than 20 offers, but they can still withdraw and
     expect lamp.withdraw(ann).json_at("offers") == no_offers
 
     lamp.award(2500)
-    expect ann.post("{lamp.path()}/appeal", "").status() == 200
+    expect lamp.appeal(ann).status() == 200
     kill()
     start([])
     expect refusal(lamp.offer(ann, 0)) == "409 too_many_offers"
@@ -110,11 +110,7 @@ test "neither the seller's answer nor its deadline ends an offer" {
     lamp = open_unanswered("lamp", "ann", "bo", 8000)
     expect lamp.offer(lamp.buyer, 8000).status() == 200
       and lamp.offer(lamp.seller, 0).status() == 200
-    if each(false, true) {
-      _ = lamp.seller.post("{lamp.path()}/answer", answer_json)
-    } else {
-      wait(49h)
-    }
+    if each(false, true) { _ = lamp.answer(lamp.seller) } else { wait(49h) }
 
     expect lamp.show().text_at("status") == "deliberating"
     expect lamp.show().json_at("offers") == `{"buyer":8000,"seller":0}`
@@ -127,7 +123,7 @@ test "an appeal's award ends both offers, and is never settled" {
   with_server(() => {
     lamp = open_dispute("lamp", "ann", "bo", 8000)
     lamp.award(2500)
-    expect lamp.buyer.post("{lamp.path()}/appeal", "").status() == 200
+    expect lamp.appeal(lamp.buyer).status() == 200
     expect lamp.offer(lamp.buyer, 7000).status() == 200
       and lamp.offer(lamp.seller, 3000).status() == 200
     for voter in lamp.fill("second", 3) { expect lamp.vote(voter, 5000).status() == 204 }

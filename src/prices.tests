@@ -79,7 +79,7 @@ test "a juror who is seated after a correction votes by the new price" {
     expect refusal(lamp.vote(cy, 9001)) == "400 over_price" and lamp.vote(cy, 8500).status() == 204
 
     for voter in jurors("buyer", :buyer, 1) + jurors("seller", :seller, 2) {
-      expect ask(voter).status() == 200 and lamp.vote(voter, 8500).status() == 204
+      _ = lamp.sit_and_propose(voter, 8500)
     }
 
     shown = lamp.show()
@@ -140,9 +140,7 @@ test "a price that an outcome rests on isn't corrected, and nothing changes" {
       lamp.award(2500)
     }
 
-    if way == "appealed" {
-      expect lamp.buyer.post("{lamp.path()}/appeal", "").status() == 200
-    }
+    if way == "appealed" { expect lamp.appeal(lamp.buyer).status() == 200 }
 
     if way == "final" { wait(73h) }
     _ = lamp.offer(lamp.seller, 2000)
@@ -182,9 +180,7 @@ test "votes on an old price don't count toward the award, even after a restart" 
   with_server(() => {
     lamp = open_dispute("lamp", "ann", "bo", 800)
     earlier = [juror("cy", :buyer), juror("di", :buyer), juror("ed", :seller)]
-    for voter in earlier {
-      expect ask(voter).status() == 200 and lamp.vote(voter, 800).status() == 204
-    }
+    for voter in earlier { _ = lamp.sit_and_propose(voter, 800) }
 
     expect correct_price("lamp", 8000).status() == 200
     kill()
@@ -204,9 +200,7 @@ test "votes on an old price don't count toward the award, even after a restart" 
 test "no votes stand in the way of a correction, until they have made an award" {
   with_server(() => {
     lamp = open_dispute("lamp", "ann", "bo", 80_000)
-    for voter in jurors("early", :buyer, 3) {
-      expect ask(voter).status() == 200 and lamp.vote(voter, 20_000).status() == 204
-    }
+    for voter in jurors("early", :buyer, 3) { _ = lamp.sit_and_propose(voter, 20_000) }
 
     vase = open_dispute("vase", "al", "bea", 80_000)
     for (trade, case) in [("lamp", lamp), ("vase", vase)] {
@@ -223,7 +217,7 @@ test "no votes stand in the way of a correction, until they have made an award" 
     expect shown.int_at("award.opinions.size") == 4
 
     expect refusal(correct_price("lamp", 7000)) == "409 price_relied_on"
-    expect lamp.seller.post("{lamp.path()}/appeal", "").status() == 200
+    expect lamp.appeal(lamp.seller).status() == 200
     expect refusal(correct_price("lamp", 7000)) == "409 price_relied_on"
     expect lamp.concede(lamp.seller, 8000).status() == 200
     expect refusal(correct_price("lamp", 7000)) == "409 price_relied_on"
@@ -249,7 +243,7 @@ test "jurors who were shown an old price lose their seats, and never sit on that
       expect voter.get("/seat").int_at("price") == 8000 and lamp.vote(voter, 800).status() == 204
     }
 
-    expect lamp.buyer.post("{lamp.path()}/appeal", "").int_at("appeal.first_award.refund") == 800
+    expect lamp.appeal(lamp.buyer).int_at("appeal.first_award.refund") == 800
     for voter in earlier { expect ask(voter).status() == 204 }
   })
 }

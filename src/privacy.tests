@@ -28,18 +28,11 @@ fn pool(round: Round) -> Pool {
   }
 }
 
-fn sit_and_vote(case: Case, voter: TestClient, reason: Str) -> Reply {
-  expect ask(voter).text_at("dispute") == case.id
-  reply = case.vote(voter, 700, reason)
-  expect reply.status() == 204
-  reply
-}
-
 // A party knows of their own trades and of the time, so only taking the two seats is secret.
 fn lose_two_seats(edit worlds: Worlds, case: Case, pool: Pool, outsiders: [TestClient]) {
   _ = worlds.secretly(owner: pool.struck, outsiders, () => {
     expect ask(pool.silent).text_at("dispute") == case.id
-    sit_and_vote(case, pool.struck, "Discarded.")
+    case.sit_and_propose(pool.struck, 700, "Discarded.")
   })
 
   move_clock(24h)
@@ -54,7 +47,7 @@ fn try_again(case: Case, owner: TestClient) { _ = case.vote(owner, 700) }
 
 // Gives the voters an opinion each, in their order.
 fn give_opinions(case: Case, voters: [TestClient]) -> Reply {
-  replies = List.filled_by(voters.size, i => sit_and_vote(case, voters[i], "Reason {i}"))
+  replies = List.filled_by(voters.size, i => case.sit_and_propose(voters[i], 700, "Reason {i}"))
   replies[0]
 }
 
@@ -70,7 +63,7 @@ fn decide(edit worlds: Worlds, case: Case, pool: Pool, outsiders: [TestClient]) 
   )
 
   try_again(case, others[0])
-  _ = sit_and_vote(case, pool.voters[0], "The last word.")
+  _ = case.sit_and_propose(pool.voters[0], 700, "The last word.")
   expect case.show().int_at("award.opinions.size") == pool.voters.size
   expect not case.show().contains("Discarded.")
 }
@@ -78,7 +71,7 @@ fn decide(edit worlds: Worlds, case: Case, pool: Pool, outsiders: [TestClient]) 
 fn decide_and_appeal(edit worlds: Worlds, case: Case, outsiders: [TestClient]) {
   decide(edit worlds, case, pool(:first), outsiders)
   first_award = case.show().json_at("award")
-  expect case.seller.post("{case.path()}/appeal", "").json_at("appeal.first_award") == first_award
+  expect case.appeal(case.seller).json_at("appeal.first_award") == first_award
 }
 
 test "an award tells nobody who gave which opinion, or that a seat was lost" {
@@ -111,13 +104,13 @@ test "until an award, nobody can tell that a juror has voted or lost a seat" {
     lose_two_seats(edit worlds, case, members, outsiders)
     expect ask(colleague).text_at("dispute") == case.id
     voter = members.voters[0]
-    _ = worlds.secretly(owner: voter, outsiders, () => sit_and_vote(case, voter, "Secret."))
+    _ = worlds.secretly(owner: voter, outsiders, () => case.sit_and_propose(voter, 700, "Secret."))
     try_again(case, voter)
 
     // Each of these is refused, and a refusal could tell too.
     for outsider in outsiders {
-      _ = outsider.post("{case.path()}/appeal", "")
-      _ = outsider.post("{case.path()}/answer", scenes.answer_json)
+      _ = case.appeal(outsider)
+      _ = case.answer(outsider)
       _ = case.vote(outsider, 10_001)
       _ = case.accept(outsider, 700)
     }
@@ -132,13 +125,13 @@ test "ending a key tells nobody whether its member was a juror" {
     outsiders = [case.buyer, case.seller, marketplace(), anonymous()]
     jo = juror("jo", :buyer)
     _ = worlds.secretly(owner: jo, outsiders, () => {
-      if has_voted { sit_and_vote(case, jo, "Discarded.") } else { ask(jo) }
+      if has_voted { case.sit_and_propose(jo, 700, "Discarded.") } else { ask(jo) }
     })
 
     expect scenes.end_key("jo").status() == 204 and scenes.end_key("jo").status() == 404
     try_again(case, scenes.member("jo"))
     for outsider in outsiders {
-      _ = outsider.post("{case.path()}/appeal", "")
+      _ = case.appeal(outsider)
       _ = case.accept(outsider, 700)
     }
   })
@@ -152,7 +145,7 @@ test "a settlement tells nobody whether its panel had any votes" {
     outsiders = [case.buyer, case.seller, marketplace(), anonymous()]
     if round is :appeal {
       case.award(2500)
-      expect case.seller.post("{case.path()}/appeal", "").status() == 200
+      expect case.appeal(case.seller).status() == 200
     }
 
     voters = jurors("voter", :buyer, 3)
@@ -164,8 +157,8 @@ test "a settlement tells nobody whether its panel had any votes" {
     expect report_trade("vase", "ann", voters[1].name).status() == 201
     expect scenes.end_key(voters[2].name).status() == 204
     for outsider in outsiders {
-      _ = outsider.post("{case.path()}/appeal", "")
-      _ = outsider.post("{case.path()}/answer", scenes.answer_json)
+      _ = case.appeal(outsider)
+      _ = case.answer(outsider)
       _ = case.try_to_settle(outsider, 700)
     }
   })
@@ -181,9 +174,7 @@ test "correcting a price tells nobody of the votes" {
     outsiders = [case.buyer, case.seller, marketplace(), anonymous()]
     voters = jurors("buyer", :buyer, 3) + jurors("seller", :seller, 1)
     _ = worlds.secretly(owner: voters[0], outsiders, () => {
-      for i, refund in refunds {
-        expect ask(voters[i]).status() == 200 and case.vote(voters[i], refund).status() == 204
-      }
+      for i, refund in refunds { _ = case.sit_and_propose(voters[i], refund) }
 
       ask(voters[0])
     })
@@ -192,7 +183,7 @@ test "correcting a price tells nobody of the votes" {
 
     try_again(case, voters[0])
     for outsider in outsiders {
-      _ = outsider.post("{case.path()}/appeal", "")
+      _ = case.appeal(outsider)
       _ = case.accept(outsider, 1)
     }
   })
@@ -202,7 +193,7 @@ test "correcting a price tells nobody of the votes" {
 fn try_as_jurors(case: Case, panel: [TestClient]) {
   for member in panel {
     _ = case.try_to_settle(member, 700)
-    _ = member.post("{case.path()}/appeal", "")
+    _ = case.appeal(member)
     _ = case.vote(member, 10_001)
   }
 }

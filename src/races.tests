@@ -121,7 +121,7 @@ test "an offer can only be accepted before it's replaced, withdrawn or ended" {
       () => match way {
         "replace" => lamp.offer(lamp.seller, 100)
         "withdraw" => lamp.withdraw(lamp.seller)
-        "appeal" => lamp.seller.post("{lamp.path()}/appeal", "")
+        "appeal" => lamp.appeal(lamp.seller)
         else => end_key("bo")
       },
     )

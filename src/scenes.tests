@@ -55,6 +55,10 @@ pub data Case { id: Text, buyer: TestClient, seller: TestClient }
 
 pub fn Case.path(self) -> Text { "/disputes/{@id}" }
 
+pub fn Case.answer(self, by: TestClient) -> Reply { by.post("{@path()}/answer", answer_json) }
+
+pub fn Case.appeal(self, by: TestClient) -> Reply { by.post("{@path()}/appeal", "") }
+
 pub fn open_unanswered(trade: Str, buyer_id: Str, seller_id: Str, price: Int = 10_000) -> Case {
   (buyer, seller) = (member(buyer_id), member(seller_id))
   expect report_trade(trade, buyer_id, seller_id, price).status() == 201
@@ -64,7 +68,7 @@ pub fn open_unanswered(trade: Str, buyer_id: Str, seller_id: Str, price: Int = 1
 // Reports a trade, and takes its dispute as far as the queue.
 pub fn open_dispute(trade: Str, buyer_id: Str, seller_id: Str, price: Int = 10_000) -> Case {
   case = open_unanswered(trade, buyer_id, seller_id, price)
-  expect case.seller.post("{case.path()}/answer", answer_json).status() == 200
+  expect case.answer(case.seller).status() == 200
   case
 }
 
@@ -96,10 +100,22 @@ pub fn Case.vote(self, voter: TestClient, refund: Int, reason: Str = "It's fair.
   voter.post("{@path()}/vote", json.object().put("refund", refund).put("reason", reason).finish())
 }
 
-// The volunteer is given this case, and proposes 8,000. Their reason names them.
-pub fn Case.sit_and_vote(self, volunteer: TestClient) {
+// The volunteer is given this case, and their vote is accepted.
+pub fn Case.sit_and_propose(
+  self,
+  volunteer: TestClient,
+  refund: Int,
+  reason: Str = "It's fair.",
+) -> Reply {
   expect ask(volunteer).text_at("dispute") == @id
-  expect @vote(volunteer, 8000, "Says {volunteer.name}.").status() == 204
+  reply = @vote(volunteer, refund, reason)
+  expect reply.status() == 204
+  reply
+}
+
+// The same, with the vote that `expect_award_by` looks for.
+pub fn Case.sit_and_vote(self, volunteer: TestClient) {
+  _ = @sit_and_propose(volunteer, 8000, "Says {volunteer.name}.")
 }
 
 // Expects an award of 8,000, with just these jurors' opinions, in the order of their names.

@@ -4,8 +4,7 @@ import json { Json }
 import server/scenarios { Reply, TestClient, kill, move_clock, start }
 import ./model { Move, Offer, Outcome, Service, member_count }
 import ./scenes {
-  Case, answer_json, ask, complain, juror, marketplace, member, open_dispute, report_trade,
-  with_server,
+  Case, ask, complain, juror, marketplace, member, open_dispute, report_trade, with_server,
 }
 
 with scenarios
@@ -71,7 +70,7 @@ Server is Service {
 
   fn answer(edit self, at: Int) -> Bool {
     case = @cases[at]
-    is_accepted(case.seller.post("{case.path()}/answer", answer_json), "answer_closed")
+    is_accepted(case.answer(case.seller), "answer_closed")
   }
 
   fn ask(edit self, member: Int) -> Offer {
@@ -96,7 +95,7 @@ Server is Service {
   fn appeal(edit self, at: Int) -> Bool {
     case = @cases[at]
     party = if at % 2 == 0 { case.buyer } else { case.seller }
-    is_accepted(party.post("{case.path()}/appeal", ""), "appeal_closed")
+    is_accepted(case.appeal(party), "appeal_closed")
   }
 
   fn negotiate(edit self, at: Int, is_buyer: Bool, move: Move) -> Text? {

@@ -1,8 +1,8 @@
 // What a settlement does to a dispute and its jurors.
 import server/scenarios { kill, move_clock, start, stored_rows, wait }
 import ./scenes {
-  answer_json, ask, complain, correct_price, end_key, juror, jurors, marketplace, member,
-  open_dispute, open_unanswered, no_offers, refusal, report_trade, with_server,
+  ask, complain, correct_price, end_key, juror, jurors, marketplace, member, open_dispute,
+  open_unanswered, no_offers, refusal, report_trade, with_server,
 }
 
 with scenarios
@@ -16,8 +16,8 @@ test "a buyer drops an unanswered complaint, and nothing reopens it" {
     expect settled.json_at("settlement") == `{"refund":0,"seller_keeps":8000,"how":"conceded"}`
     expect settled.json_at("deadline") == "null" and settled.json_at("award") == "null"
 
-    expect refusal(lamp.seller.post("{lamp.path()}/answer", answer_json)) == "409 answer_closed"
-    expect refusal(lamp.buyer.post("{lamp.path()}/appeal", "")) == "409 appeal_closed"
+    expect refusal(lamp.answer(lamp.seller)) == "409 answer_closed"
+    expect refusal(lamp.appeal(lamp.buyer)) == "409 appeal_closed"
     expect refusal(lamp.concede(lamp.seller, 8000)) == "409 dispute_closed"
     expect refusal(complain(lamp.buyer, "lamp")) == "409 already_disputed"
 
@@ -104,7 +104,7 @@ test "an award ends the offers, and a settlement can still take its place" {
     expect settled.text_at("status") == "settled" and settled.int_at("settlement.refund") == 3000
     expect settled.json_at("award") == awarded.json_at("award")
     expect settled.int_at("award.refund") == 2500 and settled.int_at("award.opinions.size") == 4
-    expect refusal(lamp.buyer.post("{lamp.path()}/appeal", "")) == "409 appeal_closed"
+    expect refusal(lamp.appeal(lamp.buyer)) == "409 appeal_closed"
 
     wait(72h)
     expect lamp.show().body == settled.body
@@ -116,7 +116,7 @@ test "a seller who concedes on appeal leaves the first award on the record" {
     lamp = open_dispute("lamp", "ann", "bo", 8000)
     lamp.award(2500)
     expect lamp.offer(lamp.seller, 3000).status() == 200
-    appealed = lamp.buyer.post("{lamp.path()}/appeal", "")
+    appealed = lamp.appeal(lamp.buyer)
     expect appealed.json_at("offers") == no_offers
     expect refusal(lamp.accept(lamp.buyer, 3000)) == "409 no_such_offer"
     for voter in jurors("buyer", :buyer, 3) + jurors("seller", :seller, 2) {

@@ -86,7 +86,7 @@ test "until the award, neither the parties nor the other jurors can tell that so
     )
 
     for outsider in [case.buyer, case.seller, panel[1], anonymous()] {
-      _ = outsider.post("{case.path()}/appeal", "")
+      _ = case.appeal(outsider)
       _ = case.accept(outsider, 700)
     }
   })
