@@ -90,6 +90,18 @@ test "a repeat of the request that gave a seat doesn't give another" {
   })
 }
 
+test "a request that finds no case doesn't use up its idempotency key" {
+  with_server(() => {
+    once = juror("jo", :buyer).with_header("idempotency-key", "ask")
+    expect ask(once).status() == 204
+
+    lamp = open_dispute("lamp", "ann", "bo", 8000)
+    seat = ask(once)
+    expect seat.status() == 200 and seat.text_at("dispute") == lamp.id
+    expect once.get("/seat").body == seat.body
+  })
+}
+
 test "when seven buyers ask at once, they fill two cases, and only one is turned away" {
   with_server(() => {
     (lamp, vase) = (open_dispute("lamp", "ann", "bo"), open_dispute("vase", "cy", "di"))

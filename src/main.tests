@@ -3,10 +3,28 @@ import json
 import tasks
 import server/access_test { Customer }
 import server/request_search
-import server/scenarios { Reply, TestClient, fill_in_path, served_routes, stored_rows }
+import server/scenarios {
+  Reply, TestClient, fill_in_path, main_host, run_command, served_routes, start, stored_rows,
+}
 import ./scenes { Case, ask, juror, marketplace, open_dispute, with_server }
 
 with scenarios
+
+fn has_data_folder() -> Bool {
+  main_host().edit_disk(disk => disk.folders.keys().any(path => path.ends_with("new-data")))
+}
+
+test "without a token of 16 bytes, the server says so and makes no data folder" {
+  setting = each("", "MARKETPLACE_TOKEN={"x".repeat(15)}")
+  scenarios.run(main, autostart: false, () => {
+    ended = run_command("DATA=new-data {setting}")
+    expect ended.exit_code == 2 and ended.stderr.contains("MARKETPLACE_TOKEN")
+    expect not has_data_folder()
+
+    start(["DATA=new-data", "MARKETPLACE_TOKEN={"x".repeat(16)}"])
+    expect has_data_folder()
+  })
+}
 
 fn vote_once(case: Case, voter: TestClient) -> Reply {
   case.vote(voter.with_header("idempotency-key", "vote"), 700, "Says {voter.name}.")

@@ -1,5 +1,7 @@
-import server/scenarios { TestClient }
-import ./scenes { ask, marketplace, member, open_dispute, report_trade, trade_json, with_server }
+import server/scenarios { TestClient, as_user, kill, start }
+import ./scenes {
+  ask, marketplace, member, open_dispute, refusal, report_trade, trade_json, with_server,
+}
 
 with scenarios
 
@@ -12,6 +14,21 @@ test "only a member's latest key works, until it's revoked" {
     expect marketplace().delete("/members/ann/key").status() == 204
     expect second.get("/me").status() == 401
     expect marketplace().delete("/members/ann/key").status() == 404
+  })
+}
+
+test "a repeat of the request for a key neither shows its token nor replaces it" {
+  with_server(() => {
+    once = marketplace().with_header("idempotency-key", "issue")
+    issued = once.post("/members/zed/key", "")
+    expect issued.status() == 201
+
+    kill()
+    start([])
+    repeat = once.post("/members/zed/key", "")
+    expect refusal(repeat) == "409 already_done"
+    expect not repeat.contains(issued.text_at("token")) and not repeat.contains(`"token"`)
+    expect as_user("zed").with_login(issued).get("/me").text_at("member") == "zed"
   })
 }
 
@@ -46,9 +63,9 @@ test "free items aren't experience, and nor are paid ones from fewer than three 
     (lamp, pat) = (open_dispute("lamp", "ann", "bo"), member("pat"))
     for seller in ["q", "r", "s"] { _ = report_trade("gift-{seller}", "pat", seller, 0) }
     expect record_of(pat) == (0, 0, "null")
-    refusal = ask(pat)
-    expect refusal.status() == 403 and refusal.text_at("error") == "inexperienced"
-    expect refusal.text_at("message").contains("paid trades with three different members")
+    refused = ask(pat)
+    expect refusal(refused) == "403 inexperienced"
+    expect refused.text_at("message").contains("paid trades with three different members")
 
     for i in 0..3 { _ = report_trade("q-{i}", "pat", "q", 1) }
     expect record_of(pat) == (3, 0, "null") and ask(pat).status() == 403

@@ -247,3 +247,14 @@ test "jurors who were shown an old price lose their seats, and never sit on that
     for voter in earlier { expect ask(voter).status() == 204 }
   })
 }
+
+test "a free trade's complaint and a disputed trade's correction to 0 are each told why" {
+  with_server(() => {
+    lamp = open_unanswered("lamp", "ann", "bo", 8000)
+    expect report_trade("gift", "ann", "bo", 0).status() == 201
+    (complaint, correction) = (complain(lamp.buyer, "gift"), correct_price("lamp", 0))
+    for reply in [complaint, correction] { expect refusal(reply) == "409 nothing_to_refund" }
+    expect complaint.text_at("message") == "That item was free."
+    expect correction.text_at("message") == "A trade that has a dispute can't be free."
+  })
+}
