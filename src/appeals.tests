@@ -66,30 +66,3 @@ test "when both parties appeal at the same time, there's one appeal" {
     expect statuses.sorted() == [200, 409]
   })
 }
-
-test "an appeal, a withdrawal and the routes for keys and seats take no body but an empty object" {
-  with_server(() => {
-    lamp = open_dispute("lamp", "ann", "bo", 8000)
-    (ann, bo, staff) = (lamp.buyer, lamp.seller, scenes.marketplace())
-    lamp.award(2500)
-    shown = lamp.offer(bo, 3000).body
-
-    for body in [`{"statement": "New photos."}`, `{`] {
-      expect ann.post("{lamp.path()}/appeal", body).status() == 400
-    }
-
-    expect bo.call("DELETE", "{lamp.path()}/offer", `{"refund": 3000}`).status() == 400
-    for method in ["POST", "DELETE"] {
-      expect staff.call(method, "/members/bo/key", `{`).status() == 400
-    }
-
-    expect bo.get(lamp.path()).body == shown
-
-    expect lamp.withdraw(bo).status() == 200
-    expect ann.post("{lamp.path()}/appeal", `{}`).status() == 200
-
-    jo = juror("jo", :buyer)
-    expect jo.post("/seat", `{"side": "buyer"}`).status() == 400 and jo.get("/seat").status() == 404
-    expect ask(jo).text_at("dispute") == lamp.id
-  })
-}

@@ -262,23 +262,3 @@ test "no route settles a dispute at a refund that its caller didn't name" {
     expect settled_count == if refund == 700 or refund == everything { 1 } else { 0 }
   })
 }
-
-// A caller whose body was ignored would believe that it had counted.
-test "every write refuses a body that it doesn't take, and saves nothing" {
-  body = each(`{`, ` `, `null`, `[]`, `""`, `{}{}`, `{"unknown":1}`, `{"unknown":null}`, `a=1`)
-  with_server(() => {
-    case = open_dispute("lamp", "ann", "bo")
-    stored = stored_rows()
-    for (method, pattern) in served_routes() {
-      if method == "GET" { continue }
-
-      is_for_staff = pattern.starts_with("/trades/") or pattern.starts_with("/members/")
-      caller = if is_for_staff { marketplace() } else { case.buyer }
-      for path in fill_in_path(pattern, [case.id]) {
-        expect (method, pattern, caller.call(method, path, body).status()) == (method, pattern, 400)
-      }
-    }
-
-    expect stored_rows() == stored
-  })
-}

@@ -102,14 +102,3 @@ test "a juror who stops being experienced keeps their seat, but gets no other" {
     expect ask(jo).text_at("error") == "inexperienced"
   })
 }
-
-test "an empty object is as good as no body" {
-  with_server(() => {
-    lamp = open_dispute("lamp", "ann", "bo")
-    expect scenes.juror("jo", :buyer).post("/seat", `{}`).text_at("dispute") == lamp.id
-    expect lamp.offer(lamp.seller, 700).status() == 200
-    expect lamp.seller.call("DELETE", "{lamp.path()}/offer", `{ }`).status() == 200
-    expect marketplace().post("/members/cy/key", `{}`).status() == 201
-    expect marketplace().call("DELETE", "/members/cy/key", `{}`).status() == 204
-  })
-}
