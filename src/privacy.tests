@@ -117,6 +117,25 @@ test "until an award, nobody can tell that a juror has voted or lost a seat" {
   })
 }
 
+// Above, the voter never sits in the other world. Here they sit in both, so this would also catch a
+// reply that counted the votes that are still owed.
+test "until the award, neither the parties nor the other jurors can tell that someone has voted" {
+  two_worlds.run(with_server, worlds => {
+    case = open_dispute("lamp", "ann", "bo")
+    panel = case.fill("juror", 1)
+    _ = worlds.secretly(
+      owner: panel[0],
+      outsiders: [case.buyer, case.seller, panel[1], anonymous()],
+      () => case.vote(panel[0], 700),
+    )
+
+    for outsider in [case.buyer, case.seller, panel[1], anonymous()] {
+      _ = case.appeal(outsider)
+      _ = case.accept(outsider, 700)
+    }
+  })
+}
+
 test "ending a key tells nobody whether its member was a juror" {
   set_time_limit(120s)
   has_voted = each(false, true)

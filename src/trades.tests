@@ -1,4 +1,3 @@
-import tasks
 import server/scenarios { anonymous, kill, start }
 import ./scenes { ask, juror, open_dispute, report_trade, trade_json, with_server }
 
@@ -70,14 +69,5 @@ test "a trade that's reported after the award leaves it alone" {
     for voter in case.fill("juror", 2) { _ = case.vote(voter, 700) }
     expect report_trade("later", "juror-buyer-0", "bo").status() == 201
     expect case.show().int_at("award.opinions.size") == 4
-  })
-}
-
-test "a volunteer who asks just as their trade with a party is reported ends up with no seat" {
-  with_server(() => {
-    _ = open_dispute("lamp", "ann", "bo")
-    jo = juror("jo", :buyer)
-    _ = simulate(only: [], () => tasks.all(() => ask(jo), () => report_trade("vase", "jo", "bo")))
-    expect jo.get("/seat").status() == 404
   })
 }

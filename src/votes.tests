@@ -1,6 +1,5 @@
 import tasks
-import server/scenarios { anonymous }
-import server/two_worlds
+import server/scenarios
 import ./scenes { ask, juror, open_dispute, with_server }
 
 with scenarios
@@ -72,22 +71,5 @@ test "an award reads the same whichever juror gave which opinion" {
 
     expect lamp.show().int_at("award.opinions.size") == 4
     expect lamp.show().json_at("award") == vase.show().json_at("award")
-  })
-}
-
-test "until the award, neither the parties nor the other jurors can tell that someone has voted" {
-  two_worlds.run(with_server, worlds => {
-    case = open_dispute("lamp", "ann", "bo")
-    panel = case.fill("juror", 1)
-    _ = worlds.secretly(
-      owner: panel[0],
-      outsiders: [case.buyer, case.seller, panel[1], anonymous()],
-      () => case.vote(panel[0], 700),
-    )
-
-    for outsider in [case.buyer, case.seller, panel[1], anonymous()] {
-      _ = case.appeal(outsider)
-      _ = case.accept(outsider, 700)
-    }
   })
 }
