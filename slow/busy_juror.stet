@@ -4,7 +4,9 @@ import exec
 import json { Json }
 import tasks
 import web
-import ../test/built { ask, experienced_buyer, member, open_dispute, report, start, vote }
+import ../test/built {
+  ask, experienced_buyer, experienced_seller, member, open_dispute, report, start, vote,
+}
 
 const dispute_count = 20_000
 
@@ -40,8 +42,10 @@ fn main() {
   _ = exec.stop(server, :kill, 0s)
   server = start()
   oldest = ids.min() else panic("there are disputes")
-  for i in 0..3 { report("ed-{i}", "fan-{i}", "ed") }
-  if sit_and_vote(member("ed"), "ed") != oldest { panic("the seller got the wrong case") }
+  if sit_and_vote(experienced_seller("ed"), "ed") != oldest {
+    panic("the seller got the wrong case")
+  }
+
   if shop.get_json<Dispute>("/disputes/{oldest}").award is not none { panic("Jo's vote counted") }
 
   if sit_and_vote(experienced_buyer("flo"), "flo") != oldest { panic("Jo kept the seat") }

@@ -6,7 +6,9 @@
 import exec
 import tasks
 import web
-import ../test/built { ask, client, marketplace_token, member, open_dispute, report, start, vote }
+import ../test/built {
+  ask, client, experienced_seller, marketplace_token, member, open_dispute, report, start, vote,
+}
 
 const shop_count = 100
 const history_size = 30_000
@@ -65,9 +67,7 @@ fn drop_for_ann(id: Str) {
 fn open_full_lamp(race: Int) -> Text {
   lamp = open_for_ann("lamp-{race}")
   for i in 0..3 {
-    name = "seller-{race}-{i}"
-    for n in 0..3 { report("{name}-{n}", "fan-{n}", name) }
-    if ask(member(name)) != lamp { panic("the seller wasn't seated") }
+    if ask(experienced_seller("seller-{race}-{i}")) != lamp { panic("the seller wasn't seated") }
   }
 
   lamp

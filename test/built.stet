@@ -14,7 +14,7 @@ data Complaint is Json { trade: Text, problem: Text = "damaged", statement: Text
 data Answer is Json { statement: Text }
 data Opened is Json { id: Text }
 data Seat is Json { dispute: Text }
-data Ballot is Json { refund: Int = 2500, reason: Text }
+pub data Ballot is Json { refund: Int, reason: Text }
 
 pub fn start() -> exec.Child {
   program = settings.program("PROGRAM") else panic("PROGRAM isn't set")
@@ -61,14 +61,19 @@ pub fn experienced_buyer(name: Str) -> web.Client {
   member(name)
 }
 
+pub fn experienced_seller(name: Str) -> web.Client {
+  for i in 0..3 { report("{name}-{i}", "fan-{i}", name) }
+  member(name)
+}
+
 // Returns the id of the case that they're given.
 pub fn ask(volunteer: web.Client) -> Text? {
   reply = volunteer.post("/seat", :empty)
   if reply.status == 204 { none } else { json.decode<Seat>(reply.full_body()).dispute }
 }
 
-pub fn vote(juror: web.Client, id: Str, reason: Str) {
-  _ = juror.post("/disputes/{id}/vote", :json(json.encode(Ballot { reason })))
+pub fn vote(juror: web.Client, id: Str, reason: Str, refund: Int = 2500) {
+  _ = juror.post("/disputes/{id}/vote", :json(json.encode(Ballot { refund, reason })))
 }
 
 // Returns the number of cases that they were given.

@@ -4,13 +4,12 @@ import json { Json }
 import tasks
 import web
 import ./built {
-  Trade, client, correct_price, highest_price, marketplace_token, member, open_dispute, report,
-  start,
+  Ballot, Trade, ask, client, correct_price, experienced_buyer, experienced_seller, highest_price,
+  marketplace_token, member, open_dispute, report, start, vote,
 }
 
 const longest_statement = 4000
 
-data Ballot is Json { refund: Int, reason: Text }
 data Award is Json { refund: Int, seller_keeps: Int, opinions: List<Ballot> }
 data Settlement { refund: Int, seller_keeps: Int }
 data Dispute is Json { id: Text, status: Text, award: Award?, settlement: Settlement? }
@@ -20,15 +19,9 @@ data Profile is Json { sales: Int, sits_as: Text? }
 fn hear(id: Str, size: Int, reason: Str) {
   for i in 0..size {
     name = "juror-{id}-{size}-{i}"
-    for n in 0..3 {
-      (buyer, seller) = if i % 2 == 0 { (copy name, "shop-{n}") } else { ("fan-{n}", copy name) }
-      report("{name}-{n}", buyer, seller)
-    }
-
-    juror = member(name)
-    _ = juror.post("/seat", :empty)
-    ballot = Ballot { refund: highest_price - 2 * i, reason }
-    _ = juror.post("/disputes/{id}/vote", :json(json.encode(ballot)))
+    juror = if i % 2 == 0 { experienced_buyer(name) } else { experienced_seller(name) }
+    if ask(juror) != id { panic("the juror got the wrong case") }
+    vote(juror, id, reason, highest_price - 2 * i)
   }
 }
 
@@ -91,7 +84,7 @@ fn search_a_dealers_queue() {
 
   (customer, dealer) = (member("customer"), member("dealer"))
   _ = tasks.map_index(2000, max_tasks: 50, i => open_dispute("sale-{i}", customer, dealer, "Hm."))
-  if member("rival").post("/seat", :empty).status != 204 { panic("the rival was seated") }
+  if ask(member("rival")) is not none { panic("the rival was seated") }
 }
 
 // Takes the best of many tries, so that a busy machine doesn't matter.
