@@ -7,10 +7,9 @@ import server/http { SignedIn }
 import server/saved_state { Tx }
 import ./dispute { Dispute }
 import ./history { Trade }
-import ./state { database, marketplace_role, member_prefix }
+import ./roles { marketplace_role, member_prefix, member_role }
+import ./state { database }
 import ./terms { Side }
-
-const member_role = 0
 
 pub fn sign_in(request: http.SignInRequest, marketplace_token: keys.Key) -> auth.SignIn<Text> {
   proof = auth.verify_key("MARKETPLACE_TOKEN", request.bearer(), marketplace_token) catch e {

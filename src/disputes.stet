@@ -10,7 +10,8 @@ import ./bodies { NoFields }
 import ./dispute { Complaint, Dispute, How, Problem, Settlement }
 import ./panel { Panel }
 import ./refusals
-import ./state { State, database, marketplace_role, member_prefix }
+import ./roles { marketplace_role, member_prefix }
+import ./state { State, database }
 import ./terms { Cents, Id, Refusal, Side, Statement }
 
 pub fn add_routes(edit router: http.Router<Text>) {

@@ -10,7 +10,8 @@ import ./dispute { Dispute, Problem }
 import ./panel { Seat, Vote }
 import ./queue
 import ./refusals
-import ./state { State, database, member_prefix }
+import ./roles { member_prefix }
+import ./state { State, database }
 import ./terms { Cents, Side, Statement }
 
 pub fn add_routes(edit router: http.Router<Text>) {

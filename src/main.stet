@@ -16,7 +16,8 @@ import ./jurors
 import ./members
 import ./panel { Panel }
 import ./queue
-import ./state { database, marketplace_role }
+import ./roles { marketplace_role }
+import ./state { database }
 import ./trades
 
 // Seats are only given from the queue, which is what keeps closely linked members out.

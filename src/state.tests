@@ -5,6 +5,7 @@ import ./dispute { Complaint }
 import ./history { Trade }
 import ./panel { Vote }
 import ./queue
+import ./terms { Side }
 
 const now = Moment.epoch()
 const complaint = Complaint { problem: :damaged, statement: "It broke." }
