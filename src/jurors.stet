@@ -8,11 +8,11 @@ import ./access
 import ./bodies { NoFields }
 import ./dispute { Dispute, Problem }
 import ./panel { Seat, Vote }
-import ./queue
+import ./queue { Lead }
 import ./refusals
 import ./roles { member_prefix }
 import ./state { State, database }
-import ./terms { Cents, Side, Statement }
+import ./terms { Cents, Refusal, Side, Statement }
 
 pub fn add_routes(edit router: http.Router<Text>) {
   router.write("POST /seat", volunteer)
@@ -72,67 +72,72 @@ fn volunteer(
   fields: Later<NoFields>,
 ) -> Response {
   // Each change starts from what the search before it found, or it could pass over the oldest case.
-  claim before queue.volunteer(_, _, first, _) {
-    any where_to_start(_, searcher, _) returned found {
-      found == first and caller.id.strip_prefix(member_prefix) == searcher
-    }
+  claim before queue.volunteer(_, _, lead, _) {
+    (any queue.first_lead(_, searcher) returned found {
+      found == lead and is_caller(caller, searcher)
+    })
+      or any queue.next_lead(_, searcher, _) returned found {
+        found == lead and is_caller(caller, searcher)
+      }
   }
 
   // So does each search after the first.
-  claim before where_to_start(_, _, lost) {
-    lost is none or any where_to_start(_, _, _) returned found { found == lost }
+  claim before queue.next_lead(_, _, lost) {
+    (any queue.first_lead(_, _) returned found { found == lost })
+      or any queue.next_lead(_, _, _) returned found { found == lost }
   }
 
   // The reply shows the case that they were given.
   claim before seat_on(_, shown, _) {
-    any queue.volunteer(_, _, _, _) returned found { found == shown }
+    any queue.volunteer(_, _, _, _) returned seating {
+      seating is :seated(id) | :already_seated(id) and id == shown
+    }
   }
 
   bodies.require_empty(body, fields)
+  member = access.member(caller)
+  var lead = read_lead(request, state => queue.first_lead(state, member))
 
   // This only goes round again if another request took their case, or their seat has gone.
-  var lost: Text? = none
   loop {
-    start = database.read(request, state => where_to_start(state, access.member(caller), lost))
-    return take_seat(caller, request, start) catch e {
-      if e.client_code() != "needs_search" { fail e }
-      lost = start
-      continue
+    match take_seat(caller, request, lead) {
+      :reply(response) => return response
+      :needs_search => lead = read_lead(request, state => queue.next_lead(state, member, lead))
     }
   }
 }
 
-// A member who owes a vote is spared the first search, and starts from the front of the queue if
-// that seat has gone. A later search goes on from the case that was `lost`, so that a slow one
-// isn't beaten to every case in turn.
-fn where_to_start(state: State, member: Str, lost: Text?) -> Text? {
-  claim if succeeds {
-    if lost is none and queue.awaiting_vote(state, member) is not none {
-      result == ""
-    } else {
-      queue.is_oldest_case(state, member, lost else "", result)
-    }
-  }
-
-  if lost is none and queue.awaiting_vote(state, member) is not none { return "" }
-  queue.search(state, member, lost else "") catch e { fail refusals.to_error(e) }
+spec fn is_caller(caller: SignedIn<Text>, member: Str) -> Bool {
+  caller.id.strip_prefix(member_prefix) == member
 }
 
-fn take_seat(caller: SignedIn<Text>, request: Request, start: Text?) -> Response {
-  database.write(request, caller, (state, tx) => {
+fn read_lead(request: Request, find: pure fn(State) -> Lead fails Refusal) -> Lead {
+  database.read(request, state => find(state) catch e { fail refusals.to_error(e) })
+}
+
+type Attempt = reply(Response) | needs_search
+
+fn take_seat(caller: SignedIn<Text>, request: Request, lead: Lead) -> Attempt {
+  response = database.write(request, caller, (state, tx) => {
     member = copy access.acting_member(tx)
-    held = queue.awaiting_vote(state, member)
-    found = queue.volunteer(edit state, member, start, tx.now) catch e {
-      tx.rollback()  // This lets the request write again.
+    seating = queue.volunteer(edit state, member, lead, tx.now) catch e {
       fail refusals.to_error(e)
     }
 
     // A member can ask without end, so only a new seat is saved, with its idempotency key.
-    if found is none or found == held { tx.rollback() }
+    if seating is not :seated(_) { tx.rollback() }
 
-    id = found else return http.empty(204)
-    http.json_of(200, seat_on(state, id, member))
-  })
+    match seating {
+      :seated(id) | :already_seated(id) => http.json_of(200, seat_on(state, id, member))
+      :no_case => http.empty(204)
+      // The store only lets the request write again if this one rolls back and fails.
+      :needs_search => fail error.failed("the case has gone", :gone, :app)
+    }
+  }) catch error.Error { cause: :gone, source: :app, .. } {
+    return :needs_search
+  }
+
+  :reply(response)
 }
 
 fn show_seat(caller: SignedIn<Text>) -> SeatView {

@@ -11,24 +11,56 @@ pub fn awaiting_vote(state: State, member: Str) -> Text? {
   id
 }
 
-// Returns the id of the oldest dispute from `start` on that the member may judge. That can mean
-// comparing many long histories, which is too slow for a change, so it's done first and passed to
-// `volunteer`.
-pub fn search(state: State, member: Str, start: Str) -> Text? {
+// Every dispute's id sorts after this.
+const front = ""
+
+// What's found for a volunteer before the change that seats them. Finding a case can mean comparing
+// many long histories, which is too slow for a change.
+pub type Lead = owes_vote | case(Text) | no_case
+
+// Where in the queue to go on from, if the seat that the lead was about has gone.
+fn Lead.start(self) -> Str {
+  if self is :case(id) { id } else { front }
+}
+
+// A member who owes a vote is spared the search.
+pub fn first_lead(state: State, member: Str) -> Lead {
+  claim if succeeds {
+    if awaiting_vote(state, member) is none {
+      is_oldest_case(state, member, front, result)
+    } else {
+      result is :owes_vote
+    }
+  }
+
+  if awaiting_vote(state, member) is not none { return :owes_vote }
+  search(state, member, front)
+}
+
+// This goes on from the case that was lost, so that a slow search isn't beaten to every case in
+// turn.
+pub fn next_lead(state: State, member: Str, lost: Lead) -> Lead {
+  claim if succeeds { is_oldest_case(state, member, lost.start(), result) }
+
+  search(state, member, lost.start())
+}
+
+fn search(state: State, member: Str, start: Str) -> Lead {
   spec own_side = history.experience(state.trades, member).side
 
   claim succeeds == (own_side is not none)
   claim if succeeds { is_oldest_case(state, member, start, result) }
 
-  oldest_for(state, member, side_of(state, member), start)
+  :case(oldest_for(state, member, side_of(state, member), start) else return :no_case)
 }
 
-// Whether `found` is the oldest dispute from `start` on that the member may judge, or none if
-// there's no such one.
-pub spec fn is_oldest_case(state: State, member: Str, start: Str, found: Text?) -> Bool {
-  history.experience(state.trades, member).side is some(own) and match found {
-    some(id) => is_oldest_for(state, id, member, own, start)
-    none => has_none_for(state, member, own, start)
+// Whether the lead is the oldest dispute from `start` on that the member may judge, or rightly says
+// that there's none.
+spec fn is_oldest_case(state: State, member: Str, start: Str, lead: Lead) -> Bool {
+  history.experience(state.trades, member).side is some(own) and match lead {
+    :case(id) => is_oldest_for(state, id, member, own, start)
+    :no_case => has_none_for(state, member, own, start)
+    :owes_vote => false
   }
 }
 
@@ -36,36 +68,40 @@ fn side_of(state: State, member: Str) -> Side {
   history.experience(state.trades, member).side else fail Refusal.inexperienced
 }
 
-// Seats the member on the first dispute from `start` on that they may judge, and returns its id.
-// That's usually the one that `search` found. If finding it would take another search, this fails
-// with `needs_search` instead. One who owes a vote gets that same case again.
-pub fn volunteer(edit state: State, member: Str, start: Text?, now: Moment) -> Text? {
+// What came of asking for a seat. A Text is the dispute's id.
+pub type Seating = seated(Text) | already_seated(Text) | no_case | needs_search
+
+// Seats the member on the first dispute from the lead's on that they may judge, which is usually
+// the lead's own. One who owes a vote gets that same case again.
+pub fn volunteer(edit state: State, member: Str, lead: Lead, now: Moment) -> Seating {
   spec side = history.experience((old state).trades, member).side
+  spec held = awaiting_vote(old state, member)
 
   // No experienced member is turned away while they may judge a dispute from there on.
   claim if side is some(own) {
-    if fails {
-      fails Refusal.needs_search
-    } else if result is none and start is some(id) {
-      has_none_for(state, member, own, id)
-    }
+    succeeds
+      and if result is :no_case and lead is not :no_case {
+        has_none_for(state, member, own, lead.start())
+      }
   }
 
   // They only have to search again if what they found is no longer open to them.
-  claim if side is some(own) and fails {
-    start is some(id) and not is_open_to(state, id, member, own)
+  claim if succeeds and result is :needs_search and side is some(own) {
+    lead is not :no_case and not is_open_to(state, lead.start(), member, own)
   }
 
-  // Unless they owe a vote, they're seated on the first such dispute, and on none before `start`.
-  claim if succeeds and awaiting_vote(old state, member) is none and result is some(id) {
+  claim if succeeds and result is :already_seated(id) { held == id }
+
+  // Unless they owe a vote, they're seated on the first such dispute, and on none before it.
+  claim if succeeds and held is none and result is :seated(id) {
     side is some(own)
-      and start is some(first)
-      and is_oldest_for(old state, id, member, own, first)
+      and lead is not :no_case
+      and is_oldest_for(old state, id, member, own, lead.start())
       and state.disputes.row(id)?.panel.seats.last()
         == Seat { juror: member, side: own, status: :due_by(now + 24h) }
   }
 
-  claim before seat_on_oldest(_, _, first, _) { start == first }
+  claim before seat_on_oldest(_, _, start, _) { lead is not :no_case and start == lead.start() }
 
   // However long the queue is, they're only compared with the two parties of one dispute.
   claim history.are_closely_linked.calls.size <= 2
@@ -85,12 +121,13 @@ pub fn volunteer(edit state: State, member: Str, start: Text?, now: Moment) -> T
     }
   }
 
-  if awaiting_vote(state, member) is some(held) {
-    catch_up(edit state, held, now)  // The seat may have run out just now.
-    if awaiting_vote(state, member) is not none { return held }
+  if awaiting_vote(state, member) is some(id) {
+    catch_up(edit state, id, now)  // The seat may have run out just now.
+    if awaiting_vote(state, member) is not none { return :already_seated(id) }
   }
 
-  seat_on_oldest(edit state, member, try start, now)
+  if lead is :no_case { return :no_case }
+  seat_on_oldest(edit state, member, lead.start(), now)
 }
 
 // Whether nothing but its deadlines has changed the dispute, leaving aside any new seats.
@@ -120,33 +157,31 @@ spec fn is_fair_seat(trades: Trades, dispute: Dispute, seat: Seat, member: Str) 
     and not history.is_close(trades, member, dispute.trade.seller)
 }
 
-fn seat_on_oldest(edit state: State, member: Str, start: Str, now: Moment) -> Text? {
+fn seat_on_oldest(edit state: State, member: Str, start: Str, now: Moment) -> Seating {
   spec own_side = history.experience((old state).trades, member).side
 
-  claim if own_side is none { fails }
+  claim succeeds == (own_side is not none)
   claim if fails { identical(state, old state) }
-  claim if fails and own_side is some(own) {
-    fails Refusal.needs_search and not is_open_to(state, start, member, own)
-  }
-
   claim if succeeds and own_side is some(own) {
     match result {
-      some(id) => is_oldest_for(old state, id, member, own, start)
+      :seated(id) => is_oldest_for(old state, id, member, own, start)
         and state.disputes.differs_only_at(old state.disputes, id)
         and state.disputes.row(id)?.panel.seats.last()
           == Seat { juror: member, side: own, status: :due_by(now + 24h) }
-      none => identical(state, old state) and has_none_for(state, member, own, start)
+      :no_case => identical(state, old state) and has_none_for(state, member, own, start)
+      :needs_search => identical(state, old state) and not is_open_to(state, start, member, own)
+      :already_seated(_) => false
     }
   }
 
-  claim if succeeds and result is some(id) and (old state).disputes.row(id) is some(earlier) {
+  claim if succeeds and result is :seated(id) and (old state).disputes.row(id) is some(earlier) {
     state.disputes.row(id) is some(later) and has_one_more_seat(earlier, later)
   }
 
   claim if (old state).is_valid() { state.is_valid() }
 
   side = side_of(state, member)
-  id = try next_vacancy(state, side, start)
+  id = next_vacancy(state, side, start) else return :no_case
   next = state.disputes.get(id) else panic("it's in the queue")
   (buyer, seller) = (next.trade.buyer, next.trade.seller)
 
@@ -160,11 +195,11 @@ fn seat_on_oldest(edit state: State, member: Str, start: Str, now: Moment) -> Te
       or not next.can_seat(member, side)
       or history.are_closely_linked(state.trades, member, buyer)
       or history.are_closely_linked(state.trades, member, seller) {
-    fail Refusal.needs_search
+    return :needs_search
   }
 
   _ = state.disputes.update(id, dispute => dispute.seat(member, side, now))
-  id
+  :seated(id)
 }
 
 // Returns the id of the oldest dispute from `start` on that has a free seat on that side.

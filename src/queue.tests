@@ -58,18 +58,23 @@ BareQueue is Service {
   }
 
   fn ask(edit self, member: Int) -> Offer {
-    // As in the route, a member who owes a vote is spared the search.
-    owes_vote = awaiting_vote(@state, "{member}") is not none
-    found = {
-      start: Text? = if owes_vote { "" } else { search(@state, "{member}", "") }
-      volunteer(edit @state, "{member}", start, @now)
-    } catch refusal {
+    seating = volunteer(
+      edit @state,
+      "{member}",
+      first_lead(@state, "{member}"),
+      @now,
+    ) catch refusal {
       expect refusal == :inexperienced
       return :inexperienced
     }
 
-    id = found else return :no_case
-    dispute = @state.disputes.get(id) else panic("it was offered")
+    id = match seating {
+      :seated(id) | :already_seated(id) => id
+      :no_case => return :no_case
+      :needs_search => panic("nothing has changed since the search")
+    }
+
+    dispute = @state.disputes.get(id) else panic("they were seated on it")
     is_buyer = dispute.panel.seats.any(seat => seat.juror == "{member}" and seat.side is :buyer)
     :seat(id.to_int() else panic("an id is a number"), is_buyer)
   }
@@ -164,8 +169,8 @@ test "a volunteer whose case changes after their search gets the next one, if th
     expect queue.answer(at)
   }
 
-  var found = search(queue.state, "0", "")
-  expect found == case_id(0)
+  var lead = first_lead(queue.state, "0")
+  expect lead == :case(case_id(0))
   if change == "filled" {
     for member in 1..4 { expect queue.ask(member) is :seat(0, _) }
   } else if change == "trade" {
@@ -174,14 +179,14 @@ test "a volunteer whose case changes after their search gets the next one, if th
     expect queue.negotiate(0, true, :concede(0)) is none
   }
 
-  expected: Text? = if has_next { case_id(1) } else { none }
+  expected: Seating = if has_next { :seated(case_id(1)) } else { :no_case }
   if change == "trade" {
     // That case still has a free seat, so only a search can pass it.
-    expect volunteer(edit queue.state, "0", found, queue.now) fails :needs_search
-    found = search(queue.state, "0", case_id(0))
+    expect volunteer(edit queue.state, "0", lead, queue.now) == :needs_search
+    lead = next_lead(queue.state, "0", lead)
   }
 
-  expect volunteer(edit queue.state, "0", found, queue.now) == expected
+  expect volunteer(edit queue.state, "0", lead, queue.now) == expected
 }
 
 test "a change only compares two long histories for the case that was found" {
@@ -198,7 +203,8 @@ test "a change only compares two long histories for the case that was found" {
   }
 
   expect queue.negotiate(0, true, :concede(0)) is none
-  expect volunteer(edit queue.state, "0", case_id(0), queue.now) fails :needs_search
-  found = search(queue.state, "0", case_id(0))
-  expect volunteer(edit queue.state, "0", found, queue.now) == case_id(1)
+  lost = Lead.case(case_id(0))
+  expect volunteer(edit queue.state, "0", lost, queue.now) == :needs_search
+  lead = next_lead(queue.state, "0", lost)
+  expect volunteer(edit queue.state, "0", lead, queue.now) == :seated(case_id(1))
 }

@@ -10,8 +10,6 @@ pub fn to_error(refusal: Refusal) -> error.Error {
       "You need paid trades with three different members, on the side where you have more.",
       code: "inexperienced",
     )
-    // The route for a seat acts on this one itself, so no caller is told it.
-    :needs_search => error.conflict("That case is no longer open.", code: "needs_search")
     :not_seated => error.conflict("You have no vote to cast on that dispute.", code: "not_seated")
     :over_price => error.bad_request("A refund can't be more than the price.", code: "over_price")
     :appeal_closed => error.conflict("There's no award to appeal now.", code: "appeal_closed")

@@ -28,7 +28,6 @@ pub type Refusal =
   | nothing_to_refund
   | answer_closed
   | inexperienced
-  | needs_search
   | not_seated
   | over_price
   | appeal_closed
