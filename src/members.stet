@@ -8,7 +8,7 @@ import server/verbs { Verbs }
 import ./access
 import ./bodies { NoFields }
 import ./history
-import ./queue
+import ./records
 import ./state { Key, database }
 import ./terms { Id, Side }
 
@@ -18,7 +18,7 @@ pub fn add_routes(edit router: http.Router<Text>) {
 }
 
 pub fn add_sweeping_routes(edit router: http.Router<Text>) {
-  router.write("DELETE /members/:member/key", revoke_key)
+  router.write("DELETE /members/:member/key", end_key)
 }
 
 data Issued is Json { member: Text }
@@ -41,7 +41,7 @@ fn issue_key(
   response.with_token("token", token)
 }
 
-fn revoke_key(
+fn end_key(
   caller: Staff<Text>,
   request: Request,
   member: Id,
@@ -52,7 +52,7 @@ fn revoke_key(
   database.write(request, caller, (state, tx) => {
     access.require_marketplace(tx)
     _ = error.found(state.keys.get(member))
-    queue.shut_out(edit state, member)
+    records.end_key(edit state, member)
     http.empty(204)
   })
 }

@@ -5,15 +5,15 @@ import ./scenes {
 
 with scenarios
 
-test "only a member's latest key works, until it's revoked" {
+test "only a member's latest key works, until it's ended" {
   with_server(() => {
     (first, second) = (member("ann"), member("ann"))
     expect first.get("/me").status() == 401
     expect second.get("/me").text_at("member") == "ann"
 
-    expect marketplace().delete("/members/ann/key").status() == 204
+    expect scenes.end_key("ann").status() == 204
     expect second.get("/me").status() == 401
-    expect marketplace().delete("/members/ann/key").status() == 404
+    expect scenes.end_key("ann").status() == 404
   })
 }
 

@@ -1,7 +1,9 @@
 // Compares the real queue with the slow model. There's no server here, so it tries many histories.
 import ./dispute { Complaint }
 import ./model { Model, Move, Offer, Outcome, Service, price }
+import ./history { Trade }
 import ./panel { Vote }
+import ./records
 
 type BareQueue { state: State = State {}, now: Moment = Moment.epoch() }
 
@@ -35,11 +37,11 @@ fn outcome(dispute: Dispute) -> Outcome {
 
 BareQueue is Service {
   fn trade(edit self, id: Str, buyer: Int, seller: Int, cents: Int) {
-    record_trade(edit @state, id, lamp(buyer, seller, cents))
+    records.add_trade(edit @state, id, lamp(buyer, seller, cents))
   }
 
   fn correct_price(edit self, id: Str, cents: Int) -> Text? {
-    correct_price(edit @state, id, cents) catch refusal { return refusal.name }
+    records.correct_price(edit @state, id, cents) catch refusal { return refusal.name }
     none
   }
 
@@ -109,7 +111,7 @@ BareQueue is Service {
     none
   }
 
-  fn end_key(edit self, member: Int) { shut_out(edit @state, "{member}") }
+  fn end_key(edit self, member: Int) { records.end_key(edit @state, "{member}") }
 
   fn issue_key(edit self, _member: Int) {}  // Nobody signs in here.
 

@@ -27,7 +27,7 @@ pub State is store.Tables
 pub const database = saved_state.Database<State>.new()
 
 pub State is saved_state.Stored {
-  // A key can be revoked while a request that used it is still running.
+  // A key can be ended while a request that used it is still running.
   fn check_caller(self, user: saved_state.AppUser, _now: Moment) {
     hash = user.key_hash else return
     if @keys.count_by(it => it.hash, hash) == 0 { fail error.new(401, code: "key_revoked") }

@@ -5,6 +5,7 @@ import ./dispute { Complaint }
 import ./history { Trade }
 import ./panel { Vote }
 import ./queue
+import ./records
 import ./terms { Side }
 
 const now = Moment.epoch()
@@ -156,7 +157,7 @@ test "a juror who trades with a party stops judging them" {
   before.disputes.insert("d", lamp_dispute())
   seat(edit before, "jo")
   for deal in [trade("jo", "bo"), trade("ann", "jo")] {
-    expect broken_rule(before, state => queue.record_trade(edit state, "vase", deal)) is none
+    expect broken_rule(before, state => records.add_trade(edit state, "vase", deal)) is none
     expect broken_rule(before, state => state.trades.insert("vase", deal)) == rule
   }
 }
@@ -236,13 +237,13 @@ test "a seat isn't expired early, or struck without a trade" {
 test "a seat is struck when the marketplace ends its juror's key, and for no other change of key" {
   var before = with_jo_seated()
   role = marketplace_role
-  expect broken_rule(before, role: role, state => queue.shut_out(edit state, "jo")) == seat_rule
+  expect broken_rule(before, role: role, state => records.end_key(edit state, "jo")) == seat_rule
 
   for member in ["jo", "al"] { before.keys.put(member, Key { hash: member }) }
-  expect broken_rule(before, role: role, state => queue.shut_out(edit state, "jo")) is none
-  expect broken_rule(before, by: "ann", state => queue.shut_out(edit state, "jo")) == seat_rule
+  expect broken_rule(before, role: role, state => records.end_key(edit state, "jo")) is none
+  expect broken_rule(before, by: "ann", state => records.end_key(edit state, "jo")) == seat_rule
   expect broken_rule(before, role: role, state => {
-    queue.shut_out(edit state, "jo")
+    records.end_key(edit state, "jo")
     state.keys.put("jo", Key { hash: "new" })
     state.keys.remove("al")
   }) == seat_rule
@@ -268,7 +269,7 @@ fn with_offer(take dispute: Dispute) -> State {
 
 test "a member whose key is ended has no standing offer" {
   (before, role) = (with_offer(lamp_dispute()), marketplace_role)
-  expect broken_rule(before, role: role, state => queue.shut_out(edit state, "bo")) is none
+  expect broken_rule(before, role: role, state => records.end_key(edit state, "bo")) is none
   expect broken_rule(before, role: role, state => state.keys.remove("ann")) is none
   expect broken_rule(before, role: role, state => state.keys.remove("bo"))
     == "a member whose key is ended has no standing offer"
@@ -324,7 +325,7 @@ test "nobody makes or withdraws an offer for a party" {
   }
 
   expect broken_rule(before, role: marketplace_role, state => {
-    queue.shut_out(edit state, "ann")
+    records.end_key(edit state, "ann")
     edit_dispute(edit state, dispute => dispute.drop_offer("bo"))
   }) == offer_rule
 }
@@ -406,7 +407,7 @@ test "a dispute has its trade's parties and price" {
   expect broken_rule(before, state => state.disputes.put("d", dearer)) == rule
 }
 
-fn correct_lamp(edit state: State) { queue.correct_price(edit state, "lamp", 500) }
+fn correct_lamp(edit state: State) { records.correct_price(edit state, "lamp", 500) }
 
 test "a trade's price is corrected in its dispute too" {
   var before = with_offer(lamp_dispute())

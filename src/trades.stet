@@ -5,7 +5,7 @@ import server/http { Request, Response, Staff }
 import server/verbs { Verbs }
 import ./access
 import ./history { Trade }
-import ./queue
+import ./records
 import ./refusals
 import ./state { database }
 import ./terms { Cents, Id, ItemName }
@@ -33,7 +33,7 @@ fn report(caller: Staff<Text>, request: Request, id: Id, sent: Report) -> Respon
       fail error.conflict("Another trade has that id.", code: "trade_differs")
     }
 
-    queue.record_trade(edit state, id, trade)
+    records.add_trade(edit state, id, trade)
     http.json_of(201, sent)
   })
 }
@@ -41,12 +41,12 @@ fn report(caller: Staff<Text>, request: Request, id: Id, sent: Report) -> Respon
 data Correction is Json { price: Cents }
 
 fn correct(caller: Staff<Text>, request: Request, id: Id, sent: Correction) -> Response {
-  claim before queue.correct_price(_, trade_id, price) { trade_id == id and price == sent.price }
+  claim before records.correct_price(_, trade_id, price) { trade_id == id and price == sent.price }
 
   database.write(request, caller, (state, tx) => {
     access.require_marketplace(tx)
     Trade { buyer, seller, item, .. } = error.found(state.trades.get(id))
-    queue.correct_price(edit state, id, sent.price) catch e {
+    records.correct_price(edit state, id, sent.price) catch e {
       if e is not :nothing_to_refund { fail refusals.to_error(e) }
       fail error.conflict("A trade that has a dispute can't be free.", code: "nothing_to_refund")
     }

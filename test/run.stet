@@ -129,7 +129,7 @@ fn import_a_history_with_idempotency_keys() {
   })
 
   send_with_key(staff, "issue", "POST", "/members/old-shop/key")
-  send_with_key(staff, "revoke", "DELETE", "/members/old-shop/key")
+  send_with_key(staff, "end", "DELETE", "/members/old-shop/key")
 }
 
 fn main() {
