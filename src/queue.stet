@@ -111,14 +111,12 @@ pub fn volunteer(edit state: State, member: Str, lead: Lead, now: Moment) -> Sea
   // This is all that it changes, which the proofs of `State.rules` rely on.
   claim identical(state.trades, old state.trades) and identical(state.keys, old state.keys)
   claim every id: Text {
-    match ((old state).disputes.row(id), state.disputes.row(id)) {
-      (some(earlier), some(later)) => has_only_aged(earlier, later, now)
+    state.changed_as(old state, id, (earlier, later) => {
+      has_only_aged(earlier, later, now)
         and every at in earlier.panel.seats.size..later.panel.seats.size {
           is_fair_seat(state.trades, earlier, later.panel.seats[at], member)
         }
-      (none, none) => true
-      else => false
-    }
+    })
   }
 
   if awaiting_vote(state, member) is some(id) {
@@ -300,12 +298,9 @@ pub fn catch_up(edit state: State, id: Str, now: Moment) {
   }
 
   claim state.disputes.differs_only_at(old state.disputes, id)
-  claim match ((old state).disputes.row(id), state.disputes.row(id)) {
-    (some(earlier), some(later)) =>
-      has_only_aged(earlier, later, now) and later.panel.seats.size == earlier.panel.seats.size
-    (none, none) => true
-    else => false
-  }
+  claim state.changed_as(old state, id, (earlier, later) => {
+    has_only_aged(earlier, later, now) and later.panel.seats.size == earlier.panel.seats.size
+  })
 
   claim if (old state).is_valid() { state.is_valid() }
 

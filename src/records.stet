@@ -8,29 +8,31 @@ import ./terms { Cents }
 // Saves a new trade. If either of its members is judging the other, they lose that seat and vote.
 pub fn add_trade(edit state: State, id: Str, trade: Trade) {
   state.trades.insert(id, trade)
-  strike(edit state, trade.buyer, trade.seller)
-  strike(edit state, trade.seller, trade.buyer)
+  stop_judging(edit state, trade.buyer, trade.seller)
+  stop_judging(edit state, trade.seller, trade.buyer)
 }
 
-fn strike(edit state: State, juror: Str, party: Str) {
+fn stop_judging(edit state: State, juror: Str, party: Str) {
   claim every id: Text {
-    is_at_most_struck((old state).disputes.row(id), state.disputes.row(id), juror, party)
+    state.changed_as(old state, id, (earlier, later) => {
+      later == earlier
+        or (earlier.trade.side_of(party) is not none
+          and earlier.stage is not :settled(_)
+          and dispute.has_struck(earlier, later, juror)
+          and later.offers == earlier.offers)
+    })
   }
 
   claim every id: Text { not is_judging(state, id, juror, party) }
 
   ids = state.disputes.all_with_key(it => it.judging, (juror, party)).keys()
-  for done, id in ids {
-    invariant every other: Text {
-      if is_judging(state, other, juror, party) { ids[done..].has(other) }
-    }
+  take_away(edit state, ids, juror, :seat)
+}
 
-    invariant every other: Text {
-      is_at_most_struck((old state).disputes.row(other), state.disputes.row(other), juror, party)
-    }
-
-    _ = state.disputes.update(id, dispute => dispute.strike(juror))
-  }
+spec fn is_judging(state: State, id: Str, juror: Str, party: Str) -> Bool {
+  state.disputes.row(id) is some(dispute)
+    and dispute.gives_say(juror)
+    and dispute.trade.side_of(party) is not none
 }
 
 // Gives a trade that has been reported, and any dispute about it, that price.
@@ -50,15 +52,13 @@ pub fn correct_price(edit state: State, id: Str, price: Cents) {
 
   claim if succeeds and was?.price != price {
     every other: Text {
-      match ((old state).disputes.row(other), state.disputes.row(other)) {
-        (some(earlier), some(later)) => if earlier.trade_id == id {
+      state.changed_as(old state, other, (earlier, later) => {
+        if earlier.trade_id == id {
           earlier.may_cost(price) and dispute.has_new_price(earlier, later, price)
         } else {
           later == earlier
         }
-        (none, none) => true
-        else => false
-      }
+      })
     }
   }
 
@@ -78,54 +78,54 @@ pub fn end_key(edit state: State, member: Str) {
   claim identical(state.trades, old state.trades) and not state.keys.has(member)
   claim state.keys.differs_only_at(old state.keys, member)
   claim every id: Text {
-    is_key_ended((old state).disputes.row(id), state.disputes.row(id), member)
+    state.changed_as(old state, id, (earlier, later) => {
+      has_lost_say(earlier, later, member) and dispute.has_dropped_offer(earlier, later, member)
+    })
   }
 
   state.keys.remove(member)
-  unseat(edit state, member)
-  drop_offers(edit state, member)
+
+  sitting_on = state.disputes.all_with_key(it => it.sitting, member).keys()
+  take_away(edit state, sitting_on, member, :seat)
+
+  offering_on = state.disputes.all_with_key(it => it.offering, member).keys()
+  take_away(edit state, offering_on, member, :offer)
 }
 
-fn unseat(edit state: State, member: Str) {
+// What a member can hold in a dispute. A seat includes its vote.
+type Holding = seat | offer
+
+fn take_away(edit state: State, ids: [Text], member: Str, holding: Holding) {
   claim every id: Text {
-    is_unseated((old state).disputes.row(id), state.disputes.row(id), member)
+    state.changed_as(old state, id, (earlier, later) => {
+      if ids.has(id) { has_lost(earlier, later, member, holding) } else { later == earlier }
+    })
   }
 
-  ids = state.disputes.all_with_key(it => it.sitting, member).keys()
   for done, id in ids {
     invariant every other: Text {
-      is_unseated((old state).disputes.row(other), state.disputes.row(other), member)
-        or (ids[done..].has(other) and state.disputes.row(other) == (old state).disputes.row(other))
+      state.changed_as(old state, other, (earlier, later) => {
+        if ids[..done].has(other) {
+          has_lost(earlier, later, member, holding)
+        } else {
+          later == earlier
+        }
+      })
     }
 
-    _ = state.disputes.update(id, dispute => dispute.strike(member))
+    _ = state.disputes.update(id, dispute => match holding {
+      :seat => dispute.strike(member)
+      :offer => dispute.drop_offer(member)
+    })
   }
 }
 
-fn drop_offers(edit state: State, member: Str) {
-  claim every id: Text {
-    is_withdrawn((old state).disputes.row(id), state.disputes.row(id), member)
-  }
-
-  ids = state.disputes.all_with_key(it => it.offering, member).keys()
-  for done, id in ids {
-    invariant every other: Text {
-      is_withdrawn((old state).disputes.row(other), state.disputes.row(other), member)
-        or (ids[done..].has(other) and state.disputes.row(other) == (old state).disputes.row(other))
-    }
-
-    _ = state.disputes.update(id, dispute => dispute.drop_offer(member))
-  }
-}
-
-// Whether the member has lost any say or offer that they had in the dispute, and nothing else has
-// changed.
-spec fn is_key_ended(was: Dispute?, now: Dispute?, member: Str) -> Bool {
-  match (was, now) {
-    (some(earlier), some(later)) =>
-      has_lost_say(earlier, later, member) and dispute.has_dropped_offer(earlier, later, member)
-    (none, none) => true
-    else => false
+// Whether the member has lost any such holding in the dispute, and nothing else has changed.
+spec fn has_lost(earlier: Dispute, later: Dispute, member: Str, holding: Holding) -> Bool {
+  match holding {
+    :seat => has_lost_say(earlier, later, member) and later.offers == earlier.offers
+    :offer =>
+      dispute.has_dropped_offer(earlier, later, member) and dispute.differ_in_offers(earlier, later)
   }
 }
 
@@ -135,40 +135,4 @@ spec fn has_lost_say(earlier: Dispute, later: Dispute, member: Str) -> Bool {
       or (earlier.panel.award is none
         and earlier.stage is not :settled(_)
         and dispute.has_struck(earlier, later, member)))
-}
-
-spec fn is_unseated(was: Dispute?, now: Dispute?, member: Str) -> Bool {
-  match (was, now) {
-    (some(earlier), some(later)) =>
-      has_lost_say(earlier, later, member) and later.offers == earlier.offers
-    (none, none) => true
-    else => false
-  }
-}
-
-spec fn is_withdrawn(was: Dispute?, now: Dispute?, member: Str) -> Bool {
-  match (was, now) {
-    (some(earlier), some(later)) =>
-      dispute.has_dropped_offer(earlier, later, member) and dispute.differ_in_offers(earlier, later)
-    (none, none) => true
-    else => false
-  }
-}
-
-spec fn is_at_most_struck(was: Dispute?, now: Dispute?, juror: Str, party: Str) -> Bool {
-  match (was, now) {
-    (some(earlier), some(later)) => later == earlier
-      or (earlier.trade.side_of(party) is not none
-        and earlier.stage is not :settled(_)
-        and dispute.has_struck(earlier, later, juror)
-        and later.offers == earlier.offers)
-    (none, none) => true
-    else => false
-  }
-}
-
-spec fn is_judging(state: State, id: Str, juror: Str, party: Str) -> Bool {
-  state.disputes.row(id) is some(dispute)
-    and dispute.gives_say(juror)
-    and dispute.trade.side_of(party) is not none
 }

@@ -24,6 +24,21 @@ pub type State {
 
 pub State is store.Tables
 
+// Whether that dispute has been neither added nor removed since `before`, and passes `test` as it
+// was and as it is.
+pub spec fn State.changed_as(
+  self,
+  before: State,
+  id: Str,
+  test: fn(Dispute, Dispute) -> Bool,
+) -> Bool {
+  match (before.disputes.row(id), @disputes.row(id)) {
+    (some(earlier), some(later)) => test(earlier, later)
+    (none, none) => true
+    else => false
+  }
+}
+
 pub const database = saved_state.Database<State>.new()
 
 pub State is saved_state.Stored {
