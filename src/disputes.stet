@@ -87,11 +87,10 @@ data Answer is Json { statement: Statement }
 
 fn answer(caller: SignedIn<Text>, request: Request, id: Str, sent: Answer) -> Response {
   database.write(request, caller, (state, tx) => {
-    var dispute = error.found(state.disputes.get(id))
-    access.require_party(tx, dispute.trade, :seller)
-    dispute.give_answer(sent.statement, tx.now) catch e { fail refusals.to_error(e) }
-    state.disputes.put(id, dispute)
-    http.json_of(200, view(id, dispute))
+    act_as_party(edit state, tx, id, (dispute, _) => {
+      access.require_party(tx, dispute.trade, :seller)
+      dispute.give_answer(sent.statement, tx.now)
+    })
   })
 }
 
@@ -104,11 +103,7 @@ fn appeal(
 ) -> Response {
   bodies.require_empty(body, fields)
   database.write(request, caller, (state, tx) => {
-    var dispute = error.found(state.disputes.get(id))
-    side = access.party(access.acting_member(tx), dispute.trade)
-    dispute.lodge_appeal(side, tx.now) catch e { fail refusals.to_error(e) }
-    state.disputes.put(id, dispute)
-    http.json_of(200, view(id, dispute))
+    act_as_party(edit state, tx, id, (dispute, side) => dispute.lodge_appeal(side, tx.now))
   })
 }
 
@@ -151,18 +146,29 @@ fn concede(caller: SignedIn<Text>, request: Request, id: Str, sent: Amount) -> R
   })
 }
 
-// Has the caller take a step as their own side of the dispute. The marketplace is refused first,
-// whether or not there's such a dispute.
+// The four routes for settling differ from an answer and an appeal in one way. They give the
+// marketplace its 403 first, even if there's no such dispute.
 fn negotiate(
   edit state: State,
   tx: Tx,
   id: Str,
   step: fn(edit Dispute, Side) fails Refusal,
 ) -> Response {
-  member = access.acting_member(tx)
+  _ = access.acting_member(tx)
+  act_as_party(edit state, tx, id, step)
+}
+
+// Has the caller take a step as their own side of the dispute. An unknown dispute is 404. Then the
+// marketplace gets 403, anyone else who isn't a party gets 404, and the step may refuse a party.
+fn act_as_party(
+  edit state: State,
+  tx: Tx,
+  id: Str,
+  step: fn(edit Dispute, Side) fails Refusal | error.Error,
+) -> Response {
   var dispute = error.found(state.disputes.get(id))
-  side = access.party(member, dispute.trade)
-  step(edit dispute, side) catch e { fail refusals.to_error(e) }
+  side = access.party(access.acting_member(tx), dispute.trade)
+  step(edit dispute, side) catch Refusal(e) { fail refusals.to_error(e) }
   state.disputes.put(id, dispute)
   http.json_of(200, view(id, dispute))
 }
