@@ -193,7 +193,7 @@ pub fn Dispute.correct_price(edit self, price: Cents) {
   claim succeeds == (old self).may_cost(price)
   claim if fails { identical(self, old self) } else { has_new_price(old self, self, price) }
 
-  if price == 0 { fail Refusal.nothing_to_refund }
+  if price == 0 { fail Refusal.disputed_trade_made_free }
   if @stage is :settled(_) or @appeal is not none { fail Refusal.price_relied_on }
 
   @panel.correct_price(price)

@@ -45,5 +45,5 @@ test "a price isn't corrected after an award or a settlement, either up or down"
   }
 
   expect dispute.correct_price(each(7999, 8001)) fails :price_relied_on
-  expect dispute.correct_price(0) fails :nothing_to_refund
+  expect dispute.correct_price(0) fails :disputed_trade_made_free
 }

@@ -4,6 +4,7 @@ import ./model { Model, Move, Offer, Outcome, Service, price }
 import ./history { Trade }
 import ./panel { Vote }
 import ./records
+import ./refusals
 
 type BareQueue { state: State = State {}, now: Moment = Moment.epoch() }
 
@@ -16,6 +17,8 @@ fn lamp(buyer: Int, seller: Int, cents: Int = price) -> Trade {
 fn is_accepted(edit state: State, at: Int, action: fn(edit Dispute) fails Refusal) -> Bool {
   state.disputes.update(case_id(at), action) catch _ { false }
 }
+
+fn code_of(refusal: Refusal) -> Text { refusals.to_error(refusal).client_code() }
 
 fn outcome(dispute: Dispute) -> Outcome {
   Outcome {
@@ -41,7 +44,7 @@ BareQueue is Service {
   }
 
   fn correct_price(edit self, id: Str, cents: Int) -> Text? {
-    records.correct_price(edit @state, id, cents) catch refusal { return refusal.name }
+    records.correct_price(edit @state, id, cents) catch refusal { return code_of(refusal) }
     none
   }
 
@@ -87,7 +90,7 @@ BareQueue is Service {
       case_id(at),
       dispute => dispute.vote("{member}", vote, @now),
     ) catch refusal {
-      return refusal.name
+      return code_of(refusal)
     }
 
     none
@@ -105,7 +108,7 @@ BareQueue is Service {
       :accept(refund) => dispute.accept(side, refund, @now)
       :concede(refund) => dispute.concede(side, refund, @now)
     }) catch refusal {
-      return refusal.name
+      return code_of(refusal)
     }
 
     none

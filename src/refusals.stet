@@ -20,6 +20,8 @@ pub fn to_error(refusal: Refusal) -> error.Error {
       "A buyer concedes with a refund of 0, and a seller with the whole price.",
       code: "not_a_concession",
     )
+    :disputed_trade_made_free =>
+      error.conflict("A trade that has a dispute can't be free.", code: "nothing_to_refund")
     :price_relied_on => error.conflict(
       "That trade's dispute has had an award or a settlement.",
       code: "price_relied_on",

@@ -35,4 +35,5 @@ pub type Refusal =
   | too_many_offers
   | no_such_offer
   | not_a_concession
+  | disputed_trade_made_free
   | price_relied_on

@@ -46,11 +46,7 @@ fn correct(caller: Staff<Text>, request: Request, id: Id, sent: Correction) -> R
   database.write(request, caller, (state, tx) => {
     access.require_marketplace(tx)
     Trade { buyer, seller, item, .. } = error.found(state.trades.get(id))
-    records.correct_price(edit state, id, sent.price) catch e {
-      if e is not :nothing_to_refund { fail refusals.to_error(e) }
-      fail error.conflict("A trade that has a dispute can't be free.", code: "nothing_to_refund")
-    }
-
+    records.correct_price(edit state, id, sent.price) catch e { fail refusals.to_error(e) }
     http.json_of(200, Report { buyer, seller, item, price: sent.price })
   })
 }
