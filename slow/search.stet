@@ -47,11 +47,11 @@ fn expect_quick_writes(name: Str) {
 }
 
 // However long the search is, it gives the right answer, and other writes don't wait for it.
-fn expect_offer(volunteer: Str, expected: Text?) {
+fn expect_seat(volunteer: Str, expected: Text?) {
   asker = member(volunteer)
-  (offered, _) =
+  (given, _) =
     tasks.all(() => ask(asker), () => expect_quick_writes("{volunteer}-{expected else "none"}"))
-  if offered != expected { panic("the volunteer was offered the wrong dispute") }
+  if given != expected { panic("the volunteer was given the wrong dispute") }
 }
 
 fn open_for_ann(trade: Str) -> Text {
@@ -80,12 +80,12 @@ fn race_for_the_last_seat(race: Int, lamp: Str, dealers: [web.Client]) {
   ending = web.Request { method: "DELETE" }
   _ = client(marketplace_token).request("/members/seller-{race}-0/key", ending)
 
-  (offered, _) = tasks.all(
+  (given, _) = tasks.all(
     () => tasks.map_index(2, i => ask(dealers[i])),
     () => expect_quick_writes("race-{race}"),
   )
-  winner = offered.find_where(id => id == lamp) else panic("neither dealer got the lamp")
-  if offered[1 - winner] != vase { panic("the other dealer didn't get the vase") }
+  winner = given.find_where(id => id == lamp) else panic("neither dealer got the lamp")
+  if given[1 - winner] != vase { panic("the other dealer didn't get the vase") }
 
   ((_, next), _) = tasks.all(
     () => tasks.all(() => vote(dealers[winner], lamp, "Hm."), () => ask(dealers[winner])),
@@ -106,10 +106,10 @@ fn main() {
   for volunteer in volunteers { report_sales(volunteer) }
   report("stockist-stock", "stockist", "wholesaler")
   add_shared_customers("neighbor")
-  for volunteer in volunteers { expect_offer(volunteer, none) }
+  for volunteer in volunteers { expect_seat(volunteer, none) }
 
   last = open_for_ann("rug")
-  for volunteer in volunteers { expect_offer(volunteer, last) }
+  for volunteer in volunteers { expect_seat(volunteer, last) }
   drop_for_ann(last)
 
   report_sales("rival")

@@ -31,7 +31,7 @@ pub fn middle(proposals: [Cents]) -> Cents {
 
 // Returns the award if it's the same however the rest of a panel's `size` jurors vote. Raising a
 // proposal never lowers the middle, so it's enough to try the lowest votes and the highest.
-pub fn settled(cast: [Cents], size: Int, price: Cents) -> Cents? {
+pub fn decided(cast: [Cents], size: Int, price: Cents) -> Cents? {
   require size >= 2 and size % 2 == 0 and cast.size <= size
   claim if cast.size == size { result == middle(cast) }
   claim if result is some(award) and 2 * cast.count(each => each > price) < size { award <= price }
@@ -46,7 +46,7 @@ pub proof fn no_remaining_votes_could_change_it(cast: [Cents], rest: [Cents], pr
   require 2 <= cast.size + rest.size <= 1000 and (cast.size + rest.size) % 2 == 0
   require every proposal in rest { proposal <= price }
 
-  claim if settled(cast, cast.size + rest.size, price) is some(award) {
+  claim if decided(cast, cast.size + rest.size, price) is some(award) {
     middle(cast + rest) == award
   }
 
@@ -60,13 +60,13 @@ pub proof fn an_open_case_could_go_two_ways(cast: [Cents], missing: Size, price:
 
   spec all_for_seller = cast + List.filled(missing, Cents(0))
   spec all_for_buyer = cast + List.filled(missing, price)
-  claim if settled(cast, cast.size + missing, price) is none {
+  claim if decided(cast, cast.size + missing, price) is none {
     middle(all_for_seller) != middle(all_for_buyer)
   }
 }
 
 // A case that's open stays open if one of its votes is discarded.
-pub proof fn losing_a_vote_settles_nothing(
+pub proof fn losing_a_vote_decides_nothing(
   earlier: [Cents],
   lost: Cents,
   later: [Cents],
@@ -77,8 +77,8 @@ pub proof fn losing_a_vote_settles_nothing(
   require 2 * (earlier + [lost] + later).count(each => each > price) < size
 
   claim if earlier.size + later.size < size
-      and settled(earlier + [lost] + later, size, price) is none {
-    settled(earlier + later, size, price) is none
+      and decided(earlier + [lost] + later, size, price) is none {
+    decided(earlier + later, size, price) is none
   }
 
   missing = size - earlier.size - later.size - 1

@@ -33,20 +33,20 @@ claim never uses Dispute.accept except [disputes.accept]
 claim never uses Dispute.concede except [disputes.concede]
 
 // However many seats and offers a member has, no limit on a request stops them from being ended.
-claim never uses Dispute.strike except [add_sweeping_routes]
-claim never uses Dispute.drop_offer except [add_sweeping_routes]
+claim never uses Dispute.strike except [add_high_limit_routes]
+claim never uses Dispute.drop_offer except [add_high_limit_routes]
 
 // These rewrite each open dispute where a member has a seat or an offer, and that may be all of
 // them. A fraud mustn't be able to stay on by voting or offering a lot.
-fn add_sweeping_routes(edit router: http.Router<Text>) {
+fn add_high_limit_routes(edit router: http.Router<Text>) {
   router.with(http.Options { cpu: 60s, memory: system.no_limit }, group => {
-    members.add_sweeping_routes(edit group)
-    trades.add_sweeping_routes(edit group)
+    members.add_high_limit_routes(edit group)
+    trades.add_high_limit_routes(edit group)
   })
 }
 
 fn add_routes(edit router: http.Router<Text>) {
-  add_sweeping_routes(edit router)
+  add_high_limit_routes(edit router)
   disputes.add_routes(edit router)
   jurors.add_routes(edit router)
   members.add_routes(edit router)

@@ -17,7 +17,7 @@ pub fn add_routes(edit router: http.Router<Text>) {
   router.read("GET /me", show_self)
 }
 
-pub fn add_sweeping_routes(edit router: http.Router<Text>) {
+pub fn add_high_limit_routes(edit router: http.Router<Text>) {
   router.write("DELETE /members/:member/key", end_key)
 }
 

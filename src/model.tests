@@ -1,5 +1,5 @@
 // A slow model of a small marketplace, and random histories to compare a service with it. It's
-// written from the rules in README.md and calls none of the real code.
+// written from the rules in NOTES.md and README.md, and calls none of the real code.
 import random
 
 pub const member_count = 40
@@ -74,7 +74,7 @@ fn ModelCase.answer(edit self, hour: Int) -> Bool {
   true
 }
 
-fn Model.ask(edit self, member: Int) -> Offer {
+fn Model.ask(edit self, member: Int) -> SeatReply {
   for at, case in @cases {
     seat = case.seats.first_where(each => each.juror == member) else continue
     if case.awaits(member) { return :seat(at, seat.is_buyer) }
@@ -241,7 +241,7 @@ fn ModelCase.outcome(self, hour: Int) -> Outcome {
 }
 
 // Members are numbers, and `at` is a dispute's place in the order that they were opened.
-pub type Offer = seat(at: Int, is_buyer: Bool) | no_case | inexperienced
+pub type SeatReply = seat(at: Int, is_buyer: Bool) | no_case | inexperienced
 pub type Move = offer(Int) | withdraw | accept(Int) | concede(Int)
 
 pub data Outcome {
@@ -261,7 +261,7 @@ pub trait Service {
   correct_price(edit self, id: Str, cents: Int) -> Text?
   open(edit self, trade_id: Str, buyer: Int, seller: Int)
   answer(edit self, at: Int) -> Bool
-  ask(edit self, member: Int) -> Offer
+  ask(edit self, member: Int) -> SeatReply
   vote(edit self, at: Int, member: Int, refund: Int) -> Text?
   appeal(edit self, at: Int) -> Bool
   negotiate(edit self, at: Int, is_buyer: Bool, move: Move) -> Text?
@@ -303,10 +303,10 @@ fn answer(edit model: Model, edit service: any Service, at: Int) {
   expect service.answer(at) == model.cases[at].answer(model.hour)
 }
 
-fn ask(edit model: Model, edit service: any Service, member: Int) -> Offer {
-  offer = model.ask(member)
-  expect service.ask(member) == offer
-  offer
+fn ask(edit model: Model, edit service: any Service, member: Int) -> SeatReply {
+  reply = model.ask(member)
+  expect service.ask(member) == reply
+  reply
 }
 
 fn vote(edit model: Model, edit service: any Service, at: Int, member: Int, refund: Int) {
@@ -384,8 +384,8 @@ fn take_random_step(edit model: Model, edit service: any Service, edit rng: rand
     67 => for _ in 0..5 { _ = trade(edit model, edit service, member, other) }
     68..=69 => end_key(edit model, edit service, member)
     70..=71 => service.issue_key(member)
-    else => if ask(edit model, edit service, member) is :seat(offered, _) {
-      vote(edit model, edit service, offered, member, rng.below(price + 1))
+    else => if ask(edit model, edit service, member) is :seat(given, _) {
+      vote(edit model, edit service, given, member, rng.below(price + 1))
     }
   }
 }

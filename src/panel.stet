@@ -1,6 +1,6 @@
 // One jury: its seats, the votes cast from them, and its award.
 import server/store
-import ./award { settled }
+import ./award { decided }
 import ./terms { Cents, Refusal, Side, Statement }
 
 const time_to_vote = 24h
@@ -76,9 +76,9 @@ pub type Panel {
 
 pub Panel is store.Row
 
-// There's an award as soon as the votes settle one, and no sooner.
+// There's an award as soon as the votes decide one, and no sooner.
 spec fn award_is_current(panel: Panel) -> Bool {
-  panel.award == settled(proposals(panel.seats), 2 * panel.seats_per_side, panel.price)
+  panel.award == decided(proposals(panel.seats), 2 * panel.seats_per_side, panel.price)
 }
 
 pub fn Panel.new(price: Cents, seats_per_side: SeatCount) -> Panel {
@@ -161,7 +161,7 @@ pub fn Panel.vote(edit self, juror: Str, take vote: Vote, now: Moment) {
   if vote.refund > @price { fail Refusal.over_price }
 
   @seats[at].status = :voted(vote)
-  @award = settled(proposals(@seats), 2 * @seats_per_side, @price)
+  @award = decided(proposals(@seats), 2 * @seats_per_side, @price)
 }
 
 // Whether everyone has lost their seat, and no award has been made.
@@ -255,7 +255,7 @@ pub fn Panel.strike(edit self, juror: Str) {
     proposals(before) == earlier + later
   }
 
-  proof award.losing_a_vote_settles_nothing(
+  proof award.losing_a_vote_decides_nothing(
     earlier,
     before[at].vote()?.refund else 0,
     later,

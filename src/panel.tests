@@ -32,7 +32,7 @@ test "a juror votes once, in time, for no more than the price" {
   expect panel.vote("b0", proposal(0), noon) fails :not_seated
 }
 
-test "a panel that has settled takes no more votes" {
+test "a panel that has made its award takes no more votes" {
   var panel = full_panel()
   for juror in ["b0", "b1", "s0", "s1"] {
     expect panel.award is none and panel.opinions().is_empty()

@@ -184,7 +184,7 @@ test "a settlement tells nobody whether its panel had any votes" {
 }
 
 // At one of these prices, the first votes would be a minority above it, the second a half, and the
-// third would settle the award.
+// third would decide the award.
 test "correcting a price tells nobody of the votes" {
   set_time_limit(120s)
   refunds: List<Int> = each([700, 700], [700, 700, 700], [699, 699, 7000, 8000])

@@ -1,6 +1,6 @@
 // Compares the real queue with the slow model. There's no server here, so it tries many histories.
 import ./dispute { Complaint }
-import ./model { Model, Move, Offer, Outcome, Service, price }
+import ./model { Model, Move, Outcome, SeatReply, Service, price }
 import ./history { Trade }
 import ./panel { Vote }
 import ./records
@@ -62,7 +62,7 @@ BareQueue is Service {
     is_accepted(edit @state, at, dispute => dispute.give_answer("Straight.", @now))
   }
 
-  fn ask(edit self, member: Int) -> Offer {
+  fn ask(edit self, member: Int) -> SeatReply {
     seating = volunteer(
       edit @state,
       "{member}",

@@ -2,7 +2,7 @@
 // that the store makes, and the deadlines are acted on by the background job.
 import json { Json }
 import server/scenarios { Reply, TestClient, kill, move_clock, start }
-import ./model { Move, Offer, Outcome, Service, member_count }
+import ./model { Move, Outcome, SeatReply, Service, member_count }
 import ./scenes {
   Case, ask, complain, juror, marketplace, member, open_dispute, report_trade, with_server,
 }
@@ -73,7 +73,7 @@ Server is Service {
     is_accepted(case.answer(case.seller), "answer_closed")
   }
 
-  fn ask(edit self, member: Int) -> Offer {
+  fn ask(edit self, member: Int) -> SeatReply {
     reply = scenes.ask(@members[member])
     if reply.status() == 204 { return :no_case }
     if not is_accepted(reply, "inexperienced") { return :inexperienced }

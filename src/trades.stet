@@ -12,7 +12,7 @@ import ./terms { Cents, Id, ItemName }
 
 pub fn add_routes(edit router: http.Router<Text>) { router.write("PUT /trades/:id/price", correct) }
 
-pub fn add_sweeping_routes(edit router: http.Router<Text>) {
+pub fn add_high_limit_routes(edit router: http.Router<Text>) {
   router.write("PUT /trades/:id", report)
 }
 

@@ -1,6 +1,9 @@
-// old_data/ was written on 2027-01-09 at 13:23 UTC, by the build that counted free trades and left
-// a vote alone when its juror's key was ended. It has Ann's dispute with Bo over a lamp at 8,000.
-// Jo was seated on it with only three free purchases. Di voted, and then had their key ended.
+// Data that two earlier builds wrote.
+//
+// old_ineligible_jurors/ was written on 2027-01-09 at 13:23 UTC, by the build that counted free
+// trades and left a vote alone when its juror's key was ended. It has Ann's dispute with Bo over a
+// lamp at 8,000. Jo was seated on it with only three free purchases. Di voted, and then had their
+// key ended.
 //
 // old_corrections/ was written that day at 17:51, by the build that let votes outlast a correction.
 // Al's vase had votes of 8,000, 8,000, 6,000 and 6,000, and correcting it to 6,000 made its award.
@@ -10,11 +13,11 @@ import ./scenes { Case, ask, end_key, juror, member, no_offers, with_stopped_ser
 
 with scenarios
 
-const old_data = embed "old_data/"
+const old_ineligible_jurors = embed "old_ineligible_jurors/"
 const old_corrections = embed "old_corrections/"
 
-fn start_on_old_data() -> Case {
-  for (name, contents) in old_data { write_file("data/{name}", contents) }
+fn start_on_old_ineligible_jurors() -> Case {
+  for (name, contents) in old_ineligible_jurors { write_file("data/{name}", contents) }
   start_at(14h)
 }
 
@@ -33,7 +36,7 @@ fn start_at(time: Duration) -> Case {
 
 test "old trades count by the new rule, and old seats and votes stay" {
   with_stopped_server(() => {
-    lamp = start_on_old_data()
+    lamp = start_on_old_ineligible_jurors()
     jo = member("jo")
     expect jo.get("/me").body == `{"member":"jo","purchases":0,"sales":0,"sits_as":null}`
     expect jo.get("/seat").text_at("dispute") == lamp.id and ask(jo).text_at("dispute") == lamp.id
@@ -48,7 +51,7 @@ test "old trades count by the new rule, and old seats and votes stay" {
 
 test "an old vote is dropped if its juror is given a key, and that's ended" {
   with_stopped_server(() => {
-    lamp = start_on_old_data()
+    lamp = start_on_old_ineligible_jurors()
     expect member("di").get("/me").text_at("sits_as") == "buyer"
     expect end_key("di").status() == 204
 
@@ -60,7 +63,7 @@ test "an old vote is dropped if its juror is given a key, and that's ended" {
 
 test "an old dispute starts with no offers, and can be settled" {
   with_stopped_server(() => {
-    lamp = start_on_old_data()
+    lamp = start_on_old_ineligible_jurors()
     expect lamp.show().json_at("offers") == no_offers
       and lamp.show().json_at("settlement") == "null"
     for _ in 0..20 { expect lamp.offer(lamp.seller, 3000).status() == 200 }
@@ -71,7 +74,7 @@ test "an old dispute starts with no offers, and can be settled" {
 
 test "an old trade and its dispute can be corrected" {
   with_stopped_server(() => {
-    lamp = start_on_old_data()
+    lamp = start_on_old_ineligible_jurors()
     expect scenes.correct_price(lamp.show().text_at("trade"), 6000).status() == 200
     expect lamp.show().int_at("price") == 6000 and member("jo").get("/seat").status() == 404
     expect ask(juror("al", :buyer)).int_at("price") == 6000
